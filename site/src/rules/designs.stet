@@ -1,0 +1,43 @@
+// The patterns that a mosaic can have.
+import ./kiln { Glaze }
+import ./layout { Street }
+
+// Work stops this far short of each corner, which stays open to traffic.
+pub const corner_margin = 22
+
+pub table Pattern | label: Str {
+  chevrons        | "Chevrons"
+  diamonds        | "Diamonds"
+  waves           | "Waves"
+  checks          | "Checks"
+  ribbon          | "Ribbon"
+}
+
+pub data Design { pattern: Pattern, ground: Glaze, accent: Glaze }
+
+fn Pattern.has_accent(self, column: Int, row: Int, width: Int) -> Bool {
+  from_middle = (2 * row - (width - 1)).abs() / 2
+  match self {
+    :chevrons => (column + from_middle) % 4 >= 2
+    :diamonds =>
+      (2 * (column % (width + 1)) - (width - 1)).abs() / 2 + from_middle <= (width - 1) / 2
+    :waves => row == (column % (2 * width - 2) - (width - 1)).abs()
+    :checks => (column + row) % 2 == 1
+    :ribbon => 0 < row < width - 1 and column % 4 != 3
+  }
+}
+
+// Returns a mosaic's tiles, in columns that each run across the street.
+pub fn Design.tiles(self, columns: Size, width: Size) -> List<Glaze> {
+  List.filled_by(columns * width, index => {
+    if @pattern.has_accent(index / width, index % width, width) { @accent } else { @ground }
+  })
+}
+
+pub fn columns_along(street: Street) -> Size {
+  (street.length - 2 * corner_margin) / layout.tile_size
+}
+
+pub fn Design.tiles_for(self, street: Street) -> List<Glaze> {
+  @tiles(columns_along(street), street.kind.width)
+}
