@@ -1,0 +1,53 @@
+// The calendar, and a year's weather. Weeks are counted from 0.
+import random
+
+pub const weeks_in_season = 13
+pub const weeks_in_year = 52
+
+// The columns are each week's chances, out of 100.
+pub table Season | label: Str | frost: Int | downpour: Int | rain: Int {
+  spring         | "Spring"   | 8          | 10            | 35
+  summer         | "Summer"   | 0          | 12            | 12
+  autumn         | "Autumn"   | 6          | 24            | 42
+  winter         | "Winter"   | 55         | 8             | 25
+}
+
+// `wear` is what a week of it does to every street, whether or not anyone drives there.
+pub table Weather | label: Str | wear: Size {
+  fair            | "Fair"     | 0
+  rain            | "Rain"     | 25
+  downpour        | "Downpour" | 55
+  frost           | "Frost"    | 45
+  thaw            | "Thaw"     | 130
+}
+
+// The end of the year still counts as winter.
+pub fn season_of(week: Int) -> Season { Season.all[min(week / weeks_in_season, 3)] }
+
+pub fn year(seed: Int) -> List<Weather> {
+  var rng = random.stream(seed, 1), weeks = List<Weather>()
+  for week in 0..weeks_in_year {
+    weeks.push(choose(week, rng.below(100), weeks.last() == :frost))
+  }
+
+  weeks
+}
+
+// Midwinter always freezes, so that no year goes without a frost.
+const midwinter = 45
+
+fn choose(week: Int, roll: Int, was_frozen: Bool) -> Weather {
+  season = season_of(week)
+  if roll < season.frost or week == midwinter { return :frost }
+  if was_frozen { return :thaw }
+  if roll < season.frost + season.downpour { return :downpour }
+  if roll < season.frost + season.downpour + season.rain { :rain } else { :fair }
+}
+
+test "a thaw comes just when a frost ends, and summer never freezes" (seed: u16) {
+  weeks = year(seed)
+  expect weeks.size == 52 and weeks[39..].has(:frost) and not weeks[13..26].has(:frost)
+  for week in 1..52 {
+    expect (weeks[week] == :thaw) == (weeks[week - 1] == :frost and weeks[week] != :frost)
+  }
+}
