@@ -29,15 +29,21 @@ pub fn Kiln.stock(self, glaze: Glaze) -> Int {
 
 pub fn Kiln.fire(edit self) { @firings += 1 }
 
+pub spec fn Kiln.has_enough_for(self, tiles: [Glaze]) -> Bool {
+  every glaze: Glaze {
+    count_of(@laid, glaze) + count_of(tiles, glaze) <= @firings * firing_size
+  }
+}
+
 // Returns a glaze of which there's too little for these tiles.
 pub fn Kiln.shortage(self, tiles: [Glaze]) -> Glaze? {
-  claim (result is none) == every glaze: Glaze { count_of(tiles, glaze) <= @stock(glaze) }
+  claim (result is none) == @has_enough_for(tiles)
 
   Glaze.all.first_where(glaze => count_of(tiles, glaze) > @stock(glaze))
 }
 
 pub fn Kiln.spend(edit self, tiles: [Glaze]) {
-  proved require @shortage(tiles) is none
+  proved require @has_enough_for(tiles)
   claim every glaze: Glaze {
     @stock(glaze) == (old self).stock(glaze) - count_of(tiles, glaze)
   }

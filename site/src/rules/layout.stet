@@ -74,13 +74,10 @@ pub fn generate(edit rng: Rng) -> Layout {
   links = choose_links(grid, edit rng)
   streets = name_streets(grid, corners, links, edit rng)
   river = trace_river(grid, corners)
-  Layout {
-    network: Network { corner_count: corners.size, links },
-    corners,
-    streets,
-    river,
-    gates: grid.gates(),
-  }
+
+  // allow(slow-guard): A town has about fifty streets, and is laid out once.
+  network = Network { corner_count: corners.size, links }
+  Layout { network, corners, streets, river, gates: grid.gates() }
 }
 
 fn scatter_corners(grid: Grid, edit rng: Rng) -> List<Point> {

@@ -1,0 +1,33 @@
+// A town that's small enough to work out by hand. The numbers in brackets are streets.
+//
+//     0 ====== High Avenue [0] ====== 1 -- End Street [3] -- 3
+//      \                             /
+//       Pear Lane [1] -- 2 -- Ivy Lane [2]
+import ./geometry { Point }
+import ./layout { Gates, Layout, Street }
+import ./routes { Link, Network }
+import ./town { Driver, Lot, Town }
+
+pub const car = Driver { vehicle: :car, from: 0, to: 1 }
+pub const truck = Driver { vehicle: :truck, from: 0, to: 1 }
+
+// Empty and smooth, the avenue takes 20 seconds, and each lane takes 30.
+pub fn hamlet(drivers: [Driver], house_corners: [Size] = [0, 1, 2, 3]) -> Town {
+  ends: List<(Size, Size)> = [(0, 1), (0, 2), (2, 1), (1, 3)]
+  at = Point { x: 0.0, y: 0.0 }
+  streets = Layout {
+    network: Network { corner_count: 4, links: ends.map(((from, to)) => Link { from, to }) },
+    corners: List.filled(4, at),
+    streets: [
+      Street { name: "High Avenue", kind: :avenue, length: 100, is_bridge: false },
+      Street { name: "Pear Lane", kind: :lane, length: 100, is_bridge: false },
+      Street { name: "Ivy Lane", kind: :lane, length: 100, is_bridge: false },
+      Street { name: "End Street", kind: :street, length: 100, is_bridge: false },
+    ],
+    river: [],
+    gates: Gates { square: 0, west: 0, east: 1, north: 0, south: 2 },
+  }
+
+  houses = house_corners.map(corner => Lot { corner, at })
+  Town { seed: 1, name: "Hamlet", layout: streets, landmarks: [], houses, drivers }
+}
