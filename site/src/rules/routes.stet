@@ -27,6 +27,10 @@ pub spec fn Network.can_drive(self, open: [Bool], steps: [Step], from: Int, to: 
   @leads(steps, from, to) and every step in steps { open.get(step.street) == true }
 }
 
+pub spec fn Network.connects(self, open: [Bool], from: Int, to: Int) -> Bool {
+  any steps: List<Step> { @can_drive(open, steps, from, to) }
+}
+
 pub spec fn total(costs: [Size], steps: [Step]) -> Int {
   steps.sum(step => Int(costs.get(step.street) else 0))
 }

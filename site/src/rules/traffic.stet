@@ -2,7 +2,7 @@
 // have made.
 import ./layout { Kind, Layout, Street }
 import ./road { Road }
-import ./routes { Route, Step }
+import ./routes { Network, Route, Step }
 import ./town { Driver, Vehicle }
 
 // A route's cost is in seconds, and a pothole counts for the time that a driver would give to miss
@@ -34,16 +34,16 @@ pub fn Load.wear(self, kind: Kind) -> Size {
   @cars * damage(:car, kind) + @trucks * damage(:truck, kind)
 }
 
-pub spec fn users(trips: [Trip], street: Int, vehicle: Vehicle) -> Int {
-  trips.count(trip => trip.driver.vehicle == vehicle and trip.drives_down(street))
+// The vehicles, of these trips, whose routes go down the street.
+pub spec fn load_from(trips: [Trip], street: Int) -> Load {
+  Load {
+    cars: trips.count(trip => trip.driver.vehicle == :car and trip.drives_down(street)),
+    trucks: trips.count(trip => trip.driver.vehicle == :truck and trip.drives_down(street)),
+  }
 }
 
 pub type Traffic { pub readonly trips: List<Trip>, pub readonly loads: List<Load> }
-  // A street's load is just the vehicles whose routes go down it.
-  claim every street in 0..@loads.size {
-    @loads[street].cars == users(@trips, street, :car)
-      and @loads[street].trucks == users(@trips, street, :truck)
-  }
+  claim every street in 0..@loads.size { @loads[street] == load_from(@trips, street) }
 
 pub fn cost(street: Street, road: Road, load: Load) -> Size {
   driving = street.length * street.kind.pace / 100
@@ -54,27 +54,41 @@ pub fn cost(street: Street, road: Road, load: Load) -> Size {
 
 pub fn open_streets(roads: [Road]) -> List<Bool> { roads.map(road => road.is_open()) }
 
-// What each street would cost the next driver to set out.
-fn Traffic.costs(self, layout: Layout, roads: [Road]) -> List<Size> {
-  List.filled_by(roads.size, street => cost(layout.streets[street], roads[street], @loads[street]))
+// What each street costs a driver who sets out after these trips.
+spec fn costs_after(earlier: [Trip], layout: Layout, roads: [Road]) -> [Size] {
+  List.filled_by(
+    roads.size,
+    street => cost(layout.streets[street], roads[street], load_from(earlier, street)),
+  )
+}
+
+// Whether the trip's route is open, and no other open route between its ends costs less.
+spec fn Trip.is_cheapest(self, network: Network, open: [Bool], costs: [Size]) -> Bool {
+  (from, to) = (@driver.from, @driver.to)
+  network.can_drive(open, @route.steps, from, to)
+    and @route.cost == routes.total(costs, @route.steps)
+    and every other: List<Step> {
+      if network.can_drive(open, other, from, to) { @route.cost <= routes.total(costs, other) }
+    }
 }
 
 // Returns none only if the closures leave this driver no route at all.
-fn Traffic.choose_route(self, layout: Layout, roads: [Road], driver: Driver) -> Route? {
+fn Traffic.next_trip(self, layout: Layout, roads: [Road], driver: Driver) -> Trip? {
+  proved require @loads.size == roads.size
   spec open = open_streets(roads)
-  spec costs = @costs(layout, roads)
-  claim if result is some(route) {
-    layout.network.can_drive(open, route.steps, driver.from, driver.to)
-      and route.cost == routes.total(costs, route.steps)
+  claim match result {
+    some(trip) => trip.driver == driver
+      and trip.is_cheapest(layout.network, open, costs_after(@trips, layout, roads))
+    none => not layout.network.connects(open, driver.from, driver.to)
   }
 
-  claim every other: List<Step> {
-    if layout.network.can_drive(open, other, driver.from, driver.to) {
-      result is some(route) and route.cost <= routes.total(costs, other)
-    }
-  }
-
-  layout.network.cheapest_from(driver.from, open_streets(roads), @costs(layout, roads))[driver.to]
+  costs = List.filled_by(
+    roads.size,
+    street => cost(layout.streets[street], roads[street], @loads[street]),
+  )
+  prove costs == costs_after(@trips, layout, roads)
+  found = layout.network.cheapest_from(driver.from, open_streets(roads), costs)
+  Trip { driver, route: try found[driver.to] }
 }
 
 fn Traffic.add(edit self, take trip: Trip) {
@@ -93,13 +107,9 @@ fn Traffic.add(edit self, take trip: Trip) {
 
 pub fn plan(layout: Layout, roads: [Road], drivers: [Driver]) -> Traffic {
   claim result.loads.size == roads.size
-  claim every trip in result.trips {
-    layout.network.can_drive(
-      open_streets(roads),
-      trip.route.steps,
-      trip.driver.from,
-      trip.driver.to,
-    )
+  claim every index in 0..result.trips.size {
+    costs = costs_after(result.trips[..index], layout, roads)
+    result.trips[index].is_cheapest(layout.network, open_streets(roads), costs)
   }
 
   // Nobody drives on a mosaic that hasn't set.
@@ -107,9 +117,7 @@ pub fn plan(layout: Layout, roads: [Road], drivers: [Driver]) -> Traffic {
 
   var traffic = Traffic { trips: [], loads: List.filled(roads.size, Load {}) }
   for driver in drivers {
-    if traffic.choose_route(layout, roads, driver) is some(route) {
-      traffic.add(Trip { driver, route })
-    }
+    if traffic.next_trip(layout, roads, driver) is some(trip) { traffic.add(trip) }
   }
 
   traffic
