@@ -1,0 +1,154 @@
+// A year in a town. It changes in just two ways: a repair is ordered, or a week passes.
+import random
+import ./access { reaches_every_house }
+import ./kiln { Glaze, Kiln }
+import ./road { Crew, Repair, Road }
+import ./town { Lot, Town }
+import ./traffic { Traffic, open_streets }
+import ./weather { Weather, weeks_in_season, weeks_in_year }
+
+pub type Refusal =
+  | year_is_over
+  | already_begun
+  | nothing_to_mend
+  | cuts_off(houses: Int)
+  | no_crew
+  | short_of(Glaze)
+
+pub type Game {
+  pub readonly town: Town,
+  pub readonly forecast: List<Weather>,
+  pub readonly roads: List<Road>,
+  pub readonly kiln: Kiln,
+  // What all the trips of each finished week cost.
+  pub readonly weekly_seconds: List<Int>,
+}
+  claim reaches_every_house(@town, open_streets(@roads))
+  claim no_crew_is_in_two_places(@roads)
+
+spec fn no_crew_is_in_two_places(roads: [Road]) -> Bool {
+  every one in 0..roads.size {
+    every other in 0..one {
+      roads[one].crew() is none or roads[one].crew() != roads[other].crew()
+    }
+  }
+}
+
+// Starts the year with this much wear on each street.
+pub fn Game.new(take town: Town, wear: [Size]) -> Game {
+  strength = road.Surface.asphalt.strength
+  roads = wear.map(amount => Road { holes: amount / strength, strain: amount % strength })
+  if not access.cut_off_houses(town, open_streets(roads)).is_empty() {
+    panic("a town is built in one piece")
+  }
+
+  Game { forecast: weather.year(town.seed), town, roads, kiln: Kiln(), weekly_seconds: [] }
+}
+
+// Last winter has worn every street a little, and broken about one in six.
+pub fn start(seed: town.Seed) -> Game {
+  place = town.generate(seed)
+  var rng = random.stream(seed, 2), wear = List<Size>()
+  for street in 0..place.street_count() {
+    wear.push(if street % 6 == 0 { rng.between(1000, 3999) } else { rng.below(950) })
+  }
+
+  rng.shuffle(edit wear)
+  Game(place, wear)
+}
+
+pub fn Game.week(self) -> Int { @weekly_seconds.size }
+
+pub fn Game.is_over(self) -> Bool { @week() >= weeks_in_year }
+
+pub fn Game.traffic(self) -> Traffic { traffic.plan(@town.layout, @roads, @town.drivers) }
+
+pub fn Game.free_crew(self) -> Crew? {
+  Crew.all.first_where(crew => @roads.all(it => it.crew() != crew))
+}
+
+fn Game.open_without(self, street: Size) -> List<Bool> {
+  var open = open_streets(@roads)
+  open[street] = false
+  open
+}
+
+pub fn Game.cut_off_by_closing(self, street: Size) -> List<Lot> {
+  access.cut_off_houses(@town, @open_without(street))
+}
+
+pub fn Game.tiles_for(self, street: Size, repair: Repair) -> List<Glaze> {
+  @roads[street].tiles_for(@town.layout.streets[street], repair)
+}
+
+// Returns why the repair can't be ordered now, or none if it can.
+pub fn Game.refusal(self, street: Size, repair: Repair) -> Refusal? {
+  // It never says that a house would be cut off unless one really would.
+  claim if result is some(:cuts_off(_)) { not reaches_every_house(@town, @open_without(street)) }
+
+  site = @roads[street]
+  is_closure = repair is :mosaic(_)
+  if @is_over() { return :year_is_over }
+  if site.work is not none { return :already_begun }
+  if site.holes == 0 and (not is_closure or site.surface() == :mosaic) { return :nothing_to_mend }
+  if is_closure {
+    stranded = @cut_off_by_closing(street)
+    if not stranded.is_empty() { return :cuts_off(stranded.size) }
+  }
+
+  if @free_crew() is none { return :no_crew }
+  :short_of(try @kiln.shortage(@tiles_for(street, repair)))
+}
+
+// Returns the crew that takes the job.
+pub fn Game.order(edit self, street: Size, repair: Repair) -> ignorable Crew {
+  spec before = old self
+  claim if fails { identical(self, before) }
+  claim if succeeds {
+    @kiln.laid == before.kiln.laid + before.tiles_for(street, repair)
+  }
+
+  claim if repair is :mosaic(_) and not reaches_every_house(@town, before.open_without(street)) {
+    fails
+  }
+
+  claim every index in 0..@roads.size {
+    @roads[index].traffic_wear == before.roads[index].traffic_wear
+  }
+
+  if @refusal(street, repair) is some(reason) { fail reason }
+  crew = @free_crew() else panic("a repair is refused unless a crew is free")
+  @kiln.spend(@tiles_for(street, repair))
+  @roads[street].begin(@town.layout.streets[street], repair, crew)
+  crew
+}
+
+pub fn Game.pass_week(edit self) {
+  // Traffic wears each street by just the vehicles whose routes went down it.
+  spec trips = (old self).traffic().trips
+  claim fails or every street in 0..@roads.size {
+    added = @roads[street].traffic_wear - (old @roads)[street].traffic_wear
+    added == traffic.load_from(trips, street).wear(@town.layout.streets[street].kind)
+  }
+
+  // So a street that nobody used takes none.
+  claim every street in 0..@roads.size {
+    trips.any(trip => trip.drives_down(street))
+      or @roads[street].traffic_wear == (old @roads)[street].traffic_wear
+  }
+
+  claim @kiln.laid == old @kiln.laid
+
+  if @is_over() { fail Refusal.year_is_over }
+  driven = @traffic()
+  sky = @forecast[@week()]
+  for street, edit site in @roads {
+    site.pass_week(driven.loads[street].wear(@town.layout.streets[street].kind), sky.wear)
+  }
+
+  proof access.reopening_is_safe(@town, open_streets(old @roads), open_streets(@roads))
+  @weekly_seconds.push(driven.seconds())
+  if @week() % weeks_in_season == 0 and not @is_over() { @kiln.fire() }
+}
+
+pub fn Game.hole_count(self) -> Int { @roads.sum(it => it.holes) }

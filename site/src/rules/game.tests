@@ -1,0 +1,84 @@
+import ./designs { Design }
+import ./samples { car, hamlet, truck }
+
+const checks = Repair.mosaic(Design { pattern: :checks, ground: :teal, accent: :ivory })
+const all_teal = Repair.mosaic(Design { pattern: :checks, ground: :teal, accent: :teal })
+
+test "a dead end can be filled, but not closed while anyone lives there" {
+  var game = Game(hamlet([car], house_corners: [0, 3, 3]), [0, 0, 0, 2000])
+  expect game.order(3, checks) fails Refusal.cuts_off(2)
+  expect game.order(3, :fill(:coral)) == :ada
+  expect game.kiln.stock(:coral) == kiln.firing_size - 8
+  expect Game(hamlet([car], house_corners: [0, 1]), [0; 4]).refusal(3, checks) is none
+}
+
+test "a second closure is refused until the first has set, if together they'd strand a house" {
+  var game = Game(hamlet([car]), [0; 4])
+  game.order(1, checks)
+  for _ in 0..3 {
+    expect game.refusal(2, checks) == :cuts_off(1)
+    expect game.refusal(0, checks) == :cuts_off(3)
+    game.pass_week()
+  }
+
+  expect game.refusal(2, checks) is none
+}
+
+test "there are only two crews, and a street takes one job at a time" {
+  var game = Game(hamlet([]), [1000; 4])
+  expect game.order(0, checks) == :ada
+  expect game.order(0, :fill(:plum)) fails Refusal.already_begun
+  expect game.order(1, :fill(:plum)) == :bo
+  expect game.order(2, :fill(:plum)) fails Refusal.no_crew
+  game.pass_week()
+  expect game.order(1, :fill(:plum)) fails Refusal.nothing_to_mend
+  expect game.order(2, :fill(:plum)) == :bo
+}
+
+test "a repair that the kiln can't pay for waits for the next season's firing" {
+  var game = Game(hamlet([]), [0; 4])
+  game.order(0, all_teal)
+  expect game.kiln.stock(:teal) == 25
+  for _ in 0..12 { game.pass_week() }
+  expect game.order(1, all_teal) fails Refusal.short_of(:teal)
+  game.pass_week()
+  game.order(1, all_teal)
+  expect game.kiln.stock(:teal) == 25 + 70 - 27
+}
+
+test "trucks that are sent down a lane break it, where as many cars wouldn't" {
+  (driver, wear, holes) = each((truck, 2880, 2), (car, 72, 0))
+  var game = Game(hamlet([driver, driver, driver]), [0; 4])
+  game.order(0, checks)
+  for _ in 0..3 { game.pass_week() }
+  expect game.roads.map(it => it.traffic_wear) == [0, wear, wear, 0]
+  expect game.roads[1].holes == holes
+}
+
+test "the year ends after 52 weeks and four firings" {
+  var game = Game(hamlet([car]), [0; 4])
+  for _ in 0..52 { game.pass_week() }
+  expect game.kiln.firings == 4
+  expect game.pass_week() fails Refusal.year_is_over
+  expect game.order(0, checks) fails Refusal.year_is_over
+}
+
+test "whatever is closed in a real town, every driver makes their trip" {
+  var game = start(town.Seed(each(1..=3)))
+  for week in 0..12 {
+    for street in 0..game.roads.size {
+      design = Design {
+        pattern: :checks,
+        ground: Glaze.all[street % 6],
+        accent: Glaze.all[week % 6],
+      }
+
+      _ = game.order(street, :mosaic(design)) catch _ { continue }
+    }
+
+    expect game.traffic().trips.map(trip => trip.driver) == game.town.drivers
+    game.pass_week()
+  }
+
+  expect game.roads.count(it => it.surface() == :mosaic) >= 4
+}
