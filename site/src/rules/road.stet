@@ -9,7 +9,7 @@ pub const tiles_per_hole = 4
 // `strength` is the wear that it takes to open one pothole.
 pub table Surface | label: Str        | strength: Size {
   asphalt         | "Asphalt"         | 1000
-  patched         | "Patched asphalt" | 600
+  patched         | "Patched asphalt" | 400
   mosaic          | "Mosaic"          | 8000
 }
 

@@ -15,8 +15,8 @@ test "a fill takes a week, stays open, and leaves the street weaker" {
   var road = Road { holes: 2, strain: 500 }
   expect road.tiles_for(lane, :fill(:coral)) == List.filled(8, Glaze.coral)
   road.begin(lane, :fill(:coral), :bo)
-  expect road == Road { strain: 300, patches: [:coral, :coral], work: :filling(:bo) }
-  road.pass_week(300, 0)
+  expect road == Road { strain: 200, patches: [:coral, :coral], work: :filling(:bo) }
+  road.pass_week(200, 0)
   expect road.holes == 1 and road.work is none
 }
 

@@ -7,8 +7,8 @@ import ./town { Driver, Vehicle }
 
 // A route's cost is in seconds, and a pothole counts for the time that a driver would give to miss
 // it.
-pub const pothole_seconds = 10
-pub const roadwork_seconds = 20
+pub const pothole_seconds = 20
+pub const roadwork_seconds = 30
 
 // How much one vehicle wears a street by driving down it.
 pub table damage(vehicle: Vehicle, kind: Kind) -> Size {

@@ -6,13 +6,13 @@ fn with_avenue(avenue: Road, drivers: [Driver]) -> Traffic {
 
 fn streets_of(trip: Trip) -> List<Size> { trip.route.steps.map(step => step.street) }
 
-test "a driver puts up with a few potholes, and goes round many" {
-  expect with_avenue(Road { holes: 3 }, [car]).seconds() == 50
-  expect with_avenue(Road { holes: 5 }, [car]).trips.map(streets_of) == [[1, 2]]
+test "a driver puts up with one pothole, and goes round three" {
+  expect with_avenue(Road { holes: 1 }, [car]).seconds() == 40
+  expect with_avenue(Road { holes: 3 }, [car]).trips.map(streets_of) == [[1, 2]]
 }
 
 test "a fill delays drivers, and a mosaic sends them round" {
-  expect with_avenue(Road { work: :filling(:ada) }, [car]).seconds() == 40
+  expect with_avenue(Road { work: :filling(:ada) }, [car]).seconds() == 50
   closed = with_avenue(Road { work: :setting }, [truck, car])
   detour = Load { cars: 1, trucks: 1 }
   expect closed.loads == [Load {}, detour, detour, Load {}]
@@ -22,7 +22,7 @@ test "a fill delays drivers, and a mosaic sends them round" {
 
 test "a driver goes round the queue that earlier drivers have made" {
   // The avenue starts at 50 seconds, and passes the lanes' 60 once 55 cars are on it.
-  trips = with_avenue(Road { holes: 3 }, List.filled(56, car)).trips
+  trips = with_avenue(Road { work: :filling(:ada) }, List.filled(56, car)).trips
   expect trips[..50].all(trip => streets_of(trip) == [0])
   expect trips.any(trip => streets_of(trip) == [1, 2])
 }
