@@ -13,3 +13,15 @@
   --plum: #a23fb5;
   --ivory: #fffaea;
 }
+
+.panel {
+  padding: 0.7rem 0.85rem;
+  border: 1px solid var(--border);
+  border-radius: 14px;
+  background: var(--card);
+  font-size: 0.875rem;
+}
+
+.panel :is(h2, h3, p) { margin: 0 }
+.panel h2 { font-size: 1.3rem }
+.panel h3 { font-size: 1.05rem }

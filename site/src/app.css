@@ -31,8 +31,9 @@ main {
 }
 
 .board { grid-area: board }
+.desk { grid-area: desk; display: grid; gap: 0.6rem }
 
 @media (max-width: 56rem) {
-  .page { padding-inline: 0.6rem }
+  .page { padding: 0 0.6rem 5rem }
   main { grid-template: "board" "desk" "year" / minmax(0, 1fr) }
 }

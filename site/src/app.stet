@@ -1,3 +1,5 @@
+import ./controls { Controls }
+import ./desk/desk { Desk }
 import ./map/map { TownMap }
 import ./play
 
@@ -9,9 +11,11 @@ view Page() {
         <h1>"The Mosaic Road Crew"</h1>
         <p class="town-name">"{play.town.name}, town no. {play.town.seed}"</p>
       </hgroup>
+      <Controls/>
     </header>
     <main>
       <div class="board"><TownMap/></div>
+      <div class="desk"><Desk/></div>
     </main>
   </div>
 }

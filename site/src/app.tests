@@ -1,4 +1,6 @@
 import test_tabs { css, open_tab }
+import ./playing { drawn_on, name_of, text_of }
+import ./rules/game
 import ./rules/town
 
 with test_tabs
@@ -10,4 +12,31 @@ test "the map has every street and house of the first town" {
   expect tab.count(css(".house")) == first.houses.size
   expect tab.count(css(".curb")) == first.street_count()
   expect tab.count(css(".paved-avenue")) == 10 and tab.count(css(".parapet")) == 3
+}
+
+test "each street's potholes are drawn on it as the weeks pass" {
+  tab = open_tab("/")
+  var year = game.start(1)
+  for _ in 0..13 {
+    tab.click("Next week")
+    year.pass_week()
+  }
+
+  expect text_of(tab, ".date, .outlook") == "Week 14 of 52 | Summer · {year.forecast[13].label}"
+  for street, road in year.roads { expect drawn_on(tab, street, ".pothole") == road.holes }
+}
+
+test "the card describes the street that was last chosen" {
+  tab = open_tab("/")
+  expect tab.is_visible("Pick a street to mend")
+
+  // Five cars on a lane wear it by 40, and the rain by 25, where 1000 opens a pothole.
+  tab.click("Otter Lane")
+  expect text_of(tab, ".load, .condition") == "5 cars, 0 trucks | Asphalt, 2 potholes"
+  expect text_of(tab, ".wear") == "35% of the way to a new pothole, +6% this week"
+
+  // On an avenue, 11 cars and 3 trucks wear it by 33 and 54.
+  tab.press_in("Clover Avenue", "enter")
+  expect text_of(tab, ".load, .condition") == "11 cars, 3 trucks | Asphalt, no potholes"
+  expect text_of(tab, ".wear") == "41% of the way to a new pothole, +11% this week"
 }

@@ -3,6 +3,16 @@ import ./rules/game
 import ./rules/weather
 
 pub var year = game.start(1)
+pub var selected: Size? = none
 
 pub live town = @year.town
 pub live season = weather.season_of(@year.week())
+pub live streets = @town.layout.streets
+pub live traffic = @year.traffic()
+
+// The sky clears when the year is over.
+pub live sky = @year.forecast.get(@year.week()) else weather.Weather.fair
+
+pub fn select(street: Size) { @selected = street }
+
+pub fn pass_week() { @year.pass_week() catch _ { return } }

@@ -1,5 +1,5 @@
-.frame { border-radius: 14px; overflow: hidden; box-shadow: 0 1px 0 #0001, 0 6px 22px #4a36182b }
-.map { position: relative; width: 100%; overflow: hidden; user-select: none; --water: #93c5d6 }
+.frame { container-type: inline-size; border-radius: 14px; overflow: hidden; box-shadow: 0 1px 0 #0001, 0 6px 22px #4a36182b }
+.map { position: relative; width: 100cqw; overflow: hidden; user-select: none; --water: #93c5d6 }
 svg { display: block; width: 100% }
 
 .season-spring { --grass: #cfe0ac; --leaves-0: #8dba74; --leaves-1: #a5c77e; --leaves-2: #f0c3cb }
@@ -10,3 +10,5 @@ svg { display: block; width: 100% }
   --grass: #e2eaed; --leaves-0: #b7c9cc; --leaves-1: #93b1a8; --leaves-2: #c5d2dc;
   --water: #b3d7e6; --roof-edge: #fff;
 }
+
+.layer { position: absolute; inset: 0 }

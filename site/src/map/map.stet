@@ -4,7 +4,9 @@ import ../play
 import ../rules/layout { map_height, map_width }
 import ./buildings { Buildings, Driveways }
 import ./paving { Paving }
+import ./picking { Highlight, StreetButtons }
 import ./scenery { Scenery }
+import ./surface { Surface, along }
 
 pub view TownMap() {
   <Zoomable label="Map of {play.town.name}" most={4.0} class="frame">
@@ -12,8 +14,17 @@ pub view TownMap() {
       <svg viewBox="0 0 {map_width} {map_height}" aria-hidden="true">
         <Scenery town={play.town}/>
         <Driveways town={play.town}/>
+        <Highlight/>
         <Paving plan={play.town.layout}/>
+        for index, street in play.streets key index {
+          <g data-street={index} transform={along(play.town.layout, index)}>
+            <Surface street={street} road={play.year.roads[index]}/>
+          </g>
+        }
         <Buildings town={play.town}/>
+      </svg>
+      <svg class="layer" viewBox="0 0 {map_width} {map_height}" role="group" aria-label="Streets">
+        <StreetButtons/>
       </svg>
     </div>
   </Zoomable>

@@ -1,0 +1,29 @@
+// The date, the weather, and the buttons that move the year along.
+import icons { Icon }
+import ./play
+import ./rules/weather { Weather, weeks_in_year }
+
+pub view WeatherIcon(sky: Weather) {
+  match sky {
+    :fair => <Icon name={icons.sun}/>
+    :rain => <Icon name={icons.cloud_drizzle}/>
+    :downpour => <Icon name={icons.cloud_rain_wind}/>
+    :frost => <Icon name={icons.snowflake}/>
+    :thaw => <Icon name={icons.droplets}/>
+  }
+}
+
+pub view Controls() {
+  <div class="controls">
+    if play.year.is_over() {
+      <p class="date">"The year is over"</p>
+    } else {
+      <span class="sky"><WeatherIcon sky={play.sky}/></span>
+      <div class="today" role="status">
+        <p class="date">"Week {play.year.week() + 1} of {weeks_in_year}"</p>
+        <p class="outlook">"{play.season.label} · {play.sky.label}"</p>
+      </div>
+      <button class="primary" on.click={play.pass_week()}>"Next week"<Icon name={icons.arrow_right}/></button>
+    }
+  </div>
+}

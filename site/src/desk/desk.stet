@@ -1,0 +1,21 @@
+// The column beside the map, where the week's decisions are made.
+import ../play
+import ./street_card { StreetCard }
+
+pub view Desk() {
+  <section class="panel" aria-label="Chosen street">
+    if play.selected is some(index) {
+      <StreetCard index={index}/>
+    } else {
+      <Welcome/>
+    }
+  </section>
+}
+
+view Welcome() {
+  <div class="stack">
+    <h2>"Pick a street to mend"</h2>
+    <p>"You have two crews, a kiln of bright tiles and one year. Keep {play.town.name}'s drivers from losing time to potholes and roadwork."</p>
+    <p>"A " <b>"quick fill"</b> " is cheap, but soon breaks. A " <b>"mosaic"</b> " lasts, but closes its street, and a truck that's sent down a sandy lane wears it as much as 40 cars do."</p>
+  </div>
+}
