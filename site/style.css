@@ -25,3 +25,12 @@
 .panel :is(h2, h3, p) { margin: 0 }
 .panel h2 { font-size: 1.3rem }
 .panel h3 { font-size: 1.05rem }
+
+.glaze-cobalt { --glaze: var(--cobalt); --on-glaze: #fff }
+.glaze-teal { --glaze: var(--teal) }
+.glaze-saffron { --glaze: var(--saffron) }
+.glaze-coral { --glaze: var(--coral) }
+.glaze-plum { --glaze: var(--plum); --on-glaze: #fff }
+.glaze-ivory { --glaze: var(--ivory) }
+.tile { fill: var(--glaze) }
+.grout { fill: #d9cfba }

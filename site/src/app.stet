@@ -1,3 +1,5 @@
+import widgets/toasts
+import widgets/tooltips
 import ./controls { Controls }
 import ./desk/desk { Desk }
 import ./map/map { TownMap }
@@ -17,5 +19,7 @@ view Page() {
       <div class="board"><TownMap/></div>
       <div class="desk"><Desk/></div>
     </main>
+    <toasts.ToastList/>
+    <tooltips.Tooltips/>
   </div>
 }

@@ -1,15 +1,21 @@
 // The column beside the map, where the week's decisions are made.
 import ../play
+import ./crews { Crews }
+import ./kiln_panel { KilnPanel }
+import ./repairs { Repairs }
 import ./street_card { StreetCard }
 
 pub view Desk() {
-  <section class="panel" aria-label="Chosen street">
+  <Crews/>
+  <section class="panel chosen" aria-label="Chosen street" tabindex="-1">
     if play.selected is some(index) {
       <StreetCard index={index}/>
+      if play.year.roads[index].work is none { <Repairs street={index}/> }
     } else {
       <Welcome/>
     }
   </section>
+  <KilnPanel/>
 }
 
 view Welcome() {

@@ -3,7 +3,9 @@
 import ../rules/designs { corner_margin }
 import ../rules/geometry { Point }
 import ../rules/layout { Layout, Street, tile_size }
-import ../rules/road { Road, most_holes }
+import ../rules/road { Road, Work, most_holes, tiles_per_hole }
+import ./paving { paved_width }
+import ./tiles { Tiles }
 
 // The transform that puts such a drawing on the map.
 pub fn along(plan: Layout, street: Int) -> Text {
@@ -29,11 +31,23 @@ fn spot(street: Street, nth: Int) -> Point {
 }
 
 pub view Surface(street: Street, road: Road) {
+  if not road.mosaic.is_empty() {
+    <g class="mosaic" class.is-half-laid={road.work is some(:bedding(_))}>
+      <Tiles glazes={road.mosaic} width={street.kind.width}/>
+    </g>
+  }
+
   if road.strain * 10 >= road.surface().strength * 7 {
     <path
       class="cracks"
       d="M -30 -3 l 7 4 l 5 -3 l 8 5 m -8 -5 l 1 -5 M 8 4 l 6 -5 l 6 3 l 9 -5 m -9 5 l 2 5"
     />
+  }
+
+  for nth, glaze in road.patches key nth {
+    <g transform="translate({spot(street, nth).svg()}) rotate({nth * 37 % 50 - 25})">
+      <g class="patch"><Tiles glazes={List.filled(tiles_per_hole, glaze)} width={2}/></g>
+    </g>
   }
 
   for nth in road.patches.size..road.patches.size + road.holes {
@@ -43,5 +57,33 @@ pub view Surface(street: Street, road: Road) {
         d="M -7 -1 l 3 -4.5 l 4 1 l 4 -1.5 l 3 5 l -1.5 4.5 l -5 2.5 l -5.5 -2 z"
       />
     </g>
+  }
+
+  if road.work is some(work) { <Roadwork street={street} work={work}/> }
+}
+
+view Roadwork(street: Street, work: Work) {
+  live edge = paved_width(street.kind) / 2
+
+  for end in [-1, 1] {
+    <g transform="translate({F64(end) * worked_length(street) / 2.0} 0)">
+      if work is :filling(_) {
+        <circle class="cone" cy={-@edge} r="3.2"/>
+        <circle class="cone" cy={@edge} r="3.2"/>
+      } else {
+        <rect class="barrier" x="-3.5" y={-@edge - 5} width="7" height={2 * @edge + 10} rx="1.5"/>
+        <path class="stripes" d="M 0 {-@edge - 4} V {@edge + 4}"/>
+      }
+    </g>
+  }
+
+  // Two workers in hard hats stand at the curbs, seen from above.
+  if work != :setting {
+    for side in [-1, 1] {
+      <g transform="translate({side * 10} {side * (@edge + 5)})">
+        <ellipse class="vest" rx="8" ry="4.5"/>
+        <circle class="hat" r="4"/>
+      </g>
+    }
   }
 }

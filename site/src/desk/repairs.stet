@@ -1,0 +1,39 @@
+// The two ways to mend the chosen street, with the price of each or the reason that it's refused.
+import ../play
+import ../rules/kiln { Glaze, count_of }
+import ../rules/road { Repair }
+import ../wording
+import ./brush
+
+pub view Repairs(street: Size) {
+  <Offer street={street} repair={brush.fill} label="Quick fill" class="fill">
+    <p class="terms">
+      "Takes a crew 1 week. The street stays open, but patched asphalt breaks sooner."
+    </p>
+  </Offer>
+  <Offer street={street} repair={brush.mosaic} label="Lay a mosaic" class="mosaic">
+    <p class="terms">
+      "Takes a crew 2 weeks and closes the street for 3. It's 8 times as strong as asphalt."
+    </p>
+  </Offer>
+}
+
+view Offer(street: Size, repair: Repair, label: Str, children: view(), ...div) {
+  live refusal = play.year.refusal(street, repair)
+  live tiles = play.year.tiles_for(street, repair)
+
+  <div class="offer" ...>
+    <div class="heading">
+      <button disabled={@refusal is not none} on.click={play.order(street, repair)}>{label}</button>
+      for glaze in Glaze.all.filter(it => @tiles.has(it)) {
+        <span class="price glaze-{glaze.name}">"{count_of(@tiles, glaze)} {glaze.name}"</span>
+      }
+    </div>
+    children()
+    if @refusal is some(reason) {
+      <p class="refusal" class.danger={reason is :cuts_off(_) | :short_of(_)}>
+        {wording.refusal(reason)}
+      </p>
+    }
+  </div>
+}

@@ -1,0 +1,56 @@
+import test_tabs { open_tab }
+import ../playing { drawn_on, text_of }
+
+with test_tabs
+
+// These are positions among the first town's streets.
+const otter_lane = 0
+const clover_avenue = 4
+
+test "a fill turns each pothole into four tiles from the kiln" {
+  tab = open_tab("/")
+  tab.click("Otter Lane")
+  tab.click("Coral, 70 left")
+  expect text_of(tab, ".fill .price") == "8 coral"
+  tab.click("Quick fill")
+  expect drawn_on(tab, otter_lane, ".pothole") == 0
+    and drawn_on(tab, otter_lane, ".glaze-coral") == 8
+  expect text_of(tab, ".stock") == "70 | 70 | 70 | 62 | 70 | 70"
+  expect text_of(tab, ".job") == "On Otter Lane | Ready for a job"
+  expect not tab.is_visible("Quick fill")
+  tab.click("Next week")
+  expect text_of(tab, ".condition") == "Patched asphalt, no potholes"
+  expect tab.is_disabled("Quick fill")
+}
+
+test "a mosaic lays the tiles that it charged for, and closes its street for three weeks" {
+  tab = open_tab("/")
+  for label in ["Clover Avenue", "Checks", "Plum accent"] { tab.click(label) }
+
+  // The avenue is 139 long, which leaves room for 15 columns of 5.
+  expect text_of(tab, ".mosaic .price") == "38 cobalt | 37 plum"
+  tab.click("Lay a mosaic")
+  expect text_of(tab, ".stock") == "32 | 70 | 70 | 70 | 33 | 70"
+  expect drawn_on(tab, clover_avenue, ".glaze-cobalt") == 38
+  expect drawn_on(tab, clover_avenue, ".glaze-plum") == 37
+  for job in ["On Clover Avenue", "On Clover Avenue", "Ready for a job"] {
+    expect text_of(tab, ".job") == "{job} | Ready for a job"
+    expect drawn_on(tab, clover_avenue, ".barrier") == 2
+      and text_of(tab, ".load") == "0 cars, 0 trucks"
+    tab.click("Next week")
+  }
+
+  expect drawn_on(tab, clover_avenue, ".barrier") == 0
+  expect text_of(tab, ".condition") == "Mosaic, no potholes"
+}
+
+test "each refusal says why" {
+  tab = open_tab("/")
+  tab.click("Otter Lane")
+  expect text_of(tab, ".refusal") == "Refused: closing it would cut off 2 houses."
+  expect tab.is_disabled("Lay a mosaic")
+  for label in ["Quick fill", "Clover Avenue", "Cobalt accent"] { tab.click(label) }
+  expect text_of(tab, ".mosaic .refusal") == "Not enough cobalt tiles. Try another glaze."
+  for label in ["Rook Street", "Quick fill", "Reed Lane"] { tab.click(label) }
+  expect text_of(tab, ".fill .refusal") == "Both crews are busy this week."
+}

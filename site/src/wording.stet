@@ -1,0 +1,13 @@
+// Sentences that more than one part of the page uses.
+import ./rules/game { Refusal }
+
+pub fn refusal(reason: Refusal) -> Text {
+  match reason {
+    :year_is_over => "The year is over."
+    :already_begun => "There's already work on this street."
+    :nothing_to_mend => "There are no potholes here to mend."
+    :cuts_off(houses) => "Refused: closing it would cut off {houses.with_noun("house", "houses")}."
+    :no_crew => "Both crews are busy this week."
+    :short_of(glaze) => "Not enough {glaze.name} tiles. Try another glaze."
+  }
+}
