@@ -23,7 +23,9 @@ pub view Controls() {
         <p class="date">"Week {play.year.week() + 1} of {weeks_in_year}"</p>
         <p class="outlook">"{play.season.label} · {play.sky.label}"</p>
       </div>
-      <button class="primary" on.click={play.pass_week()}>"Next week"<Icon name={icons.arrow_right}/></button>
+      <button class="primary" on.click={play.pass_week()}>
+        "Next week"<Icon name={icons.arrow_right}/>
+      </button>
     }
   </div>
 }

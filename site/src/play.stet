@@ -18,8 +18,12 @@ pub live sky = @year.forecast.get(@year.week()) else weather.Weather.fair
 
 pub fn select(street: Size) { @selected = street }
 
-pub fn pass_week() { @year.pass_week() catch _ { return } }
+pub fn pass_week() {
+  @year.pass_week() catch _ { return }
+}
 
 pub fn order(street: Size, repair: Repair) {
-  _ = @year.order(street, repair) catch reason { toasts.show(wording.refusal(reason), kind: :warning) }
+  _ = @year.order(street, repair) catch reason {
+    toasts.show(wording.refusal(reason), kind: :warning)
+  }
 }

@@ -11,7 +11,9 @@ pub view Crews() {
         <Icon name={icons.hard_hat}/>
         <div>
           <b>{crew.label}</b>
-          <p class="job">if job is some(street) { "On {play.streets[street].name}" } else { "Ready for a job" }</p>
+          <p class="job">
+            if job is some(street) { "On {play.streets[street].name}" } else { "Ready for a job" }
+          </p>
         </div>
       </div>
     }

@@ -21,7 +21,15 @@ pub view Desk() {
 view Welcome() {
   <div class="stack">
     <h2>"Pick a street to mend"</h2>
-    <p>"You have two crews, a kiln of bright tiles and one year. Keep {play.town.name}'s drivers from losing time to potholes and roadwork."</p>
-    <p>"A " <b>"quick fill"</b> " is cheap, but soon breaks. A " <b>"mosaic"</b> " lasts, but closes its street, and a truck that's sent down a sandy lane wears it as much as 40 cars do."</p>
+    <p>
+      "You have two crews, a kiln of bright tiles and one year. Keep {play.town.name}'s drivers from losing time to potholes and roadwork."
+    </p>
+    <p>
+      "A "
+      <b>"quick fill"</b>
+      " is cheap, but soon breaks. A "
+      <b>"mosaic"</b>
+      " lasts, but closes its street, and a truck that's sent down a sandy lane wears it as much as 40 cars do."
+    </p>
   </div>
 }

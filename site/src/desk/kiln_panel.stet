@@ -12,7 +12,7 @@ fn next_firing(week: Int) -> Text {
   "{firing_size} more of each in {wait.with_noun("week", "weeks")}"
 }
 
-expect next_firing(38) == "70 more of each in 1 week"
+expect next_firing(38) == "90 more of each in 1 week"
 expect next_firing(39) == "No more firings this year"
 
 pub view KilnPanel() {
@@ -31,7 +31,9 @@ pub view KilnPanel() {
           aria-pressed={brush.design.ground == glaze}
           data-tip={glaze.label}
           on.click={brush.set_ground(glaze)}
-        >"{stock}"</button>
+        >
+          "{stock}"
+        </button>
       }
     </div>
     <div class="choices" role="group" aria-label="Accent glaze">
@@ -48,7 +50,13 @@ pub view KilnPanel() {
     <div class="choices" role="group" aria-label="Pattern">
       <span>"Pattern"</span>
       for pattern in Pattern.all {
-        <button class="plain" aria-label={pattern.label} aria-pressed={brush.design.pattern == pattern} data-tip={pattern.label} on.click={brush.set_pattern(pattern)}>
+        <button
+          class="plain"
+          aria-label={pattern.label}
+          aria-pressed={brush.design.pattern == pattern}
+          data-tip={pattern.label}
+          on.click={brush.set_pattern(pattern)}
+        >
           <svg viewBox="-24.7 -15.7 49.4 31.4" aria-hidden="true">
             <Tiles glazes={Design { ..brush.design, pattern }.tiles(8, 5)} width={5}/>
           </svg>

@@ -1,5 +1,7 @@
 // The two ways to mend the chosen street, with the price of each or the reason that it's refused.
 import ../play
+import ../preview
+import ../rules/detour { Surge }
 import ../rules/kiln { Glaze, count_of }
 import ../rules/road { Repair }
 import ../wording
@@ -15,7 +17,24 @@ pub view Repairs(street: Size) {
     <p class="terms">
       "Takes a crew 2 weeks and closes the street for 3. It's 8 times as strong as asphalt."
     </p>
+    if preview.surges is some(surges) { <Detour surges={surges}/> }
   </Offer>
+}
+
+view Detour(surges: [Surge]) {
+  if surges.first() is some(worst) {
+    street = play.streets[worst.street]
+    extra = if worst.trucks > 0 {
+      worst.trucks.with_noun("more truck", "more trucks")
+    } else {
+      worst.cars.with_noun("more car", "more cars")
+    }
+    <p class="detour" class.danger={worst.trucks > 0 and street.kind == :lane}>
+      "The dotted detour is hardest on {street.name}, with {extra}."
+    </p>
+  } else {
+    <p class="detour">"Closing it would add no wear to other streets this week."</p>
+  }
 }
 
 view Offer(street: Size, repair: Repair, label: Str, children: view(), ...div) {

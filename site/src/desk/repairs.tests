@@ -1,4 +1,4 @@
-import test_tabs { open_tab }
+import test_tabs { css, open_tab }
 import ../playing { drawn_on, text_of }
 
 with test_tabs
@@ -10,12 +10,12 @@ const clover_avenue = 4
 test "a fill turns each pothole into four tiles from the kiln" {
   tab = open_tab("/")
   tab.click("Otter Lane")
-  tab.click("Coral, 70 left")
+  tab.click("Coral, 90 left")
   expect text_of(tab, ".fill .price") == "8 coral"
   tab.click("Quick fill")
   expect drawn_on(tab, otter_lane, ".pothole") == 0
     and drawn_on(tab, otter_lane, ".glaze-coral") == 8
-  expect text_of(tab, ".stock") == "70 | 70 | 70 | 62 | 70 | 70"
+  expect text_of(tab, ".stock") == "90 | 90 | 90 | 82 | 90 | 90"
   expect text_of(tab, ".job") == "On Otter Lane | Ready for a job"
   expect not tab.is_visible("Quick fill")
   tab.click("Next week")
@@ -30,7 +30,7 @@ test "a mosaic lays the tiles that it charged for, and closes its street for thr
   // The avenue is 139 long, which leaves room for 15 columns of 5.
   expect text_of(tab, ".mosaic .price") == "38 cobalt | 37 plum"
   tab.click("Lay a mosaic")
-  expect text_of(tab, ".stock") == "32 | 70 | 70 | 70 | 33 | 70"
+  expect text_of(tab, ".stock") == "52 | 90 | 90 | 90 | 53 | 90"
   expect drawn_on(tab, clover_avenue, ".glaze-cobalt") == 38
   expect drawn_on(tab, clover_avenue, ".glaze-plum") == 37
   for job in ["On Clover Avenue", "On Clover Avenue", "Ready for a job"] {
@@ -48,9 +48,25 @@ test "each refusal says why" {
   tab = open_tab("/")
   tab.click("Otter Lane")
   expect text_of(tab, ".refusal") == "Refused: closing it would cut off 2 houses."
-  expect tab.is_disabled("Lay a mosaic")
-  for label in ["Quick fill", "Clover Avenue", "Cobalt accent"] { tab.click(label) }
+  expect tab.is_disabled("Lay a mosaic") and tab.count(css(".stranded")) == 2
+  for label in ["Quick fill", "Goose Avenue", "Cobalt accent"] { tab.click(label) }
   expect text_of(tab, ".mosaic .refusal") == "Not enough cobalt tiles. Try another glaze."
   for label in ["Rook Street", "Quick fill", "Reed Lane"] { tab.click(label) }
   expect text_of(tab, ".fill .refusal") == "Both crews are busy this week."
+}
+
+test "the detour that's previewed is the one that drivers then take" {
+  tab = open_tab("/")
+  tab.click("Goose Avenue")
+
+  // The quarry's four trucks would have to share the two lanes that leave its corner.
+  expect text_of(tab, ".detour")
+    == "The dotted detour is hardest on Ember Lane, with 3 more trucks."
+  expect tab.texts(css(".trucks.is-lane")).first() == "+3 trucks" and tab.count(css(".surge")) > 0
+  tab.click("Lay a mosaic")
+  expect tab.count(css(".surge")) == 0
+  tab.click("Ember Lane")
+  expect text_of(tab, ".load").ends_with(", 3 trucks")
+  tab.click("Tansy Lane")
+  expect text_of(tab, ".load").ends_with(", 1 truck")
 }

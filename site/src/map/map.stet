@@ -7,6 +7,7 @@ import ./paving { Paving }
 import ./picking { Highlight, StreetButtons }
 import ./scenery { Scenery }
 import ./surface { Surface, along }
+import ./warnings { Warnings }
 
 pub view TownMap() {
   <Zoomable label="Map of {play.town.name}" most={4.0} class="frame">
@@ -22,6 +23,7 @@ pub view TownMap() {
           </g>
         }
         <Buildings town={play.town}/>
+        <Warnings/>
       </svg>
       <svg class="layer" viewBox="0 0 {map_width} {map_height}" role="group" aria-label="Streets">
         <StreetButtons/>

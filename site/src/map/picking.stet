@@ -5,7 +5,12 @@ import ./paving { center_line, paved_width }
 // This goes beneath the paving, so that it shows as an outline.
 pub view Highlight() {
   index = play.selected else return
-  <path class="highlight" d={center_line(play.town.layout, index)} stroke-width={paved_width(play.streets[index].kind) + 17}/>
+
+  <path
+    class="highlight"
+    d={center_line(play.town.layout, index, trim: 16.0)}
+    stroke-width={paved_width(play.streets[index].kind) + 17}
+  />
 }
 
 pub view StreetButtons() {

@@ -7,7 +7,14 @@ pub view Tiles(glazes: [Glaze], width: Size) {
   live length = glazes.size / width * tile_size
 
   <g transform="translate({-@length / 2} {-width * tile_size / 2})">
-    <rect class="grout" x="-0.7" y="-0.7" width={F64(@length) + 1.4} height={F64(width * tile_size) + 1.4} rx="1.5"/>
+    <rect
+      class="grout"
+      x="-0.7"
+      y="-0.7"
+      width={F64(@length) + 1.4}
+      height={F64(width * tile_size) + 1.4}
+      rx="1.5"
+    />
     for index, glaze in glazes key index {
       // No two tiles leave a kiln in quite the same shade.
       <rect

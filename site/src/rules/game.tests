@@ -36,14 +36,15 @@ test "there are only two crews, and a street takes one job at a time" {
 }
 
 test "a repair that the kiln can't pay for waits for the next season's firing" {
-  var game = Game(hamlet([]), [0; 4])
+  var game = Game(hamlet([], house_corners: [0, 1]), [0; 4])
   game.order(0, all_teal)
-  expect game.kiln.stock(:teal) == 25
+  game.order(3, all_teal)
+  expect game.kiln.stock(:teal) == 90 - 45 - 36
   for _ in 0..12 { game.pass_week() }
   expect game.order(1, all_teal) fails Refusal.short_of(:teal)
   game.pass_week()
   game.order(1, all_teal)
-  expect game.kiln.stock(:teal) == 25 + 70 - 27
+  expect game.kiln.stock(:teal) == 9 + 90 - 27
 }
 
 test "trucks that are sent down a lane break it, where as many cars wouldn't" {

@@ -11,7 +11,7 @@ pub table Glaze | label: Str {
 }
 
 // How many tiles of each glaze one firing makes.
-pub const firing_size = 70
+pub const firing_size = 90
 
 pub type Kiln { pub readonly firings: Int, pub readonly laid: List<Glaze> }
   // No tile is laid that wasn't fired.

@@ -55,8 +55,8 @@ pub table Rank | label: Str           | least_percent: Int {
   spectator    | "Pothole Spectator"  | 0
   apprentice   | "Apprentice Patcher" | 20
   setter       | "Tile Setter"        | 45
-  artisan      | "Street Artisan"     | 60
-  master       | "Master Mosaicist"   | 68
+  artisan      | "Street Artisan"     | 62
+  master       | "Master Mosaicist"   | 70
 }
 
 pub fn Score.rank(self) -> Rank {

@@ -1,0 +1,22 @@
+// What closing one more street would do to this week's traffic.
+import ./game { Game }
+import ./traffic
+
+// The net change in a street's traffic, where that means more wear.
+pub data Surge { key street: Size, cars: Int, trucks: Int, wear: Int }
+
+// The surge that does the most wear comes first.
+pub fn surges(year: Game, closed: Size) -> List<Surge> {
+  var roads = copy year.roads, found = List<Surge>()
+  roads[closed].work = :setting
+  before = year.traffic().loads
+  after = traffic.plan(year.town.layout, roads, year.town.drivers).loads
+  for index, street in year.town.layout.streets {
+    wear = Int(after[index].wear(street.kind)) - before[index].wear(street.kind)
+    cars = Int(after[index].cars) - before[index].cars
+    trucks = Int(after[index].trucks) - before[index].trucks
+    if wear > 0 { found.push(Surge { street: index, cars, trucks, wear }) }
+  }
+
+  found.sorted_by(surge => -surge.wear)
+}
