@@ -1,5 +1,5 @@
-import test_tabs { css, open_tab }
-import ./playing { drawn_on, name_of, text_of }
+import test_tabs { css, open_tab, wait }
+import ./playing { drawn_on, open_still, text_of }
 import ./rules/game
 import ./rules/town
 
@@ -39,4 +39,13 @@ test "the card describes the street that was last chosen" {
   tab.press_in("Clover Avenue", "enter")
   expect text_of(tab, ".load, .condition") == "11 cars, 3 trucks | Asphalt, no potholes"
   expect text_of(tab, ".wear") == "41% of the way to a new pothole, +11% this week"
+}
+
+test "the traffic moves, unless less motion is asked for" {
+  is_still = each(false, true)
+  tab = if is_still { open_still() } else { open_tab("/") }
+  first_vehicle = css(".moving > g:first-of-type")
+  before = tab.attribute(first_vehicle, "transform")
+  wait(200ms)
+  expect (tab.attribute(first_vehicle, "transform") == before) == is_still
 }

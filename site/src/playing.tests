@@ -1,8 +1,13 @@
 // What the page tests share.
-import test_tabs { BrowserTab, css }
-import ./rules/game { Game }
+import test_tabs { BrowserTab, css, open_blank_tab }
 
-pub fn name_of(year: Game, street: Int) -> Text { year.town.layout.streets[street].name }
+// Opens the page with its traffic standing still, so that a long test doesn't draw every frame.
+pub fn open_still() -> BrowserTab {
+  tab = open_blank_tab()
+  tab.set_reduced_motion(true)
+  tab.visit("/")
+  tab
+}
 
 pub fn text_of(tab: BrowserTab, selector: Str) -> Text { tab.texts(css(selector)).join(" | ") }
 

@@ -12,3 +12,19 @@ svg { display: block; width: 100% }
 }
 
 .layer { position: absolute; inset: 0 }
+.moving { will-change: transform }
+
+/* Rain and snow are a repeating picture that slides down by its own height. */
+.falling { top: -240px; pointer-events: none }
+.sky-rain, .sky-downpour, .sky-thaw { --puddle: #22394d }
+.sky-rain .falling { background: url(/rain.svg); opacity: 0.6; animation: fall 0.9s linear infinite }
+
+.sky-downpour .falling {
+  background: url(/rain.svg), url(/rain.svg) 110px 70px #2c405a1f;
+  animation: fall 0.55s linear infinite;
+}
+
+.sky-frost .falling { background: url(/snow.svg) #dcecff24; animation: fall 7s linear infinite }
+
+@keyframes fall { to { translate: 0 240px } }
+@media (prefers-reduced-motion: reduce) { .map .falling { animation: none } }

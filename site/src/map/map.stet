@@ -7,11 +7,12 @@ import ./paving { Paving }
 import ./picking { Highlight, StreetButtons }
 import ./scenery { Scenery }
 import ./surface { Surface, along }
+import ./vehicles { Vehicles }
 import ./warnings { Warnings }
 
 pub view TownMap() {
   <Zoomable label="Map of {play.town.name}" most={4.0} class="frame">
-    <div class="map season-{play.season.name}">
+    <div class="map season-{play.season.name} sky-{play.sky.name}">
       <svg viewBox="0 0 {map_width} {map_height}" aria-hidden="true">
         <Scenery town={play.town}/>
         <Driveways town={play.town}/>
@@ -25,6 +26,11 @@ pub view TownMap() {
         <Buildings town={play.town}/>
         <Warnings/>
       </svg>
+      // What moves has its own layer, so that the town isn't repainted on every frame.
+      <svg class="layer moving" viewBox="0 0 {map_width} {map_height}" aria-hidden="true">
+        if not play.year.is_over() { <Vehicles/> }
+      </svg>
+      <div class="layer falling"></div>
       <svg class="layer" viewBox="0 0 {map_width} {map_height}" role="group" aria-label="Streets">
         <StreetButtons/>
       </svg>
