@@ -31,6 +31,7 @@ main {
 }
 
 .board { grid-area: board }
+.year { grid-area: year }
 .desk { grid-area: desk; display: grid; gap: 0.6rem }
 
 @media (max-width: 56rem) {

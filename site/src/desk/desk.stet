@@ -3,9 +3,14 @@ import ../play
 import ./crews { Crews }
 import ./kiln_panel { KilnPanel }
 import ./repairs { Repairs }
+import ./report { Report }
 import ./street_card { StreetCard }
 
 pub view Desk() {
+  if play.year.is_over() { <Report/> } else { <Workbench/> }
+}
+
+view Workbench() {
   <Crews/>
   <section class="panel chosen" aria-label="Chosen street" tabindex="-1">
     if play.selected is some(index) {

@@ -32,7 +32,7 @@ pub view TownMap() {
       </svg>
       <div class="layer falling"></div>
       <svg class="layer" viewBox="0 0 {map_width} {map_height}" role="group" aria-label="Streets">
-        <StreetButtons/>
+        if not play.year.is_over() { <StreetButtons/> }
       </svg>
     </div>
   </Zoomable>

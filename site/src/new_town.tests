@@ -1,0 +1,28 @@
+import test_tabs
+import ./playing { open_still, text_of }
+
+with test_tabs
+
+test "a new town needs a real number, and starts from nothing" {
+  tab = open_still()
+  for label in ["Otter Lane", "Quick fill", "Next week", "New town"] { tab.click(label) }
+  for mistake in ["", "0", "10000", "seven"] {
+    tab.type("Town number", mistake)
+    tab.press("enter")
+    expect text_of(tab, ".town-name") == "Cinderham, town no. 1"
+  }
+
+  tab.type("Town number", "7")
+  tab.click("Start")
+  expect text_of(tab, ".town-name, .date") == "{town.generate(7).name}, town no. 7 | Week 1 of 52"
+  expect text_of(tab, ".stock") == "90 | 90 | 90 | 90 | 90 | 90"
+  expect tab.is_visible("Pick a street to mend")
+}
+
+test "canceling keeps the year, and replaying keeps only the town" {
+  tab = open_still()
+  for label in ["Next week", "New town", "Cancel"] { tab.click(label) }
+  expect text_of(tab, ".date") == "Week 2 of 52"
+  for label in ["New town", "Replay this town"] { tab.click(label) }
+  expect text_of(tab, ".town-name, .date") == "Cinderham, town no. 1 | Week 1 of 52"
+}
