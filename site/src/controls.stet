@@ -16,16 +16,30 @@ pub view WeatherIcon(sky: Weather) {
 pub view Controls() {
   <div class="controls">
     if play.year.is_over() {
-      <p class="date">"The year is over"</p>
+      <p class="today date">"The year is over"</p>
+      <UndoButton/>
     } else {
       <span class="sky"><WeatherIcon sky={play.sky}/></span>
       <div class="today" role="status">
         <p class="date">"Week {play.year.week() + 1} of {weeks_in_year}"</p>
         <p class="outlook">"{play.season.label} · {play.sky.label}"</p>
       </div>
+      <UndoButton/>
       <button class="primary" on.click={play.pass_week()}>
         "Next week"<Icon name={icons.arrow_right}/>
       </button>
     }
   </div>
+}
+
+view UndoButton() {
+  <button
+    class="icon"
+    aria-label="Undo"
+    data-tip="Take back the last order or week"
+    disabled={not play.can_undo}
+    on.click={play.undo()}
+  >
+    <Icon name={icons.undo_2}/>
+  </button>
 }

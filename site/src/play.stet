@@ -1,40 +1,77 @@
 // The year that's being played, and the ways in which the page can change it.
+import storage
 import widgets/toasts
-import ./rules/game
+import ./rules/game { Game }
+import ./rules/journal { Journal, Move }
 import ./rules/road { Repair }
 import ./rules/score
 import ./rules/town { Seed }
-import ./rules/weather
+import ./rules/weather { Weather }
 import ./wording
 
-pub var year = game.start(1)
-pub var benchmark = score.benchmark(game.start(1))
+// The journal is kept with the year that it leads to.
+data Session { record: Journal, year: Game }
+
+fn resume(take record: Journal) -> Session {
+  reached = record.replay()
+  Session { record, year: reached }
+}
+
+live saved = storage.slot("mosaic-road-crew", Journal {}, on.outside_change: follow_other_tab())
+
+var session = resume(@saved.value)
 pub var selected: Size? = none
 
+pub live year = @session.year
 pub live town = @year.town
-pub live season = weather.season_of(@year.week())
 pub live streets = @town.layout.streets
 pub live traffic = @year.traffic()
-pub live tally = @benchmark.score(@year.weekly_seconds)
+pub live season = weather.season_of(@year.week())
+pub live can_undo = not @session.record.moves.is_empty()
 
 // The sky clears when the year is over.
-pub live sky = @year.forecast.get(@year.week()) else weather.Weather.fair
+pub live sky = @year.forecast.get(@year.week()) else Weather.fair
+
+// The benchmark plays a whole year, so it follows only the seed.
+live seed = @town.seed
+pub live benchmark = score.benchmark(game.start(@seed))
+pub live tally = @benchmark.score(@year.weekly_seconds)
 
 pub fn select(street: Size) { @selected = street }
 
+pub fn order(street: Size, repair: Repair) { make(:order(street, repair)) }
+
 pub fn pass_week() {
-  @year.pass_week() catch _ { return }
+  make(:pass_week)
   if @year.is_over() { @selected = none }
 }
 
-pub fn order(street: Size, repair: Repair) {
-  _ = @year.order(street, repair) catch reason {
+fn make(move: Move) {
+  journal.apply(edit @session.year, move) catch reason {
     toasts.show(wording.refusal(reason), kind: :warning)
+    return
   }
+
+  @session.record.moves.push(move)
+  @saved.set(@session.record)
 }
 
-pub fn start(seed: Seed) {
-  @year = game.start(seed)
-  @benchmark = score.benchmark(@year)
+// Takes back the last order or week.
+pub fn undo() {
+  var record = copy @session.record
+  move = record.moves.pop() else return
+  if move is :order(street, _) { @selected = street }
+  @session = resume(record)
+  @saved.set(@session.record)
+}
+
+pub fn start(chosen: Seed) {
   @selected = none
+  @session = resume(Journal { seed: chosen })
+  @saved.set(@session.record)
+}
+
+fn follow_other_tab() {
+  @selected = none
+  @session = resume(@saved.value)
 }

@@ -1,4 +1,5 @@
 // The patterns that a mosaic can have.
+import json { Json }
 import ./kiln { Glaze }
 import ./layout { Street }
 
@@ -13,7 +14,10 @@ pub table Pattern | label: Str {
   ribbon          | "Ribbon"
 }
 
+pub Pattern is Json
+
 pub data Design { pattern: Pattern, ground: Glaze, accent: Glaze }
+pub Design is Json
 
 fn Pattern.has_accent(self, column: Int, row: Int, width: Int) -> Bool {
   from_middle = (2 * row - (width - 1)).abs() / 2

@@ -1,5 +1,6 @@
 // The crews' stock of tiles. A repair is paid for with the very list of tiles that it lays, so
 // there's no way to spend part of one.
+import json { Json }
 
 pub table Glaze | label: Str {
   cobalt        | "Cobalt"
@@ -9,6 +10,8 @@ pub table Glaze | label: Str {
   plum          | "Plum"
   ivory         | "Ivory"
 }
+
+pub Glaze is Json
 
 // How many tiles of each glaze one firing makes.
 pub const firing_size = 90

@@ -1,4 +1,5 @@
 // The state of one street's surface, and of any work on it.
+import json { Json }
 import ./designs { Design }
 import ./kiln { Glaze }
 import ./layout { Street }
@@ -14,6 +15,7 @@ pub table Surface | label: Str        | strength: Size {
 }
 
 pub type Repair = fill(Glaze) | mosaic(Design)
+pub Repair is Json
 
 pub table Crew | label: Str {
   ada          | "Ada's crew"
