@@ -3,10 +3,13 @@ import widgets/toasts
 import widgets/tooltips
 import ./controls { Controls }
 import ./desk/desk { Desk }
+import ./ledger { Ledger }
 import ./map/map { TownMap }
 import ./new_town { NewTownDialog }
 import ./play
 import ./timeline { Timeline }
+
+var shows_ledger = false
 
 view Page() {
   <div class="page">
@@ -16,6 +19,8 @@ view Page() {
         <h1>"The Mosaic Road Crew"</h1>
         <p class="town-name">"{play.town.name}, town no. {play.town.seed}"</p>
       </hgroup>
+      <button class="ghost" disabled={play.year.is_over()} on.click={play.select_worst()}><Icon name={icons.crosshair}/>"Worst street"</button>
+      <button class="ghost" on.click={@shows_ledger = true}><Icon name={icons.list}/>"Ledger"</button>
       <button class="ghost" on.click={new_town.ask()}><Icon name={icons.map}/>"New town"</button>
       <Controls/>
     </header>
@@ -24,6 +29,7 @@ view Page() {
       <div class="desk"><Desk/></div>
       <div class="year"><Timeline/></div>
     </main>
+    if @shows_ledger { <Ledger on.close={@shows_ledger = false}/> }
     <NewTownDialog/>
     <toasts.ToastList/>
     <tooltips.Tooltips/>

@@ -5,6 +5,7 @@ import ./rules/game { Game }
 import ./rules/journal { Journal, Move }
 import ./rules/road { Repair }
 import ./rules/score
+import ./rules/survey
 import ./rules/town { Seed }
 import ./rules/weather { Weather }
 import ./wording
@@ -26,6 +27,7 @@ pub live year = @session.year
 pub live town = @year.town
 pub live streets = @town.layout.streets
 pub live traffic = @year.traffic()
+pub live ranking = survey.worst_first(@year)
 pub live season = weather.season_of(@year.week())
 pub live can_undo = not @session.record.moves.is_empty()
 
@@ -38,6 +40,14 @@ pub live benchmark = score.benchmark(game.start(@seed))
 pub live tally = @benchmark.score(@year.weekly_seconds)
 
 pub fn select(street: Size) { @selected = street }
+
+pub fn select_worst() {
+  if @ranking.first_where(entry => entry.potholes > 0) is some(worst) {
+    @selected = worst.street
+  } else {
+    toasts.show("There isn't a pothole in town.", kind: :success)
+  }
+}
 
 pub fn order(street: Size, repair: Repair) { make(:order(street, repair)) }
 

@@ -1,0 +1,40 @@
+// A table of every street, which is also a way to choose one without the map.
+import extra/data_table
+import widgets/dialog { Dialog }
+import ./play
+
+pub view Ledger(on.close) {
+  live columns = [
+    data_table.column("name", "Street"),
+    data_table.column("surface", "Surface"),
+    data_table.column("potholes", "Potholes", numeric: true),
+    data_table.column("cars", "Cars", numeric: true),
+    data_table.column("trucks", "Trucks", numeric: true),
+    data_table.column("jolts", "Jolts", numeric: true),
+  ]
+  live table = data_table.table(play.ranking, entry => entry.name, @columns, is_paged: false)
+
+  fn choose(street: Size) {
+    play.select(street)
+    on.close()
+  }
+
+  <Dialog class="ledger" aria-label="Street ledger" on.close={on.close()}>
+    <div class="row">
+      <h2>"Street ledger"</h2>
+      <button class="end" on.click={on.close()}>"Close"</button>
+    </div>
+    <p class="muted">"A jolt is one vehicle meeting one pothole this week."</p>
+    <data_table.Table table={@table} label="Every street" style.max-height="62vh">
+      view cell(entry, field) {
+        if field == "name" {
+          <button class="link" disabled={play.year.is_over()} on.click={choose(entry.street)}>
+            {entry.name}
+          </button>
+        } else {
+          "{@table.cell_text(entry, field)}"
+        }
+      }
+    </data_table.Table>
+  </Dialog>
+}

@@ -1,0 +1,17 @@
+import test_tabs { css }
+import ./playing { open_still, text_of }
+
+with test_tabs
+
+test "the ledger starts with the street that jolts the most drivers, and can choose it" {
+  tab = open_still()
+  tab.click("Ledger")
+  expect tab.texts(css(".ledger tbody td")).join(" ").contains("Otter Lane Asphalt 2 5 0 10")
+  worst = tab.texts(css(".ledger tbody button"))[0]
+  tab.click(css(".ledger button", text: "Reed Lane"))
+  expect text_of(tab, ".chosen h2") == "Reed Lane" and tab.count(css(".ledger")) == 0
+  tab.click("Worst street")
+  expect text_of(tab, ".chosen h2") == worst and worst == "Otter Lane"
+  for label in ["Quick fill", "Worst street"] { tab.click(label) }
+  expect text_of(tab, ".chosen h2") != worst and not tab.is_disabled("Quick fill")
+}
