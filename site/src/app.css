@@ -8,6 +8,8 @@
 
 .masthead { display: flex; flex-wrap: wrap; align-items: center; gap: 0.5rem; padding-block: 0.65rem }
 .masthead hgroup { display: block; margin-right: auto }
+.tools { display: flex; flex-wrap: wrap }
+.tools button { padding-inline: 0.5rem }
 h1 { margin: 0; font-size: 1.5rem; line-height: 1.1 }
 .town-name { margin: 0; font-size: 0.85rem; color: var(--muted-foreground) }
 

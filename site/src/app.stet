@@ -1,8 +1,11 @@
 import icons { Icon }
+import widgets/shortcuts
 import widgets/toasts
 import widgets/tooltips
 import ./controls { Controls }
 import ./desk/desk { Desk }
+import ./help { Help }
+import ./keys
 import ./ledger { Ledger }
 import ./map/map { TownMap }
 import ./new_town { NewTownDialog }
@@ -10,18 +13,23 @@ import ./play
 import ./timeline { Timeline }
 
 var shows_ledger = false
+var shows_help = false
+var listener = shortcuts.Listener()
 
 view Page() {
-  <div class="page">
+  <div class="page" on.keydown={if @listener.press(event, keys.commands) is some(chosen) { keys.run(chosen) }}>
     <header class="masthead">
       <span class="emblem"></span>
       <hgroup>
         <h1>"The Mosaic Road Crew"</h1>
         <p class="town-name">"{play.town.name}, town no. {play.town.seed}"</p>
       </hgroup>
-      <button class="ghost" disabled={play.year.is_over()} on.click={play.select_worst()}><Icon name={icons.crosshair}/>"Worst street"</button>
-      <button class="ghost" on.click={@shows_ledger = true}><Icon name={icons.list}/>"Ledger"</button>
-      <button class="ghost" on.click={new_town.ask()}><Icon name={icons.map}/>"New town"</button>
+      <div class="tools">
+        <button class="ghost" disabled={play.year.is_over()} on.click={play.select_worst()}><Icon name={icons.crosshair}/>"Worst street"</button>
+        <button class="ghost" on.click={@shows_ledger = true}><Icon name={icons.list}/>"Ledger"</button>
+        <button class="ghost" on.click={new_town.ask()}><Icon name={icons.map}/>"New town"</button>
+        <button class="ghost" on.click={@shows_help = true}><Icon name={icons.book_open}/>"Help"</button>
+      </div>
       <Controls/>
     </header>
     <main>
@@ -30,6 +38,7 @@ view Page() {
       <div class="year"><Timeline/></div>
     </main>
     if @shows_ledger { <Ledger on.close={@shows_ledger = false}/> }
+    if @shows_help { <Help on.close={@shows_help = false}/> }
     <NewTownDialog/>
     <toasts.ToastList/>
     <tooltips.Tooltips/>

@@ -1,0 +1,24 @@
+// The keyboard's shortcuts, with which a whole year can be played.
+import widgets/shortcuts { Command }
+import ./desk/brush
+import ./play
+
+pub type Action = worst_street | fill | mosaic | next_week | undo
+
+pub const commands: List<Command<Action>> = [
+  Command { id: :worst_street, label: "Pick the worst street", keys: "w" },
+  Command { id: :fill, label: "Quick fill", keys: "f" },
+  Command { id: :mosaic, label: "Lay a mosaic", keys: "m" },
+  Command { id: :next_week, label: "Next week", keys: "n" },
+  Command { id: :undo, label: "Undo", keys: "u" },
+]
+
+pub fn run(chosen: Action) {
+  match chosen {
+    :worst_street => if not play.year.is_over() { play.select_worst() }
+    :fill => if play.selected is some(street) { play.order(street, brush.fill) }
+    :mosaic => if play.selected is some(street) { play.order(street, brush.mosaic) }
+    :next_week => if not play.year.is_over() { play.pass_week() }
+    :undo => play.undo()
+  }
+}
