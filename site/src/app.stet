@@ -17,7 +17,10 @@ var shows_help = false
 var listener = shortcuts.Listener()
 
 view Page() {
-  <div class="page" on.keydown={if @listener.press(event, keys.commands) is some(chosen) { keys.run(chosen) }}>
+  <div
+    class="page"
+    on.keydown={if @listener.press(event, keys.commands) is some(chosen) { keys.run(chosen) }}
+  >
     <header class="masthead">
       <span class="emblem"></span>
       <hgroup>
@@ -25,10 +28,16 @@ view Page() {
         <p class="town-name">"{play.town.name}, town no. {play.town.seed}"</p>
       </hgroup>
       <div class="tools">
-        <button class="ghost" disabled={play.year.is_over()} on.click={play.select_worst()}><Icon name={icons.crosshair}/>"Worst street"</button>
-        <button class="ghost" on.click={@shows_ledger = true}><Icon name={icons.list}/>"Ledger"</button>
+        <button class="ghost" disabled={play.year.is_over()} on.click={play.select_worst()}>
+          <Icon name={icons.crosshair}/>"Worst street"
+        </button>
+        <button class="ghost" on.click={@shows_ledger = true}>
+          <Icon name={icons.list}/>"Ledger"
+        </button>
         <button class="ghost" on.click={new_town.ask()}><Icon name={icons.map}/>"New town"</button>
-        <button class="ghost" on.click={@shows_help = true}><Icon name={icons.book_open}/>"Help"</button>
+        <button class="ghost" on.click={@shows_help = true}>
+          <Icon name={icons.book_open}/>"Help"
+        </button>
       </div>
       <Controls/>
     </header>

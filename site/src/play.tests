@@ -1,4 +1,4 @@
-import test_tabs { becomes_true }
+import test_tabs { becomes_true, css }
 import ./playing { drawn_on, open_still, text_of }
 
 with test_tabs
@@ -31,4 +31,14 @@ test "the game goes on with a damaged save, or with no room for one" {
   tab.set_storage_full(true)
   for _ in 0..2 { tab.click("Next week") }
   expect text_of(tab, ".town-name, .date") == "Cinderham, town no. 1 | Week 3 of 52"
+}
+
+test "the news counts the week's new potholes, and goes if the week is undone" {
+  tab = open_still()
+  before = tab.count(css(".pothole"))
+  tab.click("Next week")
+  opened = tab.count(css(".pothole")) - before
+  expect opened > 1 and text_of(tab, ".news") == "Last week: {opened} new potholes opened."
+  tab.click("Undo")
+  expect text_of(tab, ".news") == ""
 }

@@ -21,6 +21,9 @@ view Workbench() {
     }
   </section>
   <KilnPanel/>
+  if not play.headlines.is_empty() {
+    <p class="panel news" role="status"><b>"Last week: "</b>{play.headlines.join(" ")}</p>
+  }
 }
 
 view Welcome() {
@@ -36,5 +39,7 @@ view Welcome() {
       <b>"mosaic"</b>
       " lasts, but closes its street, and a truck that's sent down a sandy lane wears it as much as 40 cars do."
     </p>
+    <p>"Click any street on the map, give each crew a job, and go on to the next week."</p>
+    <button on.click={play.select_worst()}>"Show me the worst street"</button>
   </div>
 }

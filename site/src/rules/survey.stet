@@ -3,7 +3,16 @@ import fields
 import ./game { Game }
 
 // A jolt is one vehicle meeting one pothole.
-pub data Entry { street: Size, name: Text, surface: Text, potholes: Int, cars: Int, trucks: Int, jolts: Int }
+pub data Entry {
+  street: Size,
+  name: Text,
+  surface: Text,
+  potholes: Int,
+  cars: Int,
+  trucks: Int,
+  jolts: Int,
+}
+
 pub Entry is fields.Fields
 
 pub fn worst_first(year: Game) -> List<Entry> {
