@@ -22,7 +22,7 @@ pub view Help(on.close) {
       <li>
         "A mosaic pays best early in the year, on a busy street. Look at its dotted detour first."
       </li>
-      <li>"You can't close a street if that would cut off a house."</li>
+      <li>"You can't close a street if that would cut off a house or a landmark."</li>
       <li>"The kiln fires at the start of each season, and spare tiles keep."</li>
     </ul>
     <shortcuts.Sheet commands={keys.commands}/>

@@ -6,7 +6,7 @@ with test_tabs
 test "the keys play a week, and are refused whatever the buttons are" {
   tab = open_still()
   for key in ["f", "u", "w", "m"] { tab.press(key) }
-  expect tab.has_text(css(".toast"), "Refused: closing it would cut off 2 houses.")
+  expect tab.has_text(css(".toast"), "Refused: closing it would cut off 2 buildings.")
   expect tab.count(css(".barrier")) == 0
   for key in ["f", "f", "n", "n", "u"] { tab.press(key) }
   expect tab.is_visible("Cobalt, 82 left") and text_of(tab, ".date") == "Week 2 of 52"

@@ -6,7 +6,8 @@ pub fn refusal(reason: Refusal) -> Text {
     :year_is_over => "The year is over."
     :already_begun => "There's already work on this street."
     :nothing_to_mend => "There are no potholes here to mend."
-    :cuts_off(houses) => "Refused: closing it would cut off {houses.with_noun("house", "houses")}."
+    :cuts_off(buildings) =>
+      "Refused: closing it would cut off {buildings.with_noun("building", "buildings")}."
     :no_crew => "Both crews are busy this week."
     :short_of(glaze) => "Not enough {glaze.name} tiles. Try another glaze."
   }

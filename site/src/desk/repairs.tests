@@ -47,7 +47,7 @@ test "a mosaic lays the tiles that it charged for, and closes its street for thr
 test "each refusal says why" {
   tab = open_tab("/")
   tab.click("Otter Lane")
-  expect text_of(tab, ".refusal") == "Refused: closing it would cut off 2 houses."
+  expect text_of(tab, ".refusal") == "Refused: closing it would cut off 2 buildings."
   expect tab.is_disabled("Lay a mosaic") and tab.count(css(".stranded")) == 2
   for label in ["Quick fill", "Goose Avenue", "Cobalt accent"] { tab.click(label) }
   expect text_of(tab, ".mosaic .refusal") == "Not enough cobalt tiles. Try another glaze."

@@ -4,7 +4,7 @@ import ../rules/town { Place, Town }
 const roof_colors: List<Literal> = ["#b9765a", "#8b8794", "#a8876a", "#c48f6a"]
 
 pub view Driveways(town: Town) {
-  for index, lot in town.houses + town.landmarks.map(landmark => landmark.lot) key index {
+  for index, lot in town.buildings() key index {
     <path
       class="driveway"
       d="M {lot.at.moved(90.0, 6.0).svg()} L {town.layout.corners[lot.corner].svg()}"

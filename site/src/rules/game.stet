@@ -1,6 +1,6 @@
 // A year in a town. It changes in just two ways: a repair is ordered, or a week passes.
 import random
-import ./access { reaches_every_house }
+import ./access { reaches_every_building }
 import ./kiln { Glaze, Kiln }
 import ./road { Crew, Repair, Road }
 import ./town { Lot, Town }
@@ -11,7 +11,7 @@ pub type Refusal =
   | year_is_over
   | already_begun
   | nothing_to_mend
-  | cuts_off(houses: Int)
+  | cuts_off(buildings: Int)
   | no_crew
   | short_of(Glaze)
 
@@ -23,7 +23,7 @@ pub type Game {
   // What all the trips of each finished week cost.
   pub readonly weekly_seconds: List<Int>,
 }
-  claim reaches_every_house(@town, open_streets(@roads))
+  claim reaches_every_building(@town, open_streets(@roads))
   claim no_crew_is_in_two_places(@roads)
 
 spec fn no_crew_is_in_two_places(roads: [Road]) -> Bool {
@@ -38,7 +38,7 @@ spec fn no_crew_is_in_two_places(roads: [Road]) -> Bool {
 pub fn Game.new(take town: Town, wear: [Size]) -> Game {
   strength = road.Surface.asphalt.strength
   roads = wear.map(amount => Road { holes: amount / strength, strain: amount % strength })
-  if not access.cut_off_houses(town, open_streets(roads)).is_empty() {
+  if not access.cut_off_buildings(town, open_streets(roads)).is_empty() {
     panic("a town is built in one piece")
   }
 
@@ -74,7 +74,7 @@ fn Game.open_without(self, street: Size) -> List<Bool> {
 }
 
 pub fn Game.cut_off_by_closing(self, street: Size) -> List<Lot> {
-  access.cut_off_houses(@town, @open_without(street))
+  access.cut_off_buildings(@town, @open_without(street))
 }
 
 pub fn Game.tiles_for(self, street: Size, repair: Repair) -> List<Glaze> {
@@ -83,8 +83,8 @@ pub fn Game.tiles_for(self, street: Size, repair: Repair) -> List<Glaze> {
 
 // Returns why the repair can't be ordered now, or none if it can.
 pub fn Game.refusal(self, street: Size, repair: Repair) -> Refusal? {
-  // It never says that a house would be cut off unless one really would.
-  claim if result is some(:cuts_off(_)) { not reaches_every_house(@town, @open_without(street)) }
+  // It never says that a building would be cut off unless one really would.
+  claim if result is some(:cuts_off(_)) { not reaches_every_building(@town, @open_without(street)) }
 
   site = @roads[street]
   is_closure = repair is :mosaic(_)
@@ -108,7 +108,7 @@ pub fn Game.order(edit self, street: Size, repair: Repair) -> ignorable Crew {
     @kiln.laid == before.kiln.laid + before.tiles_for(street, repair)
   }
 
-  claim if repair is :mosaic(_) and not reaches_every_house(@town, before.open_without(street)) {
+  claim if repair is :mosaic(_) and not reaches_every_building(@town, before.open_without(street)) {
     fails
   }
 

@@ -83,3 +83,9 @@ test "whatever is closed in a real town, every driver makes their trip" {
 
   expect game.roads.count(it => it.surface() == :mosaic) >= 4
 }
+
+test "a landmark can't be cut off, even where no house shares its corner" {
+  var place = hamlet([truck], house_corners: [0])
+  place.landmarks.push(town.Landmark { place: :mill, lot: Lot { ..place.houses[0], corner: 3 } })
+  expect Game(place, [0; 4]).refusal(3, checks) == :cuts_off(1)
+}

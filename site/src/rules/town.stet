@@ -58,6 +58,8 @@ fn choose_name(edit rng: Rng) -> Text {
 
 pub fn Town.street_count(self) -> Size { @layout.streets.size }
 
+pub fn Town.buildings(self) -> List<Lot> { @houses + @landmarks.map(landmark => landmark.lot) }
+
 // How far a point is from the edge of the nearest street, building or river bank.
 pub fn Town.room_at(self, point: Point) -> F64 {
   var room =
@@ -95,12 +97,19 @@ fn Town.build_landmarks(edit self, edit rng: Rng) {
       :kiln => @layout.gates.north
       :depot => @layout.gates.south
       :market => @layout.gates.square
-      :school => rng.below(@layout.corners.size)
+      :school => @quiet_corner(edit rng)
     }
 
     lot = @lots_around(corner, 82.0).max_by(it => min(@room_at(it.at), 40.0))
       else panic("a corner has four lots")
     @landmarks.push(Landmark { place, lot })
+  }
+}
+
+fn Town.quiet_corner(self, edit rng: Rng) -> Size {
+  loop {
+    corner = rng.below(@layout.corners.size)
+    if @landmarks.all(landmark => landmark.lot.corner != corner) { return corner }
   }
 }
 
