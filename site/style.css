@@ -23,8 +23,8 @@
 }
 
 .panel :is(h2, h3, p) { margin: 0 }
-.panel h2 { font-size: 1.3rem }
-.panel h3 { font-size: 1.05rem }
+.panel h2 { font: 700 1.45rem/1.25 var(--font-heading) }
+.panel h3 { font: 700 1.15rem/1.25 var(--font-heading) }
 
 .glaze-cobalt { --glaze: var(--cobalt); --on-glaze: #fff }
 .glaze-teal { --glaze: var(--teal) }
@@ -34,3 +34,6 @@
 .glaze-ivory { --glaze: var(--ivory) }
 .tile { fill: var(--glaze) }
 .grout { fill: #d9cfba }
+
+/* Toasts keep clear of the kiln's buttons, and of the bar at the bottom of a phone. */
+.toasts { --toasts-inset: auto auto 4rem 1rem }

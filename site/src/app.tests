@@ -30,15 +30,15 @@ test "the card describes the street that was last chosen" {
   tab = open_tab("/")
   expect tab.is_visible("Pick a street to mend")
 
-  // Five cars on a lane wear it by 40, and the rain by 25, where 1000 opens a pothole.
+  // Five cars on a lane wear it by 40, and the rain by 12, where 1000 opens a pothole.
   tab.click("Otter Lane")
   expect text_of(tab, ".load, .condition") == "5 cars, 0 trucks | Asphalt, 2 potholes"
-  expect text_of(tab, ".wear") == "35% of the way to a new pothole, +6% this week"
+  expect text_of(tab, ".wear") == "35% of the way to a new pothole, +5% this week"
 
   // On an avenue, 11 cars and 3 trucks wear it by 33 and 54.
   tab.press_in("Clover Avenue", "enter")
   expect text_of(tab, ".load, .condition") == "11 cars, 3 trucks | Asphalt, no potholes"
-  expect text_of(tab, ".wear") == "41% of the way to a new pothole, +11% this week"
+  expect text_of(tab, ".wear") == "41% of the way to a new pothole, +9% this week"
 }
 
 test "the traffic moves, unless less motion is asked for" {
@@ -48,4 +48,17 @@ test "the traffic moves, unless less motion is asked for" {
   before = tab.attribute(first_vehicle, "transform")
   wait(200ms)
   expect (tab.attribute(first_vehicle, "transform") == before) == is_still
+}
+
+test "the page fits a phone, where a street can be picked after zooming in" {
+  tab = open_still()
+  tab.resize(360, 740)
+  for label in ["Zoom in", "Pear Avenue", "Lay a mosaic", "Next week"] { tab.click(label) }
+  expect text_of(tab, ".condition") == "Closed for 2 more weeks"
+  expect not tab.overflows_horizontally(css("html"))
+}
+
+test "the page survives being used at random" {
+  set_time_limit(120s)
+  open_still().run_random_steps(60)
 }

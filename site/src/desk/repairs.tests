@@ -62,7 +62,7 @@ test "the detour that's previewed is the one that drivers then take" {
   // The quarry's four trucks would have to share the two lanes that leave its corner.
   expect text_of(tab, ".detour")
     == "The dotted detour is hardest on Ember Lane, with 3 more trucks."
-  expect tab.texts(css(".trucks.is-lane")).first() == "+3 trucks" and tab.count(css(".surge")) > 0
+  expect tab.texts(css(".trucks")).first() == "+3 trucks" and tab.count(css(".surge")) > 0
   tab.click("Lay a mosaic")
   expect tab.count(css(".surge")) == 0
   tab.click("Ember Lane")

@@ -24,7 +24,7 @@ fn position(plan: Layout, steps: [Step], progress: F64) -> Point {
 // Returns none while the nth driver is parked.
 pub fn pose(plan: Layout, steps: [Step], nth: Int, seconds: F64) -> Pose? {
   rounds =
-    (seconds / seconds_per_street + F64(nth) * 1.37) / F64(max(steps.size, streets_per_round))
+    (seconds / seconds_per_street + F64(nth) * 3.44) / F64(max(steps.size, streets_per_round))
   progress = (rounds - rounds.floor()) * F64(max(steps.size, streets_per_round))
   left = F64(steps.size) - progress
   if left <= 0.0 { return none }

@@ -28,3 +28,7 @@ svg { display: block; width: 100% }
 
 @keyframes fall { to { translate: 0 240px } }
 @media (prefers-reduced-motion: reduce) { .map .falling { animation: none } }
+
+/* Only the zoom buttons that work are shown, so that they cover no street. */
+.frame :global(:has(> button)) { flex-direction: row-reverse }
+.frame :global(button:is(:disabled, [aria-disabled="true"]):not(:focus)) { display: none }

@@ -16,7 +16,6 @@ pub view TownMap() {
       <svg viewBox="0 0 {map_width} {map_height}" aria-hidden="true">
         <Scenery town={play.town}/>
         <Driveways town={play.town}/>
-        <Highlight/>
         <Paving plan={play.town.layout}/>
         for index, street in play.streets key index {
           <g data-street={index} transform={along(play.town.layout, index)}>
@@ -24,7 +23,6 @@ pub view TownMap() {
           </g>
         }
         <Buildings town={play.town}/>
-        <Warnings/>
       </svg>
       // What moves has its own layer, so that the town isn't repainted on every frame.
       <svg class="layer moving" viewBox="0 0 {map_width} {map_height}" aria-hidden="true">
@@ -32,6 +30,7 @@ pub view TownMap() {
       </svg>
       <div class="layer falling"></div>
       <svg class="layer" viewBox="0 0 {map_width} {map_height}" role="group" aria-label="Streets">
+        <g aria-hidden="true"><Highlight/><Warnings/></g>
         if not play.year.is_over() { <StreetButtons/> }
       </svg>
     </div>

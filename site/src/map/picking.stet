@@ -1,16 +1,16 @@
 // The parts of the map by which a street is chosen.
 import ../play
 import ./paving { center_line, paved_width }
+import ./surface { along }
 
-// This goes beneath the paving, so that it shows as an outline.
 pub view Highlight() {
   index = play.selected else return
+  street = play.streets[index]
+  (length, width) = (street.length - 26, paved_width(street.kind) + 16)
 
-  <path
-    class="highlight"
-    d={center_line(play.town.layout, index, trim: 16.0)}
-    stroke-width={paved_width(play.streets[index].kind) + 17}
-  />
+  <g transform={along(play.town.layout, index)}>
+    <rect class="highlight" x={-length / 2} y={-width / 2} width={length} height={width} rx="12"/>
+  </g>
 }
 
 pub view StreetButtons() {

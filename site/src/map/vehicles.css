@@ -1,3 +1,3 @@
-.body { stroke: #2b2624b0; stroke-width: 0.8 }
-.glass { stroke: #a9cfe0; stroke-width: 2 }
-.ribs { stroke: #b9a884 }
+.body { stroke: #2b2624; stroke-width: 0.9 }
+.glass { stroke: #39485a; stroke-width: 2 }
+.ribs { stroke: #b5651d }

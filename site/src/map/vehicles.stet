@@ -3,7 +3,7 @@ import ../play
 import ../rules/traffic { Trip }
 import ./driving
 
-const paints: List<Literal> = ["#f6f1e7", "#3f5f86", "#b5483b", "#4f7f6a", "#e3c16f"]
+const paints: List<Literal> = ["#f6f1e7", "#8fb4e3", "#e58a7d", "#9fd0b4", "#e3c16f"]
 
 pub view Vehicles() {
   var seconds = 0.0
@@ -41,8 +41,8 @@ view Vehicle(trip: Trip, nth: Size, seconds: F64) {
         <path class="glass" d="M 2.4 -2.6 v 5.2 M -4 -2.3 v 4.6"/>
       }
       :truck => {
-        <rect class="body" x="5" y="-4.4" width="8" height="8.8" rx="2.2" fill="#e8772e"/>
-        <rect class="body" x="-14" y="-5" width="19" height="10" rx="1" fill="#eee3cb"/>
+        <rect class="body" x="5" y="-4.4" width="8" height="8.8" rx="2.2" fill="#f6f1e7"/>
+        <rect class="body" x="-14" y="-5" width="19" height="10" rx="1" fill="#f59a3c"/>
         <path class="ribs" d="M -10 -4 v 8 M -5 -4 v 8 M 0 -4 v 8"/>
         <path class="glass" d="M 10 -3.2 v 6.4"/>
       }

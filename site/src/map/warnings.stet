@@ -16,13 +16,9 @@ pub view Warnings() {
       d={center_line(play.town.layout, surge.street, trim: 6.0)}
       stroke-width={min(3 + surge.wear / 30, 7)}
     />
-    if surge.trucks > 0 {
+    if surge.trucks > 0 and play.streets[surge.street].kind == :lane {
       (from, to) = play.town.layout.ends(surge.street)
-      <g
-        class="trucks"
-        class.is-lane={play.streets[surge.street].kind == :lane}
-        transform="translate({from.toward(to, 0.5).svg()})"
-      >
+      <g class="trucks" transform="translate({from.toward(to, 0.5).svg()})">
         <rect x="-33" y="-10" width="66" height="20" rx="10"/>
         <text y="4">"+{surge.trucks.with_noun("truck", "trucks")}"</text>
       </g>

@@ -55,7 +55,7 @@ pub table Rank | label: Str           | least_percent: Int {
   spectator    | "Pothole Spectator"  | 0
   apprentice   | "Apprentice Patcher" | 20
   setter       | "Tile Setter"        | 45
-  artisan      | "Street Artisan"     | 62
+  artisan      | "Street Artisan"     | 63
   master       | "Master Mosaicist"   | 70
 }
 

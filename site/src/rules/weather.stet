@@ -15,14 +15,14 @@ pub table Season | label: Str | frost: Int | downpour: Int | rain: Int {
 // `wear` is what a week of it does to every street, whether or not anyone drives there.
 pub table Weather | label: Str | wear: Size {
   fair            | "Fair"     | 0
-  rain            | "Rain"     | 25
-  downpour        | "Downpour" | 55
-  frost           | "Frost"    | 45
-  thaw            | "Thaw"     | 130
+  rain            | "Rain"     | 12
+  downpour        | "Downpour" | 28
+  frost           | "Frost"    | 22
+  thaw            | "Thaw"     | 70
 }
 
-// The end of the year still counts as winter.
-pub fn season_of(week: Int) -> Season { Season.all[min(week / weeks_in_season, 3)] }
+// When the year is over, it's spring again.
+pub fn season_of(week: Int) -> Season { Season.all[week / weeks_in_season % 4] }
 
 pub fn year(seed: Int) -> List<Weather> {
   var rng = random.stream(seed, 1), weeks = List<Weather>()
