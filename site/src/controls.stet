@@ -16,8 +16,9 @@ pub view WeatherIcon(sky: Weather) {
 pub view Controls() {
   <div class="controls">
     if play.year.is_over() {
-      <p class="today date">"The year is over"</p>
+      // Undo stays away from where "Next week" was, or one click too many would take back the ending.
       <UndoButton/>
+      <p class="today date">"The year is over"</p>
     } else {
       <span class="sky"><WeatherIcon sky={play.sky}/></span>
       <div class="today" role="status">

@@ -27,7 +27,10 @@ test "the chart and the report give the year's real figures" {
 
   tab = open_still()
   for label in ["Otter Lane", "Quick fill", "Clover Avenue", "Lay a mosaic"] { tab.click(label) }
-  for _ in 0..52 { tab.click("Next week") }
+  for _ in 0..51 { tab.click("Next week") }
+
+  // A click too many mustn't spoil the ending.
+  tab.double_click("Next week")
   expect tab.texts(css(".legend b")) == [lost, neglected].map(it => "{it.sum().with_commas()} min")
   expect tab.attribute(css(".week:last-child"), "data-tip") == "Week 52: thaw, {lost[51]} min lost"
   tallest = neglected.max() else 0
