@@ -16,7 +16,8 @@ pub view WeatherIcon(sky: Weather) {
 pub view Controls() {
   <div class="controls">
     if play.year.is_over() {
-      // Undo stays away from where "Next week" was, or one click too many would take back the ending.
+      // Undo stays away from where "Next week" was, or one click too many would take back the
+      // ending.
       <UndoButton/>
       <p class="today date">"The year is over"</p>
     } else {

@@ -137,6 +137,15 @@ pub fn Game.pass_week(edit self) {
       or @roads[street].traffic_wear == (old @roads)[street].traffic_wear
   }
 
+  // Nothing but that wear and the weather's brings a street nearer to a pothole, or opens one.
+  claim fails or every street in 0..@roads.size {
+    (was, now) = ((old @roads)[street], @roads[street])
+    wear = was.strain + now.traffic_wear - was.traffic_wear + @forecast[old @week()].wear
+    strength = was.surface().strength
+    now.strain == wear % strength and now.holes == min(was.holes + wear / strength, road.most_holes)
+  }
+
+  claim fails == old @is_over()
   claim @kiln.laid == old @kiln.laid
 
   if @is_over() { fail Refusal.year_is_over }

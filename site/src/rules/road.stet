@@ -37,9 +37,8 @@ pub data Road {
   holes: Size = 0,
   // The wear that has built up toward the next pothole.
   strain: Size = 0,
-  // All the wear that the street has taken this year, by its cause.
+  // All the wear that vehicles have done this year.
   traffic_wear: Int = 0,
-  weather_wear: Int = 0,
   // The glaze of each filled pothole, oldest first.
   patches: List<Glaze> = [],
   mosaic: List<Glaze> = [],
@@ -96,7 +95,6 @@ pub fn Road.pass_week(edit self, traffic: Size, weather: Size) {
   claim @crew() is none or @crew() == old @crew()
 
   @traffic_wear += traffic
-  @weather_wear += weather
   strain = @strain + traffic + weather
   @holes = min(@holes + strain / @surface().strength, most_holes)
   @strain = strain % @surface().strength

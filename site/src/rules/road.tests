@@ -6,7 +6,7 @@ test "wear opens potholes, up to six, and what's left over is kept" {
   road.pass_week(69, 30)
   expect road.holes == 0
   road.pass_week(1021, 0)
-  expect road == Road { holes: 2, strain: 20, traffic_wear: 1090, weather_wear: 30 }
+  expect road == Road { holes: 2, strain: 20, traffic_wear: 1090 }
   road.pass_week(9000, 0)
   expect road.holes == 6
 }

@@ -112,6 +112,13 @@ pub fn plan(layout: Layout, roads: [Road], drivers: [Driver]) -> Traffic {
     result.trips[index].is_cheapest(layout.network, open_streets(roads), costs)
   }
 
+  // A driver who has any open route makes the trip.
+  claim every driver in drivers {
+    if layout.network.connects(open_streets(roads), driver.from, driver.to) {
+      result.trips.any(trip => trip.driver == driver)
+    }
+  }
+
   // Nobody drives on a mosaic that hasn't set.
   claim every street in 0..roads.size { roads[street].is_open() or result.loads[street] == Load {} }
 
