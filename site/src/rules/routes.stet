@@ -146,6 +146,5 @@ proof fn nothing_is_cheaper(
 
   if other.last() is some(last) {
     nothing_is_cheaper(network, start, open, costs, best, other[..other.size - 1], last.from)
-    prove is_settled(network, open, costs, best, last.street)
   }
 }

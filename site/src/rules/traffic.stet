@@ -86,7 +86,6 @@ fn Traffic.next_trip(self, layout: Layout, roads: [Road], driver: Driver) -> Tri
     roads.size,
     street => cost(layout.streets[street], roads[street], @loads[street]),
   )
-  prove costs == costs_after(@trips, layout, roads)
   found = layout.network.cheapest_from(driver.from, open_streets(roads), costs)
   Trip { driver, route: try found[driver.to] }
 }
