@@ -23,6 +23,7 @@ test "each street's potholes are drawn on it as the weeks pass" {
   }
 
   expect text_of(tab, ".date, .outlook") == "Week 14 of 52 | Summer · {year.forecast[13].label}"
+  expect tab.count(css(".map.season-summer.sky-downpour")) == 1
   for street, road in year.roads { expect drawn_on(tab, street, ".pothole") == road.holes }
 }
 

@@ -33,7 +33,13 @@ test "a mosaic lays the tiles that it charged for, and closes its street for thr
   expect text_of(tab, ".stock") == "52 | 90 | 90 | 90 | 53 | 90"
   expect drawn_on(tab, clover_avenue, ".glaze-cobalt") == 38
   expect drawn_on(tab, clover_avenue, ".glaze-plum") == 37
-  for job in ["On Clover Avenue", "On Clover Avenue", "Ready for a job"] {
+  weeks = [
+    ("On Clover Avenue", "Closed for 3 weeks"),
+    ("On Clover Avenue", "Closed for 2 more weeks"),
+    ("Ready for a job", "Closed for 1 more week, while it sets"),
+  ]
+  for (job, closure) in weeks {
+    expect text_of(tab, ".condition") == closure
     expect text_of(tab, ".job") == "{job} | Ready for a job"
     expect drawn_on(tab, clover_avenue, ".barrier") == 2
       and text_of(tab, ".load") == "0 cars, 0 trucks"
