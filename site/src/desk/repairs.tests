@@ -1,5 +1,5 @@
-import test_tabs { css, open_tab }
-import ../playing { drawn_on, text_of }
+import test_tabs { css }
+import ../playing { drawn_on, open_still, text_of }
 
 with test_tabs
 
@@ -8,7 +8,7 @@ const otter_lane = 0
 const clover_avenue = 4
 
 test "a fill turns each pothole into four tiles from the kiln" {
-  tab = open_tab("/")
+  tab = open_still()
   tab.click("Otter Lane")
   tab.click("Coral, 90 left")
   expect text_of(tab, ".fill .price") == "8 coral"
@@ -24,7 +24,7 @@ test "a fill turns each pothole into four tiles from the kiln" {
 }
 
 test "a mosaic lays the tiles that it charged for, and closes its street for three weeks" {
-  tab = open_tab("/")
+  tab = open_still()
   for label in ["Clover Avenue", "Checks", "Plum accent"] { tab.click(label) }
 
   // The avenue is 139 long, which leaves room for 15 columns of 5.
@@ -51,7 +51,7 @@ test "a mosaic lays the tiles that it charged for, and closes its street for thr
 }
 
 test "each refusal says why" {
-  tab = open_tab("/")
+  tab = open_still()
   tab.click("Otter Lane")
   expect text_of(tab, ".refusal") == "Refused: closing it would cut off 2 buildings."
   expect tab.is_disabled("Lay a mosaic") and tab.count(css(".stranded")) == 2
@@ -62,7 +62,7 @@ test "each refusal says why" {
 }
 
 test "the detour that's previewed is the one that drivers then take" {
-  tab = open_tab("/")
+  tab = open_still()
   tab.click("Goose Avenue")
 
   // The quarry's four trucks would have to share the two lanes that leave its corner.

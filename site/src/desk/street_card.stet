@@ -8,7 +8,8 @@ fn condition(road: Road) -> Text {
     some(:bedding(_)) => "Closed for 3 weeks"
     some(:grouting(_)) => "Closed for 2 more weeks"
     some(:setting) => "Closed for 1 more week, while it sets"
-    none => "{road.surface().label}, {if road.holes == 0 { "no potholes" } else { road.holes.with_noun("pothole", "potholes") }}"
+    none if road.holes == 0 => "{road.surface().label}, no potholes"
+    none => "{road.surface().label}, {road.holes.with_noun("pothole", "potholes")}"
   }
 }
 
