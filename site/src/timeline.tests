@@ -1,7 +1,9 @@
-import test_tabs { css }
+import json
+import test_tabs { becomes_true, css }
 import ./playing { open_still, text_of }
 import ./rules/designs { Design }
 import ./rules/game { Game }
+import ./rules/journal { Journal, Move }
 
 with test_tabs
 
@@ -46,4 +48,29 @@ test "the chart and the report give the year's real figures" {
   expect text_of(tab, "dd") == "1 | 83 | {tab.count(css(".pothole"))}"
   expect tab.count(css(".map .tile")) == 83
   expect not tab.is_visible("Next week")
+}
+
+test "each town is measured against its own unmended year" {
+  set_time_limit(120s)
+  var first = game.start(1), seventh = game.start(7), twelfth = game.start(12)
+  in_first = minutes_to_the_end(edit first)
+  in_seventh = minutes_to_the_end(edit seventh)[..4].sum()
+  in_twelfth = minutes_to_the_end(edit twelfth).sum()
+  expect in_seventh != in_first[..4].sum() and in_twelfth != in_first.sum()
+
+  // While nothing is mended, the two figures have to agree.
+  tab = open_still()
+  tab.click("New town")
+  tab.type("Town number", "7")
+  for label in ["Start", "Next week", "Next week", "Next week", "Next week"] { tab.click(label) }
+  expect text_of(tab, ".legend b") == "{in_seventh} min | {in_seventh} min"
+  tab.reload()
+  expect text_of(tab, ".legend b") == "{in_seventh} min | {in_seventh} min"
+
+  // Another tab plays a whole year in a third town.
+  idle_year = Journal { seed: 12, moves: List.filled(52, Move.pass_week) }
+  tab.store(:local, "mosaic-road-crew", json.encode(idle_year))
+  expect becomes_true(5s, () => tab.is_visible("The year is over"))
+  expect tab.texts(css(".legend b")) == List.filled(2, "{in_twelfth.with_commas()} min")
+  expect text_of(tab, ".verdict") == "Drivers lost as much time as they would have with no repairs."
 }
