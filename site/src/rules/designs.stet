@@ -33,6 +33,9 @@ fn Pattern.has_accent(self, column: Int, row: Int, width: Int) -> Bool {
 
 // Returns a mosaic's tiles, in columns that each run across the street.
 pub fn Design.tiles(self, columns: Size, width: Size) -> List<Glaze> {
+  claim result.size == columns * width
+  claim every tile in result { tile == @ground or tile == @accent }
+
   List.filled_by(columns * width, index => {
     if @pattern.has_accent(index / width, index % width, width) { @accent } else { @ground }
   })
@@ -42,6 +45,18 @@ pub fn columns_along(street: Street) -> Size {
   (street.length - 2 * corner_margin) / layout.tile_size
 }
 
+// Whether the tiles are all of the design's glazes, and make as many whole columns across the
+// street as fit between its corners.
+pub spec fn Design.paves(self, street: Street, tiles: [Glaze]) -> Bool {
+  columns = tiles.size / street.kind.width
+  room = max(Int(street.length) - 2 * corner_margin, 0)
+  tiles.size == columns * street.kind.width
+    and columns * layout.tile_size <= room < (columns + 1) * layout.tile_size
+    and every tile in tiles { tile == @ground or tile == @accent }
+}
+
 pub fn Design.tiles_for(self, street: Street) -> List<Glaze> {
+  claim @paves(street, result)
+
   @tiles(columns_along(street), street.kind.width)
 }

@@ -14,6 +14,9 @@ pub table Surface | label: Str        | strength: Size {
   mosaic          | "Mosaic"          | 8000
 }
 
+claim Surface.patched.strength < Surface.asphalt.strength
+claim Surface.mosaic.strength == 8 * Surface.asphalt.strength
+
 pub type Repair = fill(Glaze) | mosaic(Design)
 pub Repair is Json
 
@@ -49,9 +52,34 @@ pub fn Road.surface(self) -> Surface {
   if not @mosaic.is_empty() { :mosaic } else if @patches.is_empty() { :asphalt } else { :patched }
 }
 
-pub fn Road.is_open(self) -> Bool { @work is none | some(:filling(_)) }
+// How many more weeks the work keeps the street closed.
+pub spec fn Road.weeks_closed(self) -> Int {
+  match @work {
+    some(:bedding(_)) => 3
+    some(:grouting(_)) => 2
+    some(:setting) => 1
+    some(:filling(_)) | none => 0
+  }
+}
+
+// How many more weeks the work needs its crew.
+pub spec fn Road.weeks_crewed(self) -> Int {
+  match @work {
+    some(:bedding(_)) => 2
+    some(:grouting(_) | :filling(_)) => 1
+    some(:setting) | none => 0
+  }
+}
+
+pub fn Road.is_open(self) -> Bool {
+  claim result == (@weeks_closed() == 0)
+
+  @work is none | some(:filling(_))
+}
 
 pub fn Road.crew(self) -> Crew? {
+  claim (result is none) == (@weeks_crewed() == 0)
+
   match try @work {
     :filling(crew) | :bedding(crew) | :grouting(crew) => crew
     :setting => none
@@ -59,16 +87,49 @@ pub fn Road.crew(self) -> Crew? {
 }
 
 pub fn Road.tiles_for(self, street: Street, repair: Repair) -> List<Glaze> {
+  // A fill takes four tiles for each pothole, all of the chosen glaze.
+  claim if repair is :fill(glaze) {
+    result.size == 4 * @holes and every tile in result { tile == glaze }
+  }
+
+  claim if repair is :mosaic(design) { design.paves(street, result) }
+
   match repair {
     :fill(glaze) => List.filled(@holes * tiles_per_hole, glaze)
     :mosaic(design) => design.tiles_for(street)
   }
 }
 
+// Whether this is how a street should be once the crew has begun to repair it.
+pub spec fn Road.has_begun(self, before: Road, street: Street, repair: Repair, crew: Crew) -> Bool {
+  is_mended = @holes == 0 and @crew() == crew and @traffic_wear == before.traffic_wear
+  is_mended and match repair {
+    :fill(glaze) => @weeks_crewed() == 1
+      and @weeks_closed() == 0
+      and @patches == before.patches + List.filled(before.holes, glaze)
+      and @mosaic == before.mosaic
+    :mosaic(_) => @weeks_crewed() == 2
+      and @weeks_closed() == 3
+      and @patches.is_empty()
+      and @mosaic == before.tiles_for(street, repair)
+      and @strain == 0
+  }
+}
+
 pub fn Road.begin(edit self, street: Street, repair: Repair, crew: Crew) {
+  spec before = old self
+  claim @has_begun(before, street, repair, crew)
   claim @is_open() == (repair is :fill(_))
-  claim @holes == 0 and @crew() == crew and @traffic_wear == old @traffic_wear
-  claim if repair is :mosaic(_) { @mosaic == (old self).tiles_for(street, repair) }
+
+  // A mosaic is still a mosaic once its potholes have been filled, and asphalt becomes patched.
+  claim if repair is :fill(_) and before.holes > 0 {
+    @surface() == if before.surface() == :mosaic { :mosaic } else { :patched }
+  }
+
+  claim if repair is :mosaic(_) and designs.columns_along(street) > 0 { @surface() == :mosaic }
+
+  // No repair leaves a street a larger part of the way to its next pothole.
+  claim @strain * before.surface().strength <= before.strain * @surface().strength
 
   match repair {
     :fill(glaze) => {
@@ -89,10 +150,19 @@ pub fn Road.begin(edit self, street: Street, repair: Repair, crew: Crew) {
   @holes = 0
 }
 
+// Whether the street's work is a week further on, and its tiles are as they were.
+pub spec fn Road.is_a_week_after(self, before: Road) -> Bool {
+  @weeks_closed() == max(before.weeks_closed() - 1, 0)
+    and @weeks_crewed() == max(before.weeks_crewed() - 1, 0)
+    and (@crew() is none or @crew() == before.crew())
+    and @patches == before.patches
+    and @mosaic == before.mosaic
+}
+
 pub fn Road.pass_week(edit self, traffic: Size, weather: Size) {
+  claim @is_a_week_after(old self)
   claim @traffic_wear == old @traffic_wear + traffic
   claim if old @is_open() { @is_open() }
-  claim @crew() is none or @crew() == old @crew()
 
   @traffic_wear += traffic
   strain = @strain + traffic + weather

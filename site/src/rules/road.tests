@@ -32,3 +32,20 @@ test "a mosaic holds a crew for two weeks and the street for three, and then las
   road.pass_week(7999, 0)
   expect road.holes == 0 and road.patches.is_empty() and road.mosaic.size == 30
 }
+
+test "a mosaic is as strong as ever once a pothole in it has been filled" {
+  var road = Road { holes: 1, strain: 4000, mosaic: [:teal, :ivory, :teal] }
+  road.begin(lane, :fill(:coral), :ada)
+  expect road.surface() == :mosaic and road.strain == 4000
+  expect road.patches == [:coral] and road.mosaic == [:teal, :ivory, :teal]
+  road.pass_week(3999, 0)
+  expect road.holes == 0
+  road.pass_week(1, 0)
+  expect road.holes == 1
+}
+
+test "a second fill keeps the first one's patches, and doesn't weaken the street again" {
+  var road = Road { holes: 2, strain: 300, patches: [:plum] }
+  road.begin(lane, :fill(:coral), :ada)
+  expect road == Road { strain: 300, patches: [:plum, :coral, :coral], work: :filling(:ada) }
+}
