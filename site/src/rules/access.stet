@@ -8,7 +8,14 @@ pub spec fn reaches_every_building(town: Town, open: [Bool]) -> Bool {
   }
 }
 
+pub spec fn stranded(town: Town, open: [Bool]) -> [Lot] {
+  town.buildings().filter(lot => {
+    not town.layout.network.connects(open, town.layout.gates.square, lot.corner)
+  })
+}
+
 pub fn cut_off_buildings(town: Town, open: [Bool]) -> List<Lot> {
+  claim identical(result, stranded(town, open))
   claim result.is_empty() == reaches_every_building(town, open)
 
   free = open.map(_ => Size(0))

@@ -35,6 +35,19 @@ test "there are only two crews, and a street takes one job at a time" {
   expect game.order(2, :fill(:plum)) == :bo
 }
 
+test "a mosaic can be laid again or filled once it has a pothole, and not before" {
+  var game = Game(hamlet(List.filled(50, truck)), [0; 4])
+  game.order(0, checks)
+  for _ in 0..3 { game.pass_week() }
+  for repair in [checks, Repair.fill(:plum)] { expect game.refusal(0, repair) == :nothing_to_mend }
+  while game.roads[0].holes == 0 { game.pass_week() }
+  expect game.refusal(0, :fill(:plum)) is none
+
+  game.order(0, all_teal)
+  expect game.roads[0].holes == 0 and game.roads[0].mosaic == List.filled(45, Glaze.teal)
+  expect game.kiln.laid.size == 90
+}
+
 test "a repair that the kiln can't pay for waits for the next season's firing" {
   var game = Game(hamlet([], house_corners: [0, 1]), [0; 4])
   game.order(0, all_teal)

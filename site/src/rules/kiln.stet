@@ -26,6 +26,7 @@ pub fn Kiln.new() -> Kiln { Kiln { firings: 1, laid: [] } }
 
 pub fn Kiln.stock(self, glaze: Glaze) -> Int {
   claim result >= 0
+  claim result + @laid.count(tile => tile == glaze) == 90 * @firings
 
   @firings * firing_size - count_of(@laid, glaze)
 }
@@ -41,6 +42,7 @@ pub spec fn Kiln.has_enough_for(self, tiles: [Glaze]) -> Bool {
 // Returns a glaze of which there's too little for these tiles.
 pub fn Kiln.shortage(self, tiles: [Glaze]) -> Glaze? {
   claim (result is none) == @has_enough_for(tiles)
+  claim if result is some(glaze) { count_of(tiles, glaze) > @stock(glaze) }
 
   Glaze.all.first_where(glaze => count_of(tiles, glaze) > @stock(glaze))
 }

@@ -58,7 +58,13 @@ fn choose_name(edit rng: Rng) -> Text {
 
 pub fn Town.street_count(self) -> Size { @layout.streets.size }
 
-pub fn Town.buildings(self) -> List<Lot> { @houses + @landmarks.map(landmark => landmark.lot) }
+pub fn Town.buildings(self) -> List<Lot> {
+  claim result.size == @houses.size + @landmarks.size
+  claim every house in @houses { result.any(lot => lot.corner == house.corner) }
+  claim every landmark in @landmarks { result.any(lot => lot.corner == landmark.lot.corner) }
+
+  @houses + @landmarks.map(landmark => landmark.lot)
+}
 
 // How far a point is from the edge of the nearest street, building or river bank.
 pub fn Town.room_at(self, point: Point) -> F64 {

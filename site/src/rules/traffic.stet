@@ -52,7 +52,12 @@ pub fn cost(street: Street, road: Road, load: Load) -> Size {
   driving + queueing + roadwork + road.holes * pothole_seconds
 }
 
-pub fn open_streets(roads: [Road]) -> List<Bool> { roads.map(road => road.is_open()) }
+pub fn open_streets(roads: [Road]) -> List<Bool> {
+  claim result.size == roads.size
+  claim every street in 0..roads.size { result[street] == (roads[street].weeks_closed() == 0) }
+
+  roads.map(road => road.is_open())
+}
 
 // What each street costs a driver who sets out after these trips.
 spec fn costs_after(earlier: [Trip], layout: Layout, roads: [Road]) -> [Size] {
