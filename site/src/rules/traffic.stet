@@ -25,6 +25,8 @@ claim damage(:truck, :lane) == 40 * damage(:car, :lane) and damage(:car, :lane) 
 pub data Trip { driver: Driver, route: Route }
 
 pub fn Trip.drives_down(self, street: Int) -> Bool {
+  claim result == any index in 0..@route.steps.size { @route.steps[index].street == street }
+
   @route.steps.any(step => step.street == street)
 }
 
@@ -109,6 +111,11 @@ fn Traffic.add(edit self, take trip: Trip) {
   @trips.push(trip)
 }
 
+// The drivers who have an open route, in the order that they set out.
+pub spec fn able_to_drive(drivers: [Driver], network: Network, open: [Bool]) -> [Driver] {
+  drivers.filter(driver => network.connects(open, driver.from, driver.to))
+}
+
 pub fn plan(layout: Layout, roads: [Road], drivers: [Driver]) -> Traffic {
   claim result.loads.size == roads.size
   claim every index in 0..result.trips.size {
@@ -122,6 +129,10 @@ pub fn plan(layout: Layout, roads: [Road], drivers: [Driver]) -> Traffic {
       result.trips.any(trip => trip.driver == driver)
     }
   }
+
+  // Each makes it just once, in the given order, and nobody else makes one.
+  claim result.trips.map(trip => trip.driver)
+    == able_to_drive(drivers, layout.network, open_streets(roads))
 
   // Nobody drives on a mosaic that hasn't set.
   claim every street in 0..roads.size { roads[street].is_open() or result.loads[street] == Load {} }

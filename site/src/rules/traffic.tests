@@ -27,6 +27,14 @@ test "a driver goes round the queue that earlier drivers have made" {
   expect trips.any(trip => streets_of(trip) == [1, 2])
 }
 
+test "twins each make their trip, and a driver who's cut off makes none" {
+  stuck = Driver { ..car, to: 3 }
+  roads = [Road {}, Road {}, Road {}, Road { work: :setting }]
+  week = plan(hamlet([]).layout, roads, [car, stuck, truck, car])
+  expect week.trips.map(trip => trip.driver) == [car, truck, car]
+  expect week.loads == [Load { cars: 2, trucks: 1 }, Load {}, Load {}, Load {}]
+}
+
 // The Floyd-Warshall search, which shares no code with the one that drivers use.
 fn least_cost(layout: Layout, costs: [Int], driver: Driver) -> Int {
   count = layout.corners.size
