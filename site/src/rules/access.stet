@@ -3,15 +3,18 @@ import ./town { Lot, Town }
 
 // Streets run both ways, so buildings that the square reaches can reach each other too.
 pub spec fn reaches_every_building(town: Town, open: [Bool]) -> Bool {
-  every lot in town.buildings() {
-    town.layout.network.connects(open, town.layout.gates.square, lot.corner)
-  }
+  (every house in town.houses { reaches(town, open, house) })
+    and every landmark in town.landmarks { reaches(town, open, landmark.lot) }
+}
+
+pub spec fn reaches(town: Town, open: [Bool], lot: Lot) -> Bool {
+  town.layout.network.connects(open, town.layout.gates.square, lot.corner)
 }
 
 pub spec fn stranded(town: Town, open: [Bool]) -> [Lot] {
-  town.buildings().filter(lot => {
-    not town.layout.network.connects(open, town.layout.gates.square, lot.corner)
-  })
+  (town.houses + town.landmarks.map(landmark => landmark.lot)).filter(
+    lot => not reaches(town, open, lot)
+  )
 }
 
 pub fn cut_off_buildings(town: Town, open: [Bool]) -> List<Lot> {

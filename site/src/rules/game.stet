@@ -25,6 +25,7 @@ pub type Game {
 }
   claim reaches_every_building(@town, open_streets(@roads))
   claim no_crew_is_in_two_places(@roads)
+  claim every method { identical(@town, old @town) and @forecast == old @forecast }
 
 spec fn no_crew_is_in_two_places(roads: [Road]) -> Bool {
   every one in 0..roads.size {
@@ -47,6 +48,8 @@ pub fn Game.new(take town: Town, wear: [Size]) -> Game {
 
 // Last winter has worn every street a little, and broken about one in six.
 pub fn start(seed: town.Seed) -> Game {
+  claim result.town.seed == seed and result.town.has_trips_between_buildings()
+
   place = town.generate(seed)
   var rng = random.stream(seed, 2), wear = List<Size>()
   for street in 0..place.street_count() {
@@ -65,7 +68,16 @@ pub fn Game.is_over(self) -> Bool {
   @week() >= weeks_in_year
 }
 
-pub fn Game.traffic(self) -> Traffic { traffic.plan(@town.layout, @roads, @town.drivers) }
+pub fn Game.traffic(self) -> Traffic {
+  claim traffic.are_cheapest(result.trips, @town.layout, @roads)
+
+  // Whatever has been closed, no driver is stranded, and each makes one trip in the town's order.
+  claim if @town.has_trips_between_buildings() {
+    result.trips.map(trip => trip.driver) == @town.drivers
+  }
+
+  traffic.plan(@town.layout, @roads, @town.drivers)
+}
 
 spec fn Game.is_free(self, crew: Crew) -> Bool {
   every site in @roads { site.crew() != crew }

@@ -48,6 +48,13 @@ pub fn Network.cheapest_from(self, start: Size, open: [Bool], costs: [Size]) -> 
     }
   }
 
+  // Streets run both ways, so a hub that reaches the start reaches nothing that the start doesn't.
+  claim every hub in 0..@corner_count {
+    every corner in 0..result.size {
+      if @connects(open, hub, start) and @connects(open, hub, corner) { result[corner] is not none }
+    }
+  }
+
   // This is the Bellman-Ford search, which tries every street until none of them is a shortcut.
   var best = List<Route?>.filled(@corner_count, none)
   best[start] = Route { steps: [], cost: 0 }
@@ -73,6 +80,16 @@ pub fn Network.cheapest_from(self, start: Size, open: [Bool], costs: [Size]) -> 
     }
   } by {
     nothing_is_cheaper(self, start, open, costs, best, other, corner)
+  }
+
+  prove every hub in 0..best.size {
+    every corner in 0..best.size {
+      every other: List<Step> {
+        if @can_drive(open, other, hub, corner) { is_found(best, hub) == is_found(best, corner) }
+      }
+    }
+  } by {
+    ends_are_found_together(self, open, costs, best, other, hub, corner)
   }
 
   best
@@ -146,5 +163,28 @@ proof fn nothing_is_cheaper(
 
   if other.last() is some(last) {
     nothing_is_cheaper(network, start, open, costs, best, other[..other.size - 1], last.from)
+  }
+}
+
+spec fn is_found(best: [Route?], corner: Int) -> Bool {
+  0 <= corner < best.size and best[corner] is not none
+}
+
+// Once no street is a shortcut, the search has found both ends of any open route, or neither.
+proof fn ends_are_found_together(
+  network: Network,
+  open: [Bool],
+  costs: [Size],
+  best: [Route?],
+  steps: [Step],
+  from: Int,
+  to: Int,
+) {
+  require every street in 0..network.links.size { is_settled(network, open, costs, best, street) }
+  require network.can_drive(open, steps, from, to)
+  claim is_found(best, from) == is_found(best, to)
+
+  if steps.last() is some(last) {
+    ends_are_found_together(network, open, costs, best, steps[..steps.size - 1], from, last.from)
   }
 }

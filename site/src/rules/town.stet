@@ -33,7 +33,20 @@ pub data Town {
   drivers: List<Driver>,
 }
 
+pub spec fn Town.has_building_at(self, corner: Int) -> Bool {
+  @houses.any(house => house.corner == corner)
+    or @landmarks.any(landmark => landmark.lot.corner == corner)
+}
+
+pub spec fn Town.has_trips_between_buildings(self) -> Bool {
+  every driver in @drivers {
+    @has_building_at(driver.from) and @has_building_at(driver.to)
+  }
+}
+
 pub fn generate(seed: Seed) -> Town {
+  claim result.seed == seed and result.has_trips_between_buildings()
+
   var rng = random.new(seed)
   var town = Town {
     seed,
@@ -58,13 +71,7 @@ fn choose_name(edit rng: Rng) -> Text {
 
 pub fn Town.street_count(self) -> Size { @layout.streets.size }
 
-pub fn Town.buildings(self) -> List<Lot> {
-  claim result.size == @houses.size + @landmarks.size
-  claim every house in @houses { result.any(lot => lot.corner == house.corner) }
-  claim every landmark in @landmarks { result.any(lot => lot.corner == landmark.lot.corner) }
-
-  @houses + @landmarks.map(landmark => landmark.lot)
-}
+pub fn Town.buildings(self) -> List<Lot> { @houses + @landmarks.map(landmark => landmark.lot) }
 
 // How far a point is from the edge of the nearest street, building or river bank.
 pub fn Town.room_at(self, point: Point) -> F64 {
@@ -141,6 +148,8 @@ const hauls: List<(Place, Place)> = [
 
 // Each house has one car, which goes to a landmark or to a friend's corner.
 fn Town.add_drivers(edit self, edit rng: Rng) {
+  claim @has_trips_between_buildings()
+
   var drivers = hauls.map(((from, to)) => Driver {
     vehicle: :truck,
     from: @corner_of(from),

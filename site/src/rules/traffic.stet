@@ -79,6 +79,12 @@ spec fn Trip.is_cheapest(self, network: Network, open: [Bool], costs: [Size]) ->
     }
 }
 
+// Whether there's an open way from the square to each end of the driver's trip.
+pub spec fn is_served(driver: Driver, layout: Layout, open: [Bool]) -> Bool {
+  layout.network.connects(open, layout.gates.square, driver.from)
+    and layout.network.connects(open, layout.gates.square, driver.to)
+}
+
 // Returns none only if the closures leave this driver no route at all.
 fn Traffic.next_trip(self, layout: Layout, roads: [Road], driver: Driver) -> Trip? {
   proved require @loads.size == roads.size
@@ -88,6 +94,8 @@ fn Traffic.next_trip(self, layout: Layout, roads: [Road], driver: Driver) -> Tri
       and trip.is_cheapest(layout.network, open, costs_after(@trips, layout, roads))
     none => not layout.network.connects(open, driver.from, driver.to)
   }
+
+  claim if is_served(driver, layout, open) { result is not none }
 
   costs = List.filled_by(
     roads.size,
@@ -116,12 +124,17 @@ pub spec fn able_to_drive(drivers: [Driver], network: Network, open: [Bool]) -> 
   drivers.filter(driver => network.connects(open, driver.from, driver.to))
 }
 
+// Whether each trip takes the cheapest open route that's left by the trips before it.
+pub spec fn are_cheapest(trips: [Trip], layout: Layout, roads: [Road]) -> Bool {
+  every index in 0..trips.size {
+    costs = costs_after(trips[..index], layout, roads)
+    trips[index].is_cheapest(layout.network, open_streets(roads), costs)
+  }
+}
+
 pub fn plan(layout: Layout, roads: [Road], drivers: [Driver]) -> Traffic {
   claim result.loads.size == roads.size
-  claim every index in 0..result.trips.size {
-    costs = costs_after(result.trips[..index], layout, roads)
-    result.trips[index].is_cheapest(layout.network, open_streets(roads), costs)
-  }
+  claim are_cheapest(result.trips, layout, roads)
 
   // A driver who has any open route makes the trip.
   claim every driver in drivers {
@@ -133,6 +146,10 @@ pub fn plan(layout: Layout, roads: [Road], drivers: [Driver]) -> Traffic {
   // Each makes it just once, in the given order, and nobody else makes one.
   claim result.trips.map(trip => trip.driver)
     == able_to_drive(drivers, layout.network, open_streets(roads))
+
+  claim if every driver in drivers { is_served(driver, layout, open_streets(roads)) } {
+    result.trips.map(trip => trip.driver) == drivers
+  }
 
   // Nobody drives on a mosaic that hasn't set.
   claim every street in 0..roads.size { roads[street].is_open() or result.loads[street] == Load {} }
