@@ -25,6 +25,17 @@ pub type Game {
 }
   claim reaches_every_building(@town, open_streets(@roads))
   claim no_crew_is_in_two_places(@roads)
+  claim @roads.size == @town.layout.streets.size
+  claim @forecast.size == 52 and @weekly_seconds.size <= 52
+  claim every site in @roads { site.holes <= 6 and site.strain < site.surface().strength }
+  // The kiln fires at the start of each of the four seasons, and at no other time.
+  claim @kiln.firings == 1 + min(@weekly_seconds.size / 13, 3)
+  // These cover any way of changing a year that's added later.
+  claim every method except [pass_week] {
+    @weekly_seconds == old @weekly_seconds
+      and @roads.map(site => site.traffic_wear) == (old @roads).map(site => site.traffic_wear)
+  }
+  claim every method except [order] { @kiln.laid == old @kiln.laid }
   claim every method { identical(@town, old @town) and @forecast == old @forecast }
 
 spec fn no_crew_is_in_two_places(roads: [Road]) -> Bool {
@@ -37,6 +48,9 @@ spec fn no_crew_is_in_two_places(roads: [Road]) -> Bool {
 
 // Starts the year with this much wear on each street.
 pub fn Game.new(take town: Town, wear: [Size]) -> Game {
+  require wear.size == town.street_count()
+  require every amount in wear { amount / road.Surface.asphalt.strength <= road.most_holes }
+
   strength = road.Surface.asphalt.strength
   roads = wear.map(amount => Road { holes: amount / strength, strain: amount % strength })
   if not access.cut_off_buildings(town, open_streets(roads)).is_empty() {
@@ -49,6 +63,10 @@ pub fn Game.new(take town: Town, wear: [Size]) -> Game {
 // Last winter has worn every street a little, and broken about one in six.
 pub fn start(seed: town.Seed) -> Game {
   claim result.town.seed == seed and result.town.has_trips_between_buildings()
+  claim result.weekly_seconds.is_empty() and result.kiln.laid.is_empty()
+  claim every site in result.roads {
+    site.work is none and site.surface() == :asphalt and site.traffic_wear == 0
+  }
 
   place = town.generate(seed)
   var rng = random.stream(seed, 2), wear = List<Size>()
@@ -230,19 +248,32 @@ pub fn Game.pass_week(edit self) {
     now.strain == wear % strength and now.holes == min(was.holes + wear / strength, road.most_holes)
   }
 
+  // Nobody wears a street that's closed.
+  claim every street in 0..@roads.size {
+    (old @roads)[street].is_open()
+      or @roads[street].traffic_wear == (old @roads)[street].traffic_wear
+  }
+
+  // All the work moves on by a week, and the week is charged with what its trips cost.
+  claim fails
+    or every street in 0..@roads.size { @roads[street].is_a_week_after((old @roads)[street]) }
+
+  claim fails or @weekly_seconds == old @weekly_seconds + [trips.sum(trip => trip.route.cost)]
   claim fails == old @is_over()
+  claim if fails { identical(self, old self) }
   claim @kiln.laid == old @kiln.laid
 
   if @is_over() { fail Refusal.year_is_over }
   driven = @traffic()
   sky = @forecast[@week()]
+  next_week = @week() + 1
   for street, edit site in @roads {
     site.pass_week(driven.loads[street].wear(@town.layout.streets[street].kind), sky.wear)
   }
 
   proof access.reopening_is_safe(@town, open_streets(old @roads), open_streets(@roads))
   @weekly_seconds.push(driven.seconds())
-  if @week() % weeks_in_season == 0 and not @is_over() { @kiln.fire() }
+  if next_week % weeks_in_season == 0 and next_week < weeks_in_year { @kiln.fire() }
 }
 
 pub fn Game.hole_count(self) -> Int { @roads.sum(it => it.holes) }

@@ -25,6 +25,8 @@ pub table Weather | label: Str | wear: Size {
 pub fn season_of(week: Int) -> Season { Season.all[week / weeks_in_season % 4] }
 
 pub fn year(seed: Int) -> List<Weather> {
+  claim result.size == 52
+
   var rng = random.stream(seed, 1), weeks = List<Weather>()
   for week in 0..weeks_in_year {
     weeks.push(choose(week, rng.below(100), weeks.last() == :frost))
