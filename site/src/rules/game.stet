@@ -231,7 +231,7 @@ pub fn Game.pass_week(edit self) {
   spec trips = (old self).traffic().trips
   claim fails or every street in 0..@roads.size {
     added = @roads[street].traffic_wear - (old @roads)[street].traffic_wear
-    added == traffic.load_from(trips, street).wear(@town.layout.streets[street].kind)
+    added == traffic.wear_from(trips, street, @town.layout.streets[street].kind)
   }
 
   // So a street that nobody used takes none.
@@ -268,6 +268,7 @@ pub fn Game.pass_week(edit self) {
   sky = @forecast[@week()]
   next_week = @week() + 1
   for street, edit site in @roads {
+    proof traffic.wear_adds_up(driven.trips, street, @town.layout.streets[street].kind)
     site.pass_week(driven.loads[street].wear(@town.layout.streets[street].kind), sky.wear)
   }
 

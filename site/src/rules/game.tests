@@ -69,6 +69,14 @@ test "trucks that are sent down a lane break it, where as many cars wouldn't" {
   expect game.roads[1].holes == holes
 }
 
+test "a week's trips down an avenue and a middling street wear each by its own rates" {
+  drivers = [car, car, truck].map(driver => town.Driver { ..driver, to: 3 })
+  var game = Game(hamlet(drivers), [0; 4])
+  game.pass_week()
+  expect game.roads.map(it => it.traffic_wear) == [3 + 3 + 18, 0, 0, 5 + 5 + 90]
+  expect game.weekly_seconds == [3 * (20 + 27)]
+}
+
 test "the year ends after 52 weeks and four firings" {
   var game = Game(hamlet([car]), [0; 4])
   for _ in 0..52 { game.pass_week() }

@@ -18,6 +18,9 @@ pub table Kind | label: Str | width: Size | pace: Size {
   lane         | "Lane"     | 3           | 30
 }
 
+claim Kind.avenue.width > Kind.street.width > Kind.lane.width > 0
+claim 0 < Kind.avenue.pace < Kind.street.pace < Kind.lane.pace
+
 pub data Street { name: Text, kind: Kind, length: Size, is_bridge: Bool }
 
 // The corners where the avenues cross, and where they leave the town.

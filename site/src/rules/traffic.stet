@@ -22,6 +22,13 @@ pub table damage(vehicle: Vehicle, kind: Kind) -> Size {
 
 claim damage(:truck, :lane) == 40 * damage(:car, :lane) and damage(:car, :lane) > 0
 
+// A truck always does more harm than a car, and either does more on a narrower kind of street.
+claim every kind: Kind { damage(:truck, kind) >= 6 * damage(:car, kind) }
+
+claim every vehicle: Vehicle {
+  0 < damage(vehicle, :avenue) < damage(vehicle, :street) < damage(vehicle, :lane)
+}
+
 pub data Trip { driver: Driver, route: Route }
 
 pub fn Trip.drives_down(self, street: Int) -> Bool {
@@ -44,6 +51,23 @@ pub spec fn load_from(trips: [Trip], street: Int) -> Load {
   }
 }
 
+// What these trips do to a street, added up one vehicle at a time.
+pub spec fn wear_from(trips: [Trip], street: Int, kind: Kind) -> Int {
+  trips.sum(trip => if trip.drives_down(street) {
+    Int(damage(trip.driver.vehicle, kind))
+  } else {
+    0
+  })
+}
+
+pub proof fn wear_adds_up(trips: [Trip], street: Int, kind: Kind) {
+  spec load = load_from(trips, street)
+  claim wear_from(trips, street, kind)
+    == load.cars * damage(:car, kind) + load.trucks * damage(:truck, kind)
+
+  if not trips.is_empty() { wear_adds_up(trips[..trips.size - 1], street, kind) }
+}
+
 pub type Traffic { pub readonly trips: List<Trip>, pub readonly loads: List<Load> }
   claim every street in 0..@loads.size { @loads[street] == load_from(@trips, street) }
 
@@ -52,6 +76,24 @@ pub fn cost(street: Street, road: Road, load: Load) -> Size {
   queueing = (load.cars + 3 * load.trucks) / street.kind.width
   roadwork = if road.work is none { 0 } else { roadwork_seconds }
   driving + queueing + roadwork + road.holes * pothole_seconds
+}
+
+// Each pothole adds 20 seconds and roadwork adds 30, and nothing else about a road counts.
+pub proof fn roughness_costs_time(street: Street, road: Road, load: Load) {
+  claim if cost(street, road, load) returns rough and cost(street, Road {}, load) returns smooth {
+    rough == smooth + 20 * road.holes + (if road.work is none { 0 } else { 30 })
+  }
+}
+
+// More traffic never makes a street quicker, and another vehicle for each tile of its width always
+// makes it slower.
+pub proof fn queues_cost_time(street: Street, road: Road, few: Load, many: Load) {
+  require few.cars <= many.cars and few.trucks <= many.trucks
+
+  spec added = many.cars - few.cars + many.trucks - few.trucks
+  claim if cost(street, road, few) returns quiet and cost(street, road, many) returns busy {
+    if added >= street.kind.width { quiet < busy } else { quiet <= busy }
+  }
 }
 
 pub fn open_streets(roads: [Road]) -> List<Bool> {

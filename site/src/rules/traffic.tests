@@ -6,6 +6,18 @@ fn with_avenue(avenue: Road, drivers: [Driver]) -> Traffic {
 
 fn streets_of(trip: Trip) -> List<Size> { trip.route.steps.map(step => step.street) }
 
+test "each kind of street has its own pace, queue and wear" {
+  (kind, empty, queued, by_car, by_truck) =
+    each((Kind.avenue, 40, 52, 3, 18), (Kind.street, 54, 69, 5, 90), (Kind.lane, 60, 80, 8, 320))
+  street = Street { name: "Long", kind, length: 200, is_bridge: false }
+  expect cost(street, Road {}, Load {}) == empty
+
+  // These make a queue as long as 60 cars would, and one car fewer saves a whole second.
+  expect cost(street, Road {}, Load { cars: 30, trucks: 10 }) == queued
+  expect cost(street, Road {}, Load { cars: 29, trucks: 10 }) == queued - 1
+  expect Load { cars: 1 }.wear(kind) == by_car and Load { trucks: 1 }.wear(kind) == by_truck
+}
+
 test "a driver puts up with one pothole, and goes round three" {
   expect with_avenue(Road { holes: 1 }, [car]).seconds() == 40
   expect with_avenue(Road { holes: 3 }, [car]).trips.map(streets_of) == [[1, 2]]
