@@ -47,6 +47,13 @@ pub fn Benchmark.score(self, weekly_seconds: [Int]) -> Score {
 
 // This is negative while the roadwork has cost drivers more than it has saved them.
 pub fn Score.percent_saved(self) -> Int {
+  // It never flatters: the town was saved at least as large a part of its lost time as this says.
+  claim if result > 0 and @lost_if_neglected > 0 {
+    100 * @lost <= (100 - result) * @lost_if_neglected
+  }
+
+  claim if @lost == @lost_if_neglected { result == 0 }
+
   if @lost_if_neglected == 0 { return 0 }
   100 * (@lost_if_neglected - @lost) / @lost_if_neglected
 }
@@ -59,6 +66,27 @@ pub table Rank | label: Str           | least_percent: Int {
   master       | "Master Mosaicist"   | 70
 }
 
+// The report's medals and its next goal count on the ranks being in order.
+claim every index in 1..Rank.all.size {
+  Rank.all[index - 1].least_percent < Rank.all[index].least_percent < 100
+}
+
+spec fn Score.earns(self, rank: Rank) -> Bool {
+  100 * (@lost_if_neglected - @lost) >= rank.least_percent * @lost_if_neglected
+}
+
 pub fn Score.rank(self) -> Rank {
+  // It's the highest rank that has been earned.
+  claim if @lost_if_neglected > 0 {
+    (result == :spectator or @earns(result))
+      and every higher: Rank { Int(higher) <= Int(result) or not @earns(higher) }
+  }
+
   Rank.all.last_where(rank => @percent_saved() >= rank.least_percent) else :spectator
+}
+
+// In the same town, losing less time never earns a lower rank.
+pub proof fn better_play_ranks_no_lower(better: Score, worse: Score) {
+  require better.lost <= worse.lost and better.lost_if_neglected == worse.lost_if_neglected > 0
+  claim if better.rank() returns high and worse.rank() returns low { Int(high) >= Int(low) }
 }

@@ -15,6 +15,30 @@ expect Score { lost: 130, lost_if_neglected: 100 }.rank() == :spectator
 expect Score { lost: 81, lost_if_neglected: 100 }.rank() == :spectator
 expect Score { lost: 80, lost_if_neglected: 100 }.rank() == :apprentice
 
+test "each rank starts at its own percentage" {
+  (percent, below, earned) = each(
+    (20, "Pothole Spectator", "Apprentice Patcher"),
+    (45, "Apprentice Patcher", "Tile Setter"),
+    (63, "Tile Setter", "Street Artisan"),
+    (70, "Street Artisan", "Master Mosaicist"),
+  )
+  lost = 1000 - 10 * percent
+  expect Score { lost, lost_if_neglected: 1000 }.rank().label == earned
+  expect Score { lost: lost + 1, lost_if_neglected: 1000 }.rank().label == below
+}
+
+test "a week's lost time is rounded to the nearest minute, and is never a gain" {
+  measure = Benchmark { smooth_seconds: 600, neglected: [] }
+  expect [0, 600, 629, 630, 689, 690].map(it => measure.minutes_lost(it)) == [0, 0, 0, 1, 1, 2]
+}
+
+test "a score covers just the weeks that have finished" {
+  measure = Benchmark { smooth_seconds: 600, neglected: [2, 3, 50] }
+  expect measure.score([]) == Score { lost: 0, lost_if_neglected: 0 }
+  expect measure.score([660, 900]) == Score { lost: 6, lost_if_neglected: 5 }
+  expect measure.score([660, 900]).percent_saved() == -20
+}
+
 // Plays a year by mending the worst streets each week. Until `last_mosaic_week`, it lays a mosaic
 // wherever a week's traffic does at least `least_wear`.
 fn percent_saved_by(seed: town.Seed, least_wear: Int, last_mosaic_week: Int) -> Int {
