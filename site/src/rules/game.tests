@@ -110,3 +110,27 @@ test "a landmark can't be cut off, even where no house shares its corner" {
   place.landmarks.push(town.Landmark { place: :mill, lot: Lot { ..place.houses[0], corner: 3 } })
   expect Game(place, [0; 4]).refusal(3, checks) == :cuts_off(1)
 }
+
+test "every town that a player can ask for starts, and is fit to play" {
+  set_time_limit(5m)
+  var unfit = List<Int>()
+  for number in 1..=9999 {
+    if not is_fit_to_play(start(town.Seed(number))) { unfit.push(number) }
+  }
+
+  expect unfit == []
+}
+
+fn is_fit_to_play(game: Game) -> Bool {
+  streets = game.town.layout.streets
+  game.town.houses.size >= 35
+    and game.town.drivers.size == game.town.houses.size + 8
+    and game.town.drivers.all(driver => driver.from != driver.to)
+    and streets.count(street => street.is_bridge) == 3
+    // The ledger tells streets apart by their names.
+    and Set.of(streets.map(street => street.name)).size == streets.size
+    // A street that had no room for tiles would get its mosaic for nothing.
+    and streets.all(street => designs.columns_along(street) >= 10)
+    and game.roads.count(it => it.holes > 0) == streets.size.ceil_div(6)
+    and game.roads.all(it => it.holes <= 3)
+}
