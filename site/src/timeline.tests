@@ -4,6 +4,7 @@ import ./playing { open_still, text_of }
 import ./rules/designs { Design }
 import ./rules/game { Game }
 import ./rules/journal { Journal, Move }
+import ./rules/samples { saved_year }
 
 with test_tabs
 
@@ -73,4 +74,19 @@ test "each town is measured against its own unmended year" {
   expect becomes_true(5s, () => tab.is_visible("The year is over"))
   expect tab.texts(css(".legend b")) == List.filled(2, "{in_twelfth.with_commas()} min")
   expect text_of(tab, ".verdict") == "Drivers lost as much time as they would have with no repairs."
+}
+
+test "a year that was saved earlier gets the report that it got then" {
+  set_time_limit(120s)
+  tab = open_still()
+  tab.store(:local, "mosaic-road-crew", saved_year)
+  tab.reload()
+  expect text_of(tab, ".town-name") == "Tesselmouth, town no. 42"
+  expect text_of(tab, ".legend b") == "6,054 min | 19,154 min"
+  expect text_of(tab, ".verdict").starts_with("Drivers lost 68% less")
+  expect text_of(tab, ".award h2, .goal")
+    == "Street Artisan | Save them 70% to be named Master Mosaicist."
+  expect tab.attribute(css(".medals"), "aria-label") == "Rank 4 of 5"
+  expect tab.count(css(".medals .is-won")) == 4
+  expect text_of(tab, "dd") == "10 | 1,340 | 101"
 }

@@ -11,6 +11,10 @@ import ./town { Driver, Lot, Town }
 pub const car = Driver { vehicle: :car, from: 0, to: 1 }
 pub const truck = Driver { vehicle: :truck, from: 0, to: 1 }
 
+// A whole year as the page saves it, with a week on each line. Its figures were recorded from the
+// game, so a test of them fails if a change would alter the years that players have saved.
+pub const saved_year: Str = embed "town_42.json"
+
 // Empty and smooth, the avenue takes 20 seconds, and each lane takes 30.
 pub fn hamlet(drivers: [Driver], house_corners: [Size] = [0, 1, 2, 3]) -> Town {
   ends: List<(Size, Size)> = [(0, 1), (0, 2), (2, 1), (1, 3)]
