@@ -186,6 +186,7 @@ pub fn Game.refusal(self, street: Size, repair: Repair) -> Refusal? {
 // Returns the crew that takes the job.
 pub fn Game.order(edit self, street: Size, repair: Repair) -> ignorable Crew {
   spec before = old self
+  claim terminates
   claim succeeds == before.allows(street, repair)
   claim if fails { identical(self, before) }
   claim if fails reason { before.refusal(street, repair) == reason }
@@ -259,6 +260,7 @@ pub fn Game.pass_week(edit self) {
     or every street in 0..@roads.size { @roads[street].is_a_week_after((old @roads)[street]) }
 
   claim fails or @weekly_seconds == old @weekly_seconds + [trips.sum(trip => trip.route.cost)]
+  claim terminates
   claim fails == old @is_over()
   claim if fails { identical(self, old self) }
   claim @kiln.laid == old @kiln.laid

@@ -38,6 +38,7 @@ pub spec fn total(costs: [Size], steps: [Step]) -> Int {
 // Returns the cheapest route to each corner, or none where the closures leave no way to it.
 pub fn Network.cheapest_from(self, start: Size, open: [Bool], costs: [Size]) -> List<Route?> {
   require start < @corner_count and open.size == @links.size and costs.size == @links.size
+  claim terminates
   claim result.size == @corner_count
   claim are_real(self, start, open, costs, result)
   claim every corner in 0..result.size {
@@ -59,8 +60,14 @@ pub fn Network.cheapest_from(self, start: Size, open: [Bool], costs: [Size]) -> 
   var best = List<Route?>.filled(@corner_count, none)
   best[start] = Route { steps: [], cost: 0 }
   loop {
+    invariant are_real(self, start, open, costs, best)
+    decreases (unfound(best), summed_costs(best))
+
+    spec before = best
     var has_improved = false
     for street, link in @links {
+      invariant are_real(self, start, open, costs, best)
+      invariant if has_improved { is_better(best, before) } else { best == before }
       invariant has_improved
         or every tried in 0..street { is_settled(self, open, costs, best, tried) }
 
@@ -101,6 +108,16 @@ fn take_shortcut(edit best: List<Route?>, step: Step, cost: Size) -> Bool {
   if best[step.to] is some(known) and known.cost <= before.cost + cost { return false }
   best[step.to] = Route { steps: before.steps + [step], cost: before.cost + cost }
   true
+}
+
+spec fn unfound(best: [Route?]) -> Int { best.count(route => route is none) }
+
+spec fn summed_costs(best: [Route?]) -> Int { best.sum(route => max(route?.cost else 0, 0)) }
+
+// Each shortcut finds another corner or makes a route cheaper, which can't go on forever.
+spec fn is_better(best: [Route?], before: [Route?]) -> Bool {
+  unfound(best) < unfound(before)
+    or (unfound(best) == unfound(before) and summed_costs(best) < summed_costs(before))
 }
 
 // Whether each route can be driven to its corner, and costs what it says.
