@@ -7,6 +7,9 @@ pub data Surge { key street: Size, cars: Int, trucks: Int, wear: Int }
 
 // The surge that does the most wear comes first.
 pub fn surges(year: Game, closed: Size) -> List<Surge> {
+  claim every index in 1..result.size { result[index - 1].wear >= result[index].wear }
+  claim every surge in result { surge.wear > 0 and surge.street != closed }
+
   var roads = copy year.roads, found = List<Surge>()
   roads[closed].work = :setting
   before = year.traffic().loads

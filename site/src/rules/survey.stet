@@ -16,6 +16,13 @@ pub data Entry {
 pub Entry is fields.Fields
 
 pub fn worst_first(year: Game) -> List<Entry> {
+  claim result.size == year.roads.size
+  claim every index in 1..result.size { result[index - 1].jolts >= result[index].jolts }
+  claim every entry in result {
+    year.roads.get(entry.street)?.holes == entry.potholes
+      and entry.jolts == entry.potholes * (entry.cars + entry.trucks)
+  }
+
   var entries = List<Entry>()
   for street, load in year.traffic().loads {
     road = year.roads[street]

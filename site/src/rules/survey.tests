@@ -1,7 +1,20 @@
+import ./designs { Design }
 import ./samples { car, hamlet, truck }
 
 test "a busy street with one pothole ranks above unused ones with more" {
   ranking = worst_first(Game(hamlet([car, truck, truck]), [1000, 2000, 0, 5000]))
   expect ranking.map(entry => "{entry.name} {entry.jolts}")
     == ["High Avenue 3", "End Street 0", "Pear Lane 0", "Ivy Lane 0"]
+}
+
+test "each row has its street's own surface and traffic, and only a mosaic closes one" {
+  var year = Game(hamlet([car, truck, truck]), [0, 1000, 2000, 0])
+  year.order(0, :mosaic(Design { pattern: :waves, ground: :teal, accent: :ivory }))
+  year.order(1, :fill(:plum))
+  expect worst_first(year).map(it => (it.street, it.surface, it.potholes, it.cars, it.trucks)) == [
+    (2, "Asphalt", 2, 1, 2),
+    (0, "Closed", 0, 0, 0),
+    (1, "Patched asphalt", 0, 1, 2),
+    (3, "Asphalt", 0, 0, 0),
+  ]
 }
