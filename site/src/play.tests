@@ -1,5 +1,9 @@
-import test_tabs { becomes_true, css }
+import json
+import random
+import test_tabs { BrowserTab, becomes_true, css }
 import ./playing { drawn_on, open_still, text_of }
+import ./rules/designs { Design }
+import ./rules/kiln { Glaze }
 
 with test_tabs
 
@@ -41,4 +45,81 @@ test "the news counts the week's new potholes, and goes if the week is undone" {
   expect opened > 1 and text_of(tab, ".news") == "Last week: {opened} new potholes opened."
   tab.click("Undo")
   expect text_of(tab, ".news") == ""
+}
+
+test "a save that was edited by hand can't close the only way to a house" {
+  tab = open_still()
+  tab.store(
+    :local,
+    "mosaic-road-crew",
+    `{"seed": 1, "moves": ["pass_week", {"order": [0, {"mosaic": {"pattern": "waves", "ground": "teal", "accent": "plum"}}]}, "pass_week"]}`,
+  )
+  tab.reload()
+  expect text_of(tab, ".date") == "Week 2 of 52" and tab.count(css(".barrier")) == 0
+  tab.click("Undo")
+  expect text_of(tab, ".date") == "Week 1 of 52" and tab.is_disabled("Undo")
+}
+
+test "tabs that give orders at the same moment end up with the same year" {
+  jobs = ["Otter Lane", "Reed Lane", "Rook Street"]
+  tabs = jobs.map(_ => open_still())
+  for index, tab in tabs { tab.click(jobs[index]) }
+  for tab in tabs { tab.press("f") }
+  expect becomes_true(5s, () => tabs.all(tab => figures_on(tab) == figures_on(tabs[0])))
+  expect tabs[0].count(css(".cone")) > 0 and figures_on(open_still()) == figures_on(tabs[0])
+}
+
+fn figures_on(tab: BrowserTab) -> Text {
+  "{text_of(tab, ".date, .job, .stock")} | {tab.count(css(".pothole"))} potholes"
+}
+
+type Step = fill | mosaic | next_week | undo | reload
+
+test "after shuffled orders, weeks, undos and reloads, the page and its save have the right year" {
+  set_time_limit(120s)
+  var rng = random.new(each(1, 2)), steps = List.filled(6, Step.all).flat_map(it => it)
+  rng.shuffle(edit steps)
+  tab = open_still()
+  design = Design { pattern: :chevrons, ground: :cobalt, accent: :saffron }
+
+  // The model keeps a whole copy of each earlier year, so that its undo replays nothing.
+  var model = game.start(1), earlier = List<Game>(), moves = List<Move>()
+  names = model.town.layout.streets.map(street => street.name)
+  for step in steps {
+    match step {
+      :fill | :mosaic => {
+        // Otter Lane is a dead end, and the other two can be closed.
+        name = ["Otter Lane", "Reed Lane", "Clover Avenue"][rng.below(3)]
+        street = names.find(name) else panic("the first town has that street")
+        repair: Repair = if step == :fill { :fill(:cobalt) } else { :mosaic(design) }
+        tab.press_in(css(".target[aria-label=\"{name}\"]"), "enter")
+        tab.press(if step == :fill { "f" } else { "m" })
+        if model.refusal(street, repair) is none {
+          earlier.push(model)
+          moves.push(:order(street, repair))
+          model.order(street, repair)
+        }
+      }
+      :next_week => {
+        tab.press("n")
+        earlier.push(model)
+        moves.push(:pass_week)
+        model.pass_week()
+      }
+      :undo => {
+        tab.press("u")
+        if earlier.pop() is some(previous) { model = previous }
+        _ = moves.pop()
+      }
+      :reload => tab.reload()
+    }
+
+    expect text_of(tab, ".date") == "Week {model.week() + 1} of 52"
+    expect tab.texts(css(".stock")) == Glaze.all.map(glaze => "{model.kiln.stock(glaze)}")
+    expect tab.count(css(".pothole")) == model.hole_count()
+    expect tab.count(css(".barrier")) == 2 * model.roads.count(road => not road.is_open())
+    expect tab.is_disabled("Undo") == moves.is_empty()
+    stored = tab.stored(:local, "mosaic-road-crew") else json.encode(Journal {})
+    expect json.decode<Journal>(stored) == Journal { seed: 1, moves }
+  }
 }
