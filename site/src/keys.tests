@@ -1,5 +1,5 @@
 import test_tabs { css }
-import ./playing { open_still, text_of }
+import ./playing { open_saved, open_still, sample_after, text_of }
 
 with test_tabs
 
@@ -20,4 +20,16 @@ test "the keys do nothing behind a dialog" {
   tab.click("Help")
   for key in ["n", "escape", "n"] { tab.press(key) }
   expect text_of(tab, ".date") == "Week 2 of 52"
+}
+
+test "once the year is over, no key but undo changes it" {
+  set_time_limit(120s)
+  tab = open_saved(sample_after(51))
+  tab.press("w")
+  expect tab.count(css(".highlight")) == 1
+  for key in ["n", "n", "w", "f", "m"] { tab.press(key) }
+  expect text_of(tab, ".date") == "The year is over" and text_of(tab, "dd") == "10 | 1,340 | 101"
+  expect tab.count(css(".highlight, .toast")) == 0
+  tab.press("u")
+  expect text_of(tab, ".date") == "Week 52 of 52"
 }

@@ -26,3 +26,14 @@ test "canceling keeps the year, and replaying keeps only the town" {
   for label in ["New town", "Replay this town"] { tab.click(label) }
   expect text_of(tab, ".town-name, .date") == "Cinderham, town no. 1 | Week 1 of 52"
 }
+
+test "a new town is saved before its first move, and is the one that's replayed" {
+  tab = open_still()
+  for label in ["Next week", "New town"] { tab.click(label) }
+  tab.type("Town number", "42")
+  tab.click("Start")
+  tab.reload()
+  expect text_of(tab, ".town-name, .date") == "Tesselmouth, town no. 42 | Week 1 of 52"
+  for label in ["Next week", "New town", "Replay this town"] { tab.click(label) }
+  expect text_of(tab, ".town-name, .date") == "Tesselmouth, town no. 42 | Week 1 of 52"
+}

@@ -20,6 +20,15 @@ test "undo takes back a week and then an order, even after a reload" {
   expect tab.is_disabled("Undo")
 }
 
+test "undoing an order picks its street, and another tab's move lets go of it" {
+  (first, second) = (open_still(), open_still())
+  for label in ["Otter Lane", "Quick fill", "Reed Lane", "Undo"] { first.click(label) }
+  expect text_of(first, ".chosen h2") == "Otter Lane"
+  expect becomes_true(5s, () => second.is_disabled("Undo"))
+  second.click("Next week")
+  expect becomes_true(5s, () => first.is_visible("Pick a street to mend"))
+}
+
 test "two tabs play the same year" {
   (first, second) = (open_still(), open_still())
   for label in ["Otter Lane", "Quick fill"] { first.click(label) }

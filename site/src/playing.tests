@@ -1,5 +1,8 @@
 // What the page tests share.
+import json
 import test_tabs { BrowserTab, css, open_blank_tab }
+import ./rules/journal { Journal }
+import ./rules/samples { saved_year }
 
 // Opens the page with its traffic standing still, so that a long test doesn't draw every frame.
 pub fn open_still() -> BrowserTab {
@@ -7,6 +10,20 @@ pub fn open_still() -> BrowserTab {
   tab.set_reduced_motion(true)
   tab.visit("/")
   tab
+}
+
+pub fn open_saved(record: Journal) -> BrowserTab {
+  tab = open_still()
+  tab.store(:local, "mosaic-road-crew", json.encode(record))
+  tab.reload()
+  tab
+}
+
+// The sample year in town 42, up to the orders that were given once this many weeks had passed.
+pub fn sample_after(weeks: Int) -> Journal {
+  var record = json.decode<Journal>(saved_year)
+  while record.moves.count(move => move is :pass_week) > weeks { _ = record.moves.pop() }
+  record
 }
 
 pub fn text_of(tab: BrowserTab, selector: Str) -> Text { tab.texts(css(selector)).join(" | ") }

@@ -76,3 +76,48 @@ test "the detour that's previewed is the one that drivers then take" {
   tab.click("Tansy Lane")
   expect text_of(tab, ".load").ends_with(", 1 truck")
 }
+
+test "a detour is a danger just when it sends trucks down a lane" {
+  tab = open_still()
+  tab.click("Cooper Lane")
+  expect text_of(tab, ".detour") == "The dotted detour is hardest on Rook Street, with 6 more cars."
+  expect tab.count(css(".detour.danger, .trucks")) == 0
+  tab.click("Damson Lane")
+  expect text_of(tab, ".detour") == "Closing it would add no wear to other streets this week."
+
+  // Seven streets would get more trucks, and four of those are lanes.
+  tab.click("Clover Avenue")
+  expect tab.count(css(".detour.danger")) == 1 and tab.count(css(".trucks")) == 4
+}
+
+test "a detour is still previewed while tiles or crews are short" {
+  tab = open_still()
+  for label in ["Cobalt accent", "Goose Avenue"] { tab.click(label) }
+  expect text_of(tab, ".mosaic .refusal") == "Not enough cobalt tiles. Try another glaze."
+  expect tab.count(css(".detour")) == 1
+  for label in ["Otter Lane", "Quick fill", "Reed Lane", "Quick fill", "Goose Avenue"] {
+    tab.click(label)
+  }
+
+  expect text_of(tab, ".mosaic .refusal") == "Both crews are busy this week."
+  expect tab.count(css(".detour")) == 1
+}
+
+test "a filled street's gauge counts by patched asphalt's strength" {
+  tab = open_still()
+  for label in ["Otter Lane", "Quick fill"] { tab.click(label) }
+
+  // The week's wear is still 52, but 400 now opens a pothole.
+  expect text_of(tab, ".condition, .wear")
+    == "Being filled, and open to traffic | 35% of the way to a new pothole, +13% this week"
+}
+
+test "the kiln fires when its panel says that it will" {
+  tab = open_still()
+  expect text_of(tab, ".firing") == "90 more of each in 13 weeks"
+  for _ in 0..12 { tab.press("n") }
+  expect text_of(tab, ".firing") == "90 more of each in 1 week" and tab.is_visible("Plum, 90 left")
+  tab.press("n")
+  expect text_of(tab, ".firing") == "90 more of each in 13 weeks"
+    and tab.is_visible("Plum, 180 left")
+}
