@@ -15,3 +15,10 @@ test "the ledger starts with the street that jolts the most drivers, and can cho
   for label in ["Quick fill", "Worst street"] { tab.click(label) }
   expect text_of(tab, ".chosen h2") != worst and not tab.is_disabled("Quick fill")
 }
+
+test "each figure is under its own heading" {
+  tab = open_still()
+  tab.click("Ledger")
+  expect text_of(tab, ".ledger thead th") == "Street | Surface | Potholes | Cars | Trucks | Jolts"
+  expect tab.texts(css(".ledger tbody td")).join(" ").contains("Clover Avenue Asphalt 0 11 3 0")
+}

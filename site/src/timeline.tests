@@ -89,4 +89,14 @@ test "a year that was saved earlier gets the report that it got then" {
   expect tab.attribute(css(".medals"), "aria-label") == "Rank 4 of 5"
   expect tab.count(css(".medals .is-won")) == 4
   expect text_of(tab, "dd") == "10 | 1,340 | 101"
+  expect tab.attribute(css(".shares .glaze-cobalt"), "data-tip") == "228 cobalt"
+}
+
+test "the strip has each week's own weather, and marks this week" {
+  tab = open_still()
+  for _ in 0..3 { tab.click("Next week") }
+  expect tab.attribute(css(".week.is-now"), "data-tip") == "Week 4: downpour"
+  for week, sky in game.start(1).forecast {
+    expect tab.count(css(".week:nth-child({week + 1}) .forecast.sky-{sky.name}")) == 1
+  }
 }

@@ -1,6 +1,8 @@
 import test_tabs { css }
-import ../playing { drawn_on, open_still }
+import ../playing { drawn_on, open_saved, open_still, sample_after }
 import ../rules/game
+import ../rules/kiln { Glaze, count_of }
+import ./driving
 
 with test_tabs
 
@@ -24,5 +26,56 @@ test "a street is cracked once it's 70% of the way to a pothole" {
   tab = open_still()
   for street, road in game.start(1).roads {
     expect (drawn_on(tab, street, ".cracks") == 1) == (road.strain >= 700)
+  }
+}
+
+test "late in a year, the map is a patchwork of just the repairs that were made" {
+  set_time_limit(120s)
+  var record = sample_after(45)
+  year = record.replay()
+  tab = open_saved(record)
+  expect year.roads.any(road => road.surface() == :mosaic and road.strain >= 5600)
+  expect year.roads.any(road => Set.of(road.patches).size > 1)
+  for street, road in year.roads {
+    expect drawn_on(tab, street, ".pothole") == road.holes
+    expect drawn_on(tab, street, ".tile") == road.mosaic.size + 4 * road.patches.size
+    is_cracked = 100 * road.strain / road.surface().strength >= 70
+    expect (drawn_on(tab, street, ".cracks") == 1) == is_cracked
+  }
+
+  for glaze in Glaze.all {
+    expect tab.count(css(".map .tile.glaze-{glaze.name}"))
+      == year.roads.sum(road => count_of(road.mosaic, glaze) + 4 * count_of(road.patches, glaze))
+  }
+}
+
+test "the buildings that a closure would cut off are the ones that are ringed" {
+  tab = open_still()
+  tab.click("Otter Lane")
+
+  // Otter Lane is the only way to the first corner.
+  houses = game.start(1).town.houses.filter(house => house.corner == 0)
+  expect houses.size == 2
+  for index, house in houses {
+    ring = css(".stranded:nth-of-type({index + 1})")
+    for (name, place) in [("cx", house.at.x), ("cy", house.at.y)] {
+      drawn = tab.attribute(ring, name)?.to_float() else panic("a ring has a center")
+      expect (drawn - place).abs() < 0.1
+    }
+  }
+}
+
+test "every car and truck that's on its way is drawn" {
+  year = game.start(1)
+  var moving = List<Text>()
+  for nth, trip in year.traffic().trips {
+    if driving.pose(year.town.layout, trip.route.steps, nth, 0.0) is not none {
+      moving.push(trip.driver.vehicle.name)
+    }
+  }
+
+  tab = open_still()
+  for name in ["car", "truck"] {
+    expect moving.has(name) and tab.count(css(".moving .{name}")) == moving.count(it => it == name)
   }
 }
