@@ -36,6 +36,9 @@ pub type Game {
       and @roads.map(site => site.traffic_wear) == (old @roads).map(site => site.traffic_wear)
   }
   claim every method except [order] { @kiln.laid == old @kiln.laid }
+  claim every method except [order] {
+    every street in 0..@roads.size { @roads[street].holes >= (old @roads)[street].holes }
+  }
   claim every method { identical(@town, old @town) and @forecast == old @forecast }
 
 spec fn no_crew_is_in_two_places(roads: [Road]) -> Bool {
@@ -63,6 +66,7 @@ pub fn Game.new(take town: Town, wear: [Size]) -> Game {
 // Last winter has worn every street a little, and broken about one in six.
 pub fn start(seed: town.Seed) -> Game {
   claim result.town.seed == seed and result.town.has_trips_between_buildings()
+  claim result.forecast == weather.year(seed)
   claim result.weekly_seconds.is_empty() and result.kiln.laid.is_empty()
   claim every site in result.roads {
     site.work is none and site.surface() == :asphalt and site.traffic_wear == 0

@@ -47,12 +47,13 @@ pub fn Benchmark.score(self, weekly_seconds: [Int]) -> Score {
 
 // This is negative while the roadwork has cost drivers more than it has saved them.
 pub fn Score.percent_saved(self) -> Int {
-  // It never flatters: the town was saved at least as large a part of its lost time as this says.
-  claim if result > 0 and @lost_if_neglected > 0 {
-    100 * @lost <= (100 - result) * @lost_if_neglected
+  // A saving is rounded down to a whole percent, and a loss is never shown as one.
+  spec saved = @lost_if_neglected - @lost
+  claim if @lost_if_neglected > 0 and saved >= 0 {
+    result * @lost_if_neglected <= 100 * saved < (result + 1) * @lost_if_neglected
   }
 
-  claim if @lost == @lost_if_neglected { result == 0 }
+  claim if @lost_if_neglected >= 0 and saved <= 0 { result <= 0 }
 
   if @lost_if_neglected == 0 { return 0 }
   100 * (@lost_if_neglected - @lost) / @lost_if_neglected
