@@ -19,16 +19,33 @@ The keys are W for the worst street, F to fill, M for a mosaic, N for the next w
 
 ## The rules, and what's proved
 
-The rules are in site/src/rules/, which has no vars or views. The proofs cover every call that returns. That calls end, and don't panic, is only tested.
+The rules are in site/src/rules/, which has no vars or views. The proofs cover every call that returns. It's proved that the route search, an order and a week all come to an end. That nothing panics is only tested.
 
-1. **Each driver takes the cheapest open route.** It's proved that every trip follows open streets from its start to its end, that no open route costs less after the trips before it, and that a driver who has any open route makes a trip. The formula for a street's cost, from its length, queue, roadwork and potholes, is only tested.
-2. **Traffic wear comes only from vehicles that used the street.** It's proved that a week's traffic wear is worked out from just the cars and trucks whose routes went down the street, that an unused street takes none, and that a week's new potholes come only from that wear and the weather's. A truck's rate on a lane is proved to be 40 times a car's. Turning the counts and rates into wear is only tested.
-3. **A closure that would cut off a house is refused.** It's proved that every house and landmark can always be reached from the town's main crossroads, that a closure is never refused for this reason unless it would cut one off, and that a refused order changes nothing. The number of buildings in the refusal is only tested. That a new town is in one piece is checked whenever a year starts.
-4. **Tiles are spent in whole numbers.** A repair is paid for with a list of tiles. It's proved that an order takes just that list from the kiln, that a passing week takes none, and that no glaze goes below zero. Which tiles are on a repair's list is only tested.
+1. **Each driver takes the cheapest open route.**
+   - It's proved that in every town, whatever is closed, each driver makes exactly one trip a week, in the town's order, and nobody else makes one. Each trip follows open streets from its start to its end, and no open route costs less after the trips before it.
+   - It's proved that a pothole adds 20 seconds to a street's cost and roadwork adds 30, and that more traffic never lowers it. The exact times for a street's length and its queue are only tested.
+2. **Traffic wear comes only from vehicles that used the street.**
+   - It's proved that a street's traffic wear in a week is the sum of the rates of just the vehicles whose routes went down it, so an unused or closed street takes none. A week's new potholes come only from that wear and the weather's.
+   - It's proved that a truck's rate is at least six times a car's, and 40 times on a lane, and that narrower streets wear faster. The exact rates are only tested.
+3. **A closure that would cut off a house is refused.**
+   - It's proved that every house and landmark can always be reached from the town's main crossroads, that a closure is never refused for this reason unless it would cut one off, and that the refusal counts those buildings correctly.
+   - That a new town is in one piece is checked whenever a year starts, and a test starts all 9,999.
+4. **Tiles are spent in whole numbers.** A repair is paid for with a list of tiles.
+   - It's proved that an order takes just that list from the kiln, that nothing else takes any, and that no glaze goes below zero. The kiln fires 90 of each glaze at the start of each season, and at no other time.
+   - It's proved that a fill's list is four tiles of its glaze for each pothole, and that a mosaic's is the tiles that it lays: as many whole columns as fit, in the design's glazes. Their pattern is only tested.
 
-It's also proved that no crew is on two streets at once.
+These are proved too:
 
-All the rest is only tested: that a good order is accepted, how long work takes, the towns, the weather, the score, saving and undo, and all that the page shows.
+- **Orders.** An order is accepted just when the year isn't over, the street has no work on it, there's something to do, no building would be cut off, a crew is free and there are enough tiles. There's something to do if the street has a pothole, or if the order is for its first mosaic. A refusal gives a true reason and changes nothing. An accepted order mends all of its street's potholes, and leaves every other street just as it was. Nothing else removes a pothole.
+- **Work.** A fill takes a crew one week and leaves the street open. A mosaic takes a crew two weeks and closes the street for three. No crew is on two streets at once.
+- **Surfaces.** A mosaic is eight times as strong as asphalt, and is still a mosaic after a fill. A fill turns asphalt into patched asphalt, which is weaker. No street has more than six potholes.
+- **Weather.** A year has 52 weeks, with a frost in midwinter and none in summer. A thaw comes just when a frost ends, and wears streets the most. The exact chances and amounts are only tested.
+- **Ranks.** Provided that an unmended year would lose some time, the rank is the highest that was earned, and losing fewer minutes never earns a lower one. Each rank asks for more than the one before. Working out the minutes for either year, and the exact percentage for each rank, are only tested.
+- **Loading.** A save is cut short only at a move that isn't allowed. That it gives back the year that was saved is only tested.
+
+All the rest is only tested: the towns' layouts, the detour's preview, the news, the ledger, saving and undo, and all that the page shows. Small claims about the order of the preview and the ledger don't make their figures right, so tests check those.
+
+The tests replay one whole saved year, site/src/rules/town_42.json, against figures that were recorded from the game. If they fail after a change to the rules or the generator, that change alters the years that players have saved.
 
 ## Where the brief was silent
 
