@@ -1,4 +1,4 @@
-import test_tabs
+import test_tabs { wait }
 import ./playing { open_still, text_of }
 
 with test_tabs
@@ -36,4 +36,18 @@ test "a new town is saved before its first move, and is the one that's replayed"
   expect text_of(tab, ".town-name, .date") == "Tesselmouth, town no. 42 | Week 1 of 52"
   for label in ["Next week", "New town", "Replay this town"] { tab.click(label) }
   expect text_of(tab, ".town-name, .date") == "Tesselmouth, town no. 42 | Week 1 of 52"
+}
+
+test "a year that's cleared by one Enter too many can be brought back" {
+  tab = open_still()
+  for label in ["Otter Lane", "Quick fill", "Next week"] { tab.click(label) }
+  tab.press_in("New town", "enter")
+  tab.press("enter")
+  expect text_of(tab, ".date") == "Week 1 of 52"
+  expect tab.is_visible("Your year in Cinderham was cleared.")
+  wait(25s)
+  tab.click("Bring it back")
+  tab.reload()
+  expect text_of(tab, ".town-name, .date") == "Cinderham, town no. 1 | Week 2 of 52"
+  expect tab.is_visible("Cobalt, 82 left")
 }
