@@ -1,5 +1,5 @@
-import test_tabs { wait }
-import ./playing { open_still, text_of }
+import test_tabs { css, wait }
+import ./playing { open_saved, open_still, sample_after, saved_in, text_of }
 
 with test_tabs
 
@@ -50,4 +50,36 @@ test "a year that's cleared by one Enter too many can be brought back" {
   tab.reload()
   expect text_of(tab, ".town-name, .date") == "Cinderham, town no. 1 | Week 2 of 52"
   expect tab.is_visible("Cobalt, 82 left")
+}
+
+test "however a year is replaced, it can be brought back whole, and so can the one that replaced it" {
+  set_time_limit(120s)
+  (weeks, opener, starter) = each(
+    (0, "New town", "Start"),
+    (3, "New town", "Replay this town"),
+    (52, "Play another year", "Start"),
+    (52, "Play another year", "Replay this town"),
+  )
+  first = sample_after(weeks)
+  tab = open_saved(first)
+  shown = text_of(tab, ".town-name, .date, .job, .legend b")
+  for label in [opener, starter, "Next week"] { tab.click(label) }
+  second = saved_in(tab)
+  expect second.moves == [:pass_week]
+
+  tab.click("Bring it back")
+  expect saved_in(tab) == first and text_of(tab, ".town-name, .date, .job, .legend b") == shown
+  tab.click("Bring it back")
+  expect saved_in(tab) == second and text_of(tab, ".date") == "Week 2 of 52"
+}
+
+test "looking through other towns doesn't take away the offer of a played year" {
+  tab = open_saved(sample_after(3))
+  for _ in 0..5 {
+    for label in ["New town", "Start"] { tab.click(label) }
+  }
+
+  expect tab.count(css(".toast")) == 1
+  tab.click("Bring it back")
+  expect saved_in(tab) == sample_after(3) and tab.count(css(".toast")) == 0
 }

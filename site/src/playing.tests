@@ -19,6 +19,10 @@ pub fn open_saved(record: Journal) -> BrowserTab {
   tab
 }
 
+pub fn saved_in(tab: BrowserTab) -> Journal {
+  json.decode<Journal>(tab.stored(:local, "mosaic-road-crew") else panic("nothing has been saved"))
+}
+
 // The sample year in town 42, up to the orders that were given once this many weeks had passed.
 pub fn sample_after(weeks: Int) -> Journal {
   var record = json.decode<Journal>(saved_year)
