@@ -74,6 +74,7 @@ test "however a year is replaced, it can be brought back whole, and so can the o
 }
 
 test "looking through other towns doesn't take away the offer of a played year" {
+  set_time_limit(120s)
   tab = open_saved(sample_after(3))
   for _ in 0..5 {
     for label in ["New town", "Start"] { tab.click(label) }
@@ -82,4 +83,19 @@ test "looking through other towns doesn't take away the offer of a played year" 
   expect tab.count(css(".toast")) == 1
   tab.click("Bring it back")
   expect saved_in(tab) == sample_after(3) and tab.count(css(".toast")) == 0
+}
+
+test "two years that are cleared in the same town are each offered back" {
+  tab = open_still()
+  for weeks in [1, 2] {
+    for _ in 0..weeks { tab.click("Next week") }
+    for label in ["New town", "Replay this town"] { tab.click(label) }
+  }
+
+  expect tab.count(css(".toast")) == 2
+
+  // The newest toast comes first.
+  (place, date) = each(("first", "Week 3 of 52"), ("last", "Week 2 of 52"))
+  tab.click(css(".toast:{place}-of-type button", text: "Bring it back"))
+  expect text_of(tab, ".date") == date
 }

@@ -79,10 +79,19 @@ pub fn undo() {
   @saved.set(@session.record)
 }
 
-pub fn start(chosen: Seed) {
+pub fn start(chosen: Seed) { replace_year(Journal { seed: chosen }) }
+
+// One press too many can get here, so a year that has any moves is offered back.
+action replace_year(record: Journal) {
+  overlap if running
+
+  cleared = copy @session.record
+  notice = "Your year in {@town.name} was cleared."
   @selected = none
-  @session = resume(Journal { seed: chosen })
+  @session = resume(record)
   @saved.set(@session.record)
+  if cleared.moves.is_empty() { return }
+  if await toasts.show_with_button(notice, "Bring it back", duration: 30s) { replace_year(cleared) }
 }
 
 fn follow_other_tab() {
