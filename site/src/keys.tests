@@ -33,3 +33,12 @@ test "once the year is over, no key but undo changes it" {
   tab.press("u")
   expect text_of(tab, ".date") == "Week 52 of 52"
 }
+
+test "holding U takes back one move" {
+  tab = open_still()
+  for key in ["w", "f", "n", "n", "n"] { tab.press(key) }
+  tab.key_down("u")
+  for _ in 0..5 { tab.key_repeat("u") }
+  tab.key_up("u")
+  expect text_of(tab, ".date") == "Week 3 of 52" and tab.is_visible("Cobalt, 82 left")
+}
