@@ -1,5 +1,6 @@
 import test_tabs { css }
-import ./playing { open_saved, open_still, sample_after, text_of }
+import ./playing { open_saved, open_still, sample_after, saved_in, text_of }
+import ./rules/journal { Journal }
 
 with test_tabs
 
@@ -41,4 +42,22 @@ test "holding U takes back one move" {
   for _ in 0..5 { tab.key_repeat("u") }
   tab.key_up("u")
   expect text_of(tab, ".date") == "Week 3 of 52" and tab.is_visible("Cobalt, 82 left")
+}
+
+// Returns the save and the count of toasts, once a key has been held for this many repeats.
+fn after_holding(key: Str, repeats: Int) -> (Journal, Int) {
+  tab = open_saved(Journal { moves: [:pass_week, :pass_week] })
+  tab.click("Apple Lane")
+  tab.key_down(key)
+  for _ in 0..repeats { tab.key_repeat(key) }
+  tab.key_up(key)
+  outcome = (saved_in(tab), tab.count(css(".toast")))
+  tab.close()
+  outcome
+}
+
+test "any shortcut that's held does just what one press does" {
+  set_time_limit(120s)
+  key = commands[each(0..commands.size)].keys
+  expect after_holding(key, 3) == after_holding(key, 0)
 }
