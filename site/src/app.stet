@@ -19,7 +19,12 @@ var listener = shortcuts.Listener()
 view Page() {
   <div
     class="page"
-    on.keydown={if @listener.press(event, keys.commands) is some(chosen) { keys.run(chosen) }}
+    on.keydown={
+      chosen = @listener.press(event, keys.commands) else return
+
+      // A key that's held would take back weeks of play in a second, and there's no redo.
+      if not event.repeat { keys.run(chosen) }
+    }
   >
     <header class="masthead">
       <span class="emblem"></span>
