@@ -1,6 +1,6 @@
 import json
 import test_tabs { becomes_true, css }
-import ./playing { open_still, text_of }
+import ./playing { open_saved, open_still, text_of }
 import ./rules/designs { Design }
 import ./rules/game { Game }
 import ./rules/journal { Journal, Move }
@@ -99,4 +99,14 @@ test "the strip has each week's own weather, and marks this week" {
   for week, sky in game.start(1).forecast {
     expect tab.count(css(".week:nth-child({week + 1}) .forecast.sky-{sky.name}")) == 1
   }
+}
+
+test "a saving of under 1% isn't reported as a tie" {
+  set_time_limit(120s)
+  var moves = List.filled(52, Move.pass_week)
+  moves.insert(50, :order(0, :fill(:plum)))
+  tab = open_saved(Journal { seed: 1, moves })
+  expect text_of(tab, ".legend b") == "17,570 min | 17,584 min"
+  expect text_of(tab, ".verdict")
+    == "Drivers lost slightly less time than they would have with no repairs."
 }
