@@ -1,22 +1,21 @@
 // How the year went.
 import ../play
 import ../rules/kiln { Glaze, count_of }
-import ../rules/score { Rank }
+import ../rules/score { Rank, Score }
 import ../new_town
 
-fn verdict(percent: Int) -> Text {
-  if percent > 0 {
-    return "Drivers lost {percent}% less time than they would have with no repairs."
+fn verdict(tally: Score) -> Text {
+  if tally.lost == tally.lost_if_neglected {
+    return "Drivers lost as much time as they would have with no repairs."
   }
 
-  if percent < 0 {
-    return "Drivers lost {-percent}% more time than they would have with no repairs."
-  }
-
-  "Drivers lost as much time as they would have with no repairs."
+  percent = tally.percent_saved().abs()
+  amount = if percent == 0 { "slightly" } else { "{percent}%" }
+  direction = if tally.lost < tally.lost_if_neglected { "less" } else { "more" }
+  "Drivers lost {amount} {direction} time than they would have with no repairs."
 }
 
-expect verdict(-3).starts_with("Drivers lost 3% more time")
+expect verdict(Score { lost: 103, lost_if_neglected: 100 }).starts_with("Drivers lost 3% more time")
 
 pub view Report() {
   live rank = play.tally.rank()
@@ -32,7 +31,7 @@ pub view Report() {
         }
       </div>
     </div>
-    <p class="verdict">{verdict(play.tally.percent_saved())}</p>
+    <p class="verdict">{verdict(play.tally)}</p>
     if Rank.all.get(Int(@rank) + 1) is some(next) {
       <p class="muted goal">"Save them {next.least_percent}% to be named {next.label}."</p>
     }
