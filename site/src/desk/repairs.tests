@@ -1,5 +1,6 @@
 import test_tabs { css }
-import ../playing { drawn_on, open_still, text_of }
+import ../playing { drawn_on, open_saved, open_still, text_of }
+import ../rules/journal { Journal }
 
 with test_tabs
 
@@ -88,6 +89,12 @@ test "a detour is a danger just when it sends trucks down a lane" {
   // Seven streets would get more trucks, and four of those are lanes.
   tab.click("Clover Avenue")
   expect tab.count(css(".detour.danger")) == 1 and tab.count(css(".trucks")) == 4
+}
+
+test "a lane that would get trucks is a danger, even if a wider street is hit harder" {
+  tab = open_saved(Journal { seed: 6 })
+  tab.click("Dove Avenue")
+  expect tab.count(css(".trucks")) > 0 and tab.count(css(".detour.danger")) == 1
 }
 
 test "a detour is still previewed while tiles or crews are short" {
