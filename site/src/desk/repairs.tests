@@ -1,5 +1,7 @@
 import test_tabs { css }
 import ../playing { drawn_on, open_saved, open_still, text_of }
+import ../rules/designs { Design }
+import ../rules/game
 import ../rules/journal { Journal }
 
 with test_tabs
@@ -95,6 +97,29 @@ test "a lane that would get trucks is a danger, even if a wider street is hit ha
   tab = open_saved(Journal { seed: 6 })
   tab.click("Dove Avenue")
   expect tab.count(css(".trucks")) > 0 and tab.count(css(".detour.danger")) == 1
+}
+
+test "the map and the desk both warn of just the closures that put more trucks on a lane" {
+  set_time_limit(120s)
+  year = game.start(6)
+  streets = year.town.layout.streets
+  before = year.traffic().loads
+  mosaic = Repair.mosaic(Design { pattern: :checks, ground: :teal, accent: :ivory })
+  tab = open_saved(Journal { seed: 6 })
+  for closed, street in streets {
+    var mended = copy year, lanes = List<Text>()
+    _ = mended.order(closed, mosaic) catch _ { continue }
+    for index, load in mended.traffic().loads {
+      if streets[index].kind == :lane and load.trucks > before[index].trucks {
+        lanes.push(streets[index].name)
+      }
+    }
+
+    tab.press_in(css(".target[aria-label=\"{street.name}\"]"), "enter")
+    warning = text_of(tab, ".detour.danger")
+    expect tab.count(css(".trucks")) == lanes.size
+    expect if lanes.is_empty() { warning == "" } else { lanes.any(lane => warning.contains(lane)) }
+  }
 }
 
 test "a detour is still previewed while tiles or crews are short" {
