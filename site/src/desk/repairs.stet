@@ -29,8 +29,12 @@ view Detour(surges: [Surge]) {
     } else {
       worst.cars.with_noun("more car", "more cars")
     }
-    <p class="detour" class.danger={worst.trucks > 0 and street.kind == :lane}>
+    danger = surges.first_where(surge => surge.puts_trucks_on_lane(play.streets))
+    <p class="detour" class.danger={danger is not none}>
       "The dotted detour is hardest on {street.name}, with {extra}."
+      if danger is some(lane) and lane != worst {
+        " It also puts trucks on {play.streets[lane.street].name}."
+      }
     </p>
   } else {
     <p class="detour">"Closing it would add no wear to other streets this week."</p>

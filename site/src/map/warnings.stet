@@ -16,7 +16,7 @@ pub view Warnings() {
       d={center_line(play.town.layout, surge.street, trim: 6.0)}
       stroke-width={min(3 + surge.wear / 30, 7)}
     />
-    if surge.trucks > 0 and play.streets[surge.street].kind == :lane {
+    if surge.puts_trucks_on_lane(play.streets) {
       (from, to) = play.town.layout.ends(surge.street)
       <g class="trucks" transform="translate({from.toward(to, 0.5).svg()})">
         <rect x="-33" y="-10" width="66" height="20" rx="10"/>

@@ -1,9 +1,15 @@
 // What closing one more street would do to this week's traffic.
 import ./game { Game }
+import ./layout { Street }
 import ./traffic
 
 // The net change in a street's traffic, where that means more wear.
 pub data Surge { key street: Size, cars: Int, trucks: Int, wear: Int }
+
+// This is the harm that the player is warned of.
+pub fn Surge.puts_trucks_on_lane(self, streets: [Street]) -> Bool {
+  @trucks > 0 and streets[@street].kind == :lane
+}
 
 // The surge that does the most wear comes first.
 pub fn surges(year: Game, closed: Size) -> List<Surge> {
