@@ -1,5 +1,5 @@
 import json
-import test_tabs { becomes_true, css }
+import test_tabs { becomes_true, css, role, wait }
 import ./playing { open_saved, open_still, text_of }
 import ./rules/designs { Design }
 import ./rules/game { Game }
@@ -109,4 +109,14 @@ test "a saving of under 1% isn't reported as a tie" {
   expect text_of(tab, ".legend b") == "17,570 min | 17,584 min"
   expect text_of(tab, ".verdict")
     == "Drivers lost slightly less time than they would have with no repairs."
+}
+
+test "a week's lost minutes can be read with the keyboard" {
+  var untouched = game.start(1)
+  lost = minutes_to_the_end(edit untouched)
+  tab = open_saved(Journal { moves: [:pass_week, :pass_week] })
+  tab.focus("Ribbon")
+  for _ in 0..2 { tab.press("tab") }
+  wait(1s)
+  expect tab.texts(role(:tooltip)) == ["Week 2: fair, {lost[1]} min lost"]
 }
