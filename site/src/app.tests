@@ -1,5 +1,5 @@
 import test_tabs { css, open_tab, wait }
-import ./playing { drawn_on, open_still, text_of }
+import ./playing { drawn_on, open_saved, open_still, sample_after, text_of }
 import ./rules/game
 import ./rules/town
 
@@ -57,6 +57,14 @@ test "the page fits a phone, where a street can be picked after zooming in" {
   for label in ["Zoom in", "Pear Avenue", "Lay a mosaic", "Next week"] { tab.click(label) }
   expect text_of(tab, ".condition") == "Closed for 2 more weeks"
   expect not tab.overflows_horizontally(css("html"))
+}
+
+test "whatever has a tooltip can take the keyboard's focus, during the year and after it" {
+  set_time_limit(120s)
+  tab = open_saved(sample_after(each(3, 52)))
+  tab.press("w")
+  expect tab.count(css("[data-tip]")) > 52
+  expect tab.count(css(`[data-tip]:not(button, [tabindex="0"])`)) == 0
 }
 
 test "the page survives being used at random" {
