@@ -19,13 +19,17 @@ pub view Timeline() {
       </span>
       for sky in Weather.all { <span class="key sky-{sky.name}">{sky.label}</span> }
     </div>
-    <div class="weeks" role="img" aria-label="Each week's weather and lost minutes">
+    <div class="weeks" role="group" aria-label="Each week's weather and lost minutes">
       for week, sky in play.year.forecast key week {
         detail = if week < @lost.size { ", {@lost[week]} min lost" } else { "" }
+        summary = "Week {week + 1}: {sky.name}{detail}"
         <div
           class="week"
           class.is-now={week == play.year.week()}
-          data-tip="Week {week + 1}: {sky.name}{detail}"
+          role="img"
+          tabindex="0"
+          aria-label={summary}
+          data-tip={summary}
         >
           <div class="bars">
             if week < @lost.size {

@@ -43,12 +43,16 @@ pub view Report() {
       <div><dt>"Tiles laid"</dt><dd>{@laid.size.with_commas()}</dd></div>
       <div><dt>"Potholes left"</dt><dd>"{play.year.hole_count()}"</dd></div>
     </dl>
-    <div class="shares" aria-hidden="true">
+    <div class="shares" role="group" aria-label="Tiles of each glaze">
       for glaze in Glaze.all.filter(it => @laid.has(it)) {
+        share = "{count_of(@laid, glaze)} {glaze.name}"
         <span
           class="glaze-{glaze.name}"
           style.flex-grow="{count_of(@laid, glaze)}"
-          data-tip="{count_of(@laid, glaze)} {glaze.name}"
+          role="img"
+          tabindex="0"
+          aria-label={share}
+          data-tip={share}
         ></span>
       }
     </div>
