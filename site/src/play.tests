@@ -1,7 +1,7 @@
 import json
 import random
 import test_tabs { BrowserTab, becomes_true, css }
-import ./playing { drawn_on, open_still, text_of }
+import ./playing { drawn_on, open_saved, open_still, sample_after, saved_in, text_of }
 import ./rules/designs { Design }
 import ./rules/kiln { Glaze }
 
@@ -67,6 +67,15 @@ test "a save that was edited by hand can't close the only way to a house" {
   expect text_of(tab, ".date") == "Week 2 of 52" and tab.count(css(".barrier")) == 0
   tab.click("Undo")
   expect text_of(tab, ".date") == "Week 1 of 52" and tab.is_disabled("Undo")
+}
+
+test "the player is told if a save is cut short, before a move replaces it" {
+  var record = sample_after(30)
+  record.moves.insert(10, :order(999, :fill(:plum)))
+  tab = open_saved(record)
+  expect text_of(tab, ".date") == "Week 5 of 52" and saved_in(tab) == record
+  expect text_of(tab, ".unloaded")
+    == "Some of your saved year couldn't be loaded. Playing on will replace that save."
 }
 
 test "tabs that give orders at the same moment end up with the same year" {
