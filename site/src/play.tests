@@ -1,6 +1,6 @@
 import json
 import random
-import test_tabs { BrowserTab, becomes_true, css }
+import test_tabs { BrowserTab, becomes_true, css, wait }
 import ./playing { drawn_on, open_saved, open_still, sample_after, saved_in, text_of }
 import ./rules/designs { Design }
 import ./rules/kiln { Glaze }
@@ -76,6 +76,40 @@ test "the player is told if a save is cut short, before a move replaces it" {
   expect text_of(tab, ".date") == "Week 5 of 52" and saved_in(tab) == record
   expect text_of(tab, ".unloaded")
     == "Some of your saved year couldn't be loaded. Playing on will replace that save."
+}
+
+test "there's a warning just when the page shows less than was saved, until the next move" {
+  set_time_limit(120s)
+  whole = json.encode(sample_after(2))
+  text = each(
+    whole,
+    whole.first_bytes(whole.size - 1),
+    whole.replace("teal", "mauve"),
+    whole.replace("42", "10000"),
+    whole.replace("[22,", "[2,"),
+  )
+  tab = open_still()
+  expect tab.count(css(".unloaded")) == 0
+
+  // The page first hears of it from another tab, and then loads it afresh.
+  tab.store(:local, "mosaic-road-crew", text)
+  wait(1s)
+  for _ in 0..2 {
+    expect (text_of(tab, ".date") == "Week 3 of 52") == (text == whole)
+    expect tab.is_visible(css(".unloaded")) == (text != whole)
+    tab.reload()
+  }
+
+  expect tab.stored(:local, "mosaic-road-crew") == text
+  tab.click("Next week")
+  expect tab.count(css(".unloaded")) == 0
+}
+
+test "an undo that can't be saved isn't mistaken for a save that couldn't be loaded" {
+  tab = open_saved(sample_after(2))
+  tab.set_storage_full(true)
+  tab.click("Undo")
+  expect tab.count(css(".unloaded")) == 0
 }
 
 test "tabs that give orders at the same moment end up with the same year" {
