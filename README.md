@@ -54,7 +54,7 @@ The tests replay one whole saved year, site/src/rules/town_42.json, against figu
 - "A kiln's worth" is 90 tiles in each of six glazes. The kiln fires at the start of each season, so that a year can't run dry by summer.
 - Weather wears every street, used or not, apart from what traffic does. A street has six potholes at most.
 - Lost time is measured against the same trips on perfect streets, and a pothole counts as 20 seconds. The rank compares it with the same year left unmended.
-- Undo goes back as far as you like. A save is the town's number and the moves, which are played again on loading. So a change to the rules or the generator changes saved years, and cuts one short at any move that's no longer allowed.
+- Undo goes back as far as you like. A save is the town's number and the moves, which are played again on loading. So a change to the rules or the generator changes saved years, and cuts one short at any move that's no longer allowed. The page warns of a save that was cut short or couldn't be read, and leaves it alone until the next move.
 
 ## The code
 

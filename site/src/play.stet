@@ -33,6 +33,9 @@ pub live ranking = survey.worst_first(@year)
 pub live season = weather.season_of(@year.week())
 pub live can_undo = not @session.record.moves.is_empty()
 
+// The save is left as it is until the next move.
+pub live is_partly_loaded = @saved.is_unreadable or @saved.value != @session.record
+
 // The sky clears when the year is over.
 pub live sky = @year.forecast.get(@year.week()) else Weather.fair
 

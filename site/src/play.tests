@@ -113,12 +113,14 @@ test "an undo that can't be saved isn't mistaken for a save that couldn't be loa
 }
 
 test "tabs that give orders at the same moment end up with the same year" {
+  set_time_limit(120s)
   jobs = ["Otter Lane", "Reed Lane", "Rook Street"]
   tabs = jobs.map(_ => open_still())
   for index, tab in tabs { tab.click(jobs[index]) }
   for tab in tabs { tab.press("f") }
   expect becomes_true(5s, () => tabs.all(tab => figures_on(tab) == figures_on(tabs[0])))
   expect tabs[0].count(css(".cone")) > 0 and figures_on(open_still()) == figures_on(tabs[0])
+  expect tabs.all(tab => tab.count(css(".unloaded")) == 0)
 }
 
 fn figures_on(tab: BrowserTab) -> Text {

@@ -7,6 +7,12 @@ import ./report { Report }
 import ./street_card { StreetCard }
 
 pub view Desk() {
+  if play.is_partly_loaded {
+    <p class="panel unloaded" role="alert">
+      "Some of your saved year couldn't be loaded. Playing on will replace that save."
+    </p>
+  }
+
   if play.year.is_over() { <Report/> } else { <Workbench/> }
 }
 
