@@ -1,5 +1,8 @@
 import test_tabs { css }
-import ./playing { open_still, text_of }
+import ./playing { open_saved, open_still, text_of }
+import ./rules/game
+import ./rules/journal { Journal, Move }
+import ./rules/kiln { Glaze }
 
 with test_tabs
 
@@ -21,4 +24,23 @@ test "each figure is under its own heading" {
   tab.click("Ledger")
   expect text_of(tab, ".ledger thead th") == "Street | Surface | Potholes | Cars | Trucks | Jolts"
   expect tab.texts(css(".ledger tbody td")).join(" ").contains("Clover Avenue Asphalt 0 11 3 0")
+}
+
+test "once every pothole is filled, there's no worst street" {
+  // Two crews can catch up with the potholes in few towns, and this is one.
+  var record = Journal { seed: 4705 }, year = game.start(4705)
+  while year.roads.find_where(road => road.holes > 0) is some(street) {
+    move: Move = if year.free_crew() is none {
+      :pass_week
+    } else {
+      :order(street, :fill(Glaze.all[street % 6]))
+    }
+
+    journal.apply(edit year, move)
+    record.moves.push(move)
+  }
+
+  tab = open_saved(record)
+  tab.click("Worst street")
+  expect tab.is_visible("There isn't a pothole in town.") and tab.count(css(".highlight")) == 0
 }
