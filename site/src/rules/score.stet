@@ -47,10 +47,14 @@ pub fn Benchmark.score(self, weekly_seconds: [Int]) -> Score {
 
 // This is negative while the roadwork has cost drivers more than it has saved them.
 pub fn Score.percent_saved(self) -> Int {
-  // A saving is rounded down to a whole percent, and a loss is never shown as one.
+  // A saving or a loss is rounded down to a whole percent, and a loss is never shown as a saving.
   spec saved = @lost_if_neglected - @lost
   claim if @lost_if_neglected > 0 and saved >= 0 {
     result * @lost_if_neglected <= 100 * saved < (result + 1) * @lost_if_neglected
+  }
+
+  claim if @lost_if_neglected > 0 and saved < 0 {
+    (result - 1) * @lost_if_neglected < 100 * saved <= result * @lost_if_neglected
   }
 
   claim if @lost_if_neglected >= 0 and saved <= 0 { result <= 0 }
