@@ -8,6 +8,13 @@ It's HTML and SVG, written in Stet, whose pages are experimental. It has only be
     stet test           # needs Chromium too
     stet prove
 
+## Questions for the owner
+
+- **Should past years be kept, and should Undo have a Redo?** There's one save. A year that's replaced is gone once the offer to bring it back has passed, or on a reload, and a move that's undone has to be made again.
+- **Should a saved year keep the rules that it was played by?** Today a change to the rules plays it again by the new ones. If all its moves are still allowed, its score changes with no warning.
+- **Should ranks be set for each town?** They ask for the same percentages everywhere, though the best of twelve simple strategies saved from 65% to 77% in towns 1 to 60. The top rank needs 70%, and may be out of reach in some towns.
+- **Should traffic go on harming a street that has six potholes?** Today it gets no worse, however many trucks use it.
+
 ## How to play
 
 Click a street, choose glazes and a pattern, and give each of your two crews a job. Then press **Next week**.
@@ -38,12 +45,12 @@ These are proved too:
 
 - **Orders.** An order is accepted just when the year isn't over, the street has no work on it, there's something to do, no building would be cut off, a crew is free and there are enough tiles. There's something to do if the street has a pothole, or if the order is for its first mosaic. A refusal gives a true reason and changes nothing. An accepted order mends all of its street's potholes, and leaves every other street just as it was. Nothing else removes a pothole.
 - **Work.** A fill takes a crew one week and leaves the street open. A mosaic takes a crew two weeks and closes the street for three. No crew is on two streets at once.
-- **Surfaces.** A mosaic is eight times as strong as asphalt, and is still a mosaic after a fill. A fill turns asphalt into patched asphalt, which is weaker. No street has more than six potholes.
+- **Surfaces.** A mosaic is eight times as strong as asphalt, and is still a mosaic after a fill. A fill turns asphalt into patched asphalt, which is weaker. No street has more than six potholes. How much wear a fill leaves is only tested.
 - **Weather.** A year has 52 weeks, with a frost in midwinter and none in summer. A thaw comes just when a frost ends, and wears streets the most. The exact chances and amounts are only tested.
 - **Ranks.** Provided that an unmended year would lose some time, the rank is the highest that was earned, and losing fewer minutes never earns a lower one. Each rank asks for more than the one before. Working out the minutes for either year, and the exact percentage for each rank, are only tested.
 - **Loading.** A save is cut short only at a move that isn't allowed. That it gives back the year that was saved is only tested.
 
-All the rest is only tested: the towns' layouts, the detour's preview, the news, the ledger, saving and undo, and all that the page shows. Small claims about the order of the preview and the ledger don't make their figures right, so tests check those.
+All the rest is only tested: the towns' streets, buildings and drivers, the detour's preview, the news, the ledger, saving and undo, and all that the page shows. Small claims about the order of the preview and the ledger don't make their figures right, so tests check those.
 
 The tests replay one whole saved year, site/src/rules/town_42.json, against figures that were recorded from the game. If they fail after a change to the rules or the generator, that change alters the years that players have saved.
 
@@ -54,7 +61,8 @@ The tests replay one whole saved year, site/src/rules/town_42.json, against figu
 - "A kiln's worth" is 90 tiles in each of six glazes. The kiln fires at the start of each season, so that a year can't run dry by summer.
 - Weather wears every street, used or not, apart from what traffic does. A street has six potholes at most.
 - Lost time is measured against the same trips on perfect streets, and a pothole counts as 20 seconds. The rank compares it with the same year left unmended.
-- Undo goes back as far as you like. A save is the town's number and the moves, which are played again on loading. So a change to the rules or the generator changes saved years, and cuts one short at any move that's no longer allowed. The page warns of a save that was cut short or couldn't be read, and leaves it alone until the next move.
+- Last week's news isn't saved, so it goes on an undo or a reload.
+- Undo goes back as far as the start of the year. A save is the town's number and the moves, which are played again on loading. So a change to the rules or the generator changes saved years, and cuts one short at any move that's no longer allowed. The page warns of a save that was cut short or couldn't be read, and leaves it alone until the next move.
 
 ## The code
 
