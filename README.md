@@ -8,13 +8,6 @@ It's HTML and SVG, written in Stet, whose pages are experimental. It has only be
     stet test           # needs Chromium too
     stet prove
 
-## Questions for the owner
-
-- **Should past years be kept, and should Undo have a Redo?** There's one save. A year that's replaced is gone once the offer to bring it back has passed, or on a reload, and a move that's undone has to be made again.
-- **Should a saved year keep the rules that it was played by?** Today a change to the rules plays it again by the new ones. If all its moves are still allowed, its score changes with no warning.
-- **Should ranks be set for each town?** They ask for the same percentages everywhere, though the best of twelve simple strategies saved from 65% to 77% in towns 1 to 60. The top rank needs 70%, and may be out of reach in some towns.
-- **Should traffic go on harming a street that has six potholes?** Today it gets no worse, however many trucks use it.
-
 ## How to play
 
 Click a street, choose glazes and a pattern, and give each of your two crews a job. Then press **Next week**.
@@ -23,6 +16,28 @@ Click a street, choose glazes and a pattern, and give each of your two crews a j
 - A **mosaic** takes a crew two weeks, closes the street for three, and is eight times as strong as asphalt. The map shows the detour first, and warns you if trucks would take a lane.
 
 The keys are W for the worst street, F to fill, M for a mosaic, N for the next week and U to undo. Holding one doesn't repeat it. The year is saved in the browser. A new year replaces it, and for half a minute the page offers to bring it back. A town's number always gives the same streets and weather, so friends can compare their years.
+
+## The owner's rules
+
+These must always hold:
+
+- A year that has a move is never lost by starting or opening another, until twelve later ones push it out.
+- Undo and then Redo gives back exactly the year that you had, news included.
+- No change may alter how a saved year plays: it opens with the same streets, tiles and score. So a save needn't record its rules.
+
+**Past years are kept.**
+
+- Any year that has a move goes on a list when it's replaced. **Past years** opens the list, most recently replaced first. It outlasts a reload, and every tab sees the same one.
+- A row gives the town's name and number, and either the week reached or, for a finished year, the rank and the percentage saved.
+- Opening a row makes that the year being played, Undo and all, and takes it off the list. The year that it replaces goes on the list, if it has a move. "Bring it back" does the same. Two years with the same town and moves are listed once.
+- The list holds twelve years. A thirteenth pushes out the one that was replaced longest ago. Opening a row never pushes one out.
+- A list that can't be read gets a warning, and doesn't harm the year being played.
+
+**Undo has a Redo.** It makes again the move that was last taken back, with the same glazes and pattern, and can be repeated as far as Undo went. An accepted order, Next week, a change of year, a move in another tab or a reload leaves nothing to redo. A refused order doesn't affect it.
+
+**Ranks are the same in every town.** In the owner's model of the rules, careful play saved 71% to 78% in each of twenty towns, and the top rank asks for 70%.
+
+**Six potholes is the most** that a street can have, however many trucks go on using it.
 
 ## The rules, and what's proved
 
@@ -62,7 +77,7 @@ The tests replay one whole saved year, site/src/rules/town_42.json, against figu
 - Weather wears every street, used or not, apart from what traffic does. A street has six potholes at most.
 - Lost time is measured against the same trips on perfect streets, and a pothole counts as 20 seconds. The rank compares it with the same year left unmended.
 - Last week's news isn't saved, so it goes on an undo or a reload.
-- Undo goes back as far as the start of the year. A save is the town's number and the moves, which are played again on loading. So a change to the rules or the generator changes saved years, and cuts one short at any move that's no longer allowed. The page warns of a save that was cut short or couldn't be read, and leaves it alone until the next move.
+- Undo goes back as far as the start of the year. A save is the town's number and the moves, which are played again on loading. A damaged save is cut short at any move that isn't allowed. The page warns of a save that was cut short or couldn't be read, and leaves it alone until the next move.
 
 ## The code
 
