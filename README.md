@@ -67,7 +67,7 @@ These are proved too:
 
 All the rest is only tested: the towns' streets, buildings and drivers, the detour's preview, the news, the ledger, saving and undo, and all that the page shows. Small claims about the order of the preview and the ledger don't make their figures right, so tests check those.
 
-The tests replay one whole saved year, site/src/rules/town_42.json, against figures that were recorded from the game. If they fail after a change to the rules or the generator, that change alters the years that players have saved.
+The tests replay one whole saved year, site/src/rules/town_42.json, and years in eight other towns, against figures that were recorded from the game. If they fail after a change to the rules or the generator, that change alters the years that players have saved, and mustn't be made.
 
 ## Where the brief was silent
 

@@ -1,3 +1,5 @@
+import codec
+import sha256
 import ./samples { saved_year }
 import ./score
 
@@ -22,4 +24,40 @@ test "a year that was saved earlier plays out just as it did" {
   expect year.roads.sum(road => road.strain) == 61_858 and year.hole_count() == 101
   expect score.benchmark(game.start(42)).score(year.weekly_seconds)
     == score.Score { lost: 6054, lost_if_neglected: 19_154 }
+}
+
+// Plays as many of the sample year's moves as another town allows, and loads that year. Returns its
+// lost minutes, and a digest of its streets and tiles.
+fn fingerprint(seed: Seed) -> (Int, Text) {
+  var played = game.start(seed), journal = Journal { seed }, streets = ""
+  for move in json.decode<Journal>(saved_year).moves {
+    if move is :order(street, _) and street >= played.roads.size { continue }
+    apply(edit played, move) catch _ { continue }
+    journal.moves.push(move)
+  }
+
+  year = journal.replay()
+  for index, road in year.roads {
+    (from, to) = year.town.layout.ends(index)
+    streets.add("{year.town.layout.streets[index].name} {from.svg()} {to.svg()} ")
+    streets.add("{road.holes} {road.strain} {json.encode((road.patches, road.mosaic))}\n")
+  }
+
+  tally = score.benchmark(game.start(seed)).score(year.weekly_seconds)
+  (tally.lost, codec.hex(sha256.sha256(streets)[..4]))
+}
+
+// These were recorded from the game. No change may alter them.
+test "years in other towns keep their streets, tiles and score" {
+  (seed, lost, digest) = each(
+    (1, 11_999, "db96db59"),
+    (2, 7675, "e37f4ecd"),
+    (6, 13_144, "786000c2"),
+    (7, 11_396, "f7109a3f"),
+    (100, 12_420, "bb19ff8d"),
+    (777, 14_118, "5d5a9d59"),
+    (4705, 7980, "59ec6a8c"),
+    (9999, 11_109, "9e8f5e19"),
+  )
+  expect fingerprint(Seed(seed)) == (lost, digest)
 }
