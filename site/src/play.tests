@@ -56,6 +56,20 @@ test "the news counts the week's new potholes, and goes if the week is undone" {
   expect text_of(tab, ".news") == ""
 }
 
+test "last week's news outlasts an undone order, a reload and an undone week" {
+  set_time_limit(120s)
+  news = "Last week: 6 new potholes opened. Trucks are breaking up Sorrel Lane, Ember Lane."
+  tab = open_still()
+  for _ in 0..7 { tab.click("Next week") }
+  expect text_of(tab, ".news") == news
+  for label in ["Otter Lane", "Quick fill", "Undo"] { tab.click(label) }
+  expect text_of(tab, ".news") == news
+  tab.reload()
+  expect text_of(tab, ".news") == news
+  for label in ["Next week", "Undo"] { tab.click(label) }
+  expect text_of(tab, ".news") == news
+}
+
 test "a save that was edited by hand can't close the only way to a house" {
   tab = open_still()
   tab.store(
