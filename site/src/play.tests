@@ -70,6 +70,25 @@ test "last week's news outlasts an undone order, a reload and an undone week" {
   expect text_of(tab, ".news") == news
 }
 
+test "a year from another tab, or one that's brought back, has the news of its last week" {
+  set_time_limit(120s)
+  record = sample_after(each(7, 52))
+  weeks_end =
+    record.moves.find_last_where(move => move is :pass_week) else panic("a week has passed")
+  first = open_saved(Journal { ..record, moves: record.moves[..weeks_end] })
+  second = open_still()
+  first.press("n")
+  news = text_of(first, ".news")
+  expect news.starts_with("Last week: ")
+
+  // Orders that were given since then have mended potholes, which isn't news.
+  first.store(:local, "mosaic-road-crew", json.encode(record))
+  wait(1s)
+  expect text_of(second, ".news") == news
+  for label in ["New town", "Start", "Bring it back"] { second.click(label) }
+  expect text_of(second, ".news") == news
+}
+
 test "a save that was edited by hand can't close the only way to a house" {
   tab = open_still()
   tab.store(
@@ -152,6 +171,9 @@ test "after shuffled orders, weeks, undos and reloads, the page and its save hav
 
   // The model keeps a whole copy of each earlier year, so that its undo replays nothing.
   var model = game.start(1), earlier = List<Game>(), moves = List<Move>()
+
+  // Each finished week's news, as it read when that week ended.
+  var news = List<Text>()
   names = model.town.layout.streets.map(street => street.name)
   for step in steps {
     match step {
@@ -173,11 +195,12 @@ test "after shuffled orders, weeks, undos and reloads, the page and its save hav
         earlier.push(model)
         moves.push(:pass_week)
         model.pass_week()
+        news.push(text_of(tab, ".news"))
       }
       :undo => {
         tab.press("u")
         if earlier.pop() is some(previous) { model = previous }
-        _ = moves.pop()
+        if moves.pop() == :pass_week { _ = news.pop() }
       }
       :reload => tab.reload()
     }
@@ -186,6 +209,8 @@ test "after shuffled orders, weeks, undos and reloads, the page and its save hav
     expect tab.texts(css(".stock")) == Glaze.all.map(glaze => "{model.kiln.stock(glaze)}")
     expect tab.count(css(".pothole")) == model.hole_count()
     expect tab.count(css(".barrier")) == 2 * model.roads.count(road => not road.is_open())
+    expect tab.count(css(".news")) == min(model.week(), 1)
+    expect text_of(tab, ".news") == (news.last() else "")
     expect tab.is_disabled("Undo") == moves.is_empty()
     stored = tab.stored(:local, "mosaic-road-crew") else json.encode(Journal {})
     expect json.decode<Journal>(stored) == Journal { seed: 1, moves }
