@@ -76,7 +76,7 @@ The tests replay one whole saved year, site/src/rules/town_42.json, and years in
 - "A kiln's worth" is 90 tiles in each of six glazes. The kiln fires at the start of each season, so that a year can't run dry by summer.
 - Weather wears every street, used or not, apart from what traffic does. A street has six potholes at most.
 - Lost time is measured against the same trips on perfect streets, and a pothole counts as 20 seconds. The rank compares it with the same year left unmended.
-- Last week's news isn't saved, so it goes on an undo or a reload.
+- The news is always that of the last finished week, so week 1 has none, and week 52's shows with the report.
 - Undo goes back as far as the start of the year. A save is the town's number and the moves, which are played again on loading. A damaged save is cut short at any move that isn't allowed. The page warns of a save that was cut short or couldn't be read, and leaves it alone until the next move.
 
 ## The code

@@ -3,7 +3,6 @@ import storage
 import widgets/toasts
 import ./rules/game { Game }
 import ./rules/journal { Journal, Move }
-import ./rules/news
 import ./rules/road { Repair }
 import ./rules/score
 import ./rules/survey
@@ -12,7 +11,7 @@ import ./rules/weather { Weather }
 import ./wording
 
 // The journal is kept with the year that it leads to.
-data Session { record: Journal, year: Game, headlines: List<Text> = [] }
+data Session { record: Journal, year: Game }
 
 fn resume(take record: Journal) -> Session {
   reached = record.replay()
@@ -25,7 +24,6 @@ var session = resume(@saved.value)
 pub var selected: Size? = none
 
 pub live year = @session.year
-pub live headlines = @session.headlines
 pub live town = @year.town
 pub live streets = @town.layout.streets
 pub live traffic = @year.traffic()
@@ -57,9 +55,7 @@ pub fn select_worst() {
 pub fn order(street: Size, repair: Repair) { make(:order(street, repair)) }
 
 pub fn pass_week() {
-  before = copy @year
   make(:pass_week)
-  @session.headlines = news.headlines(before, @year)
   if @year.is_over() { @selected = none }
 }
 

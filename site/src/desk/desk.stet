@@ -14,6 +14,9 @@ pub view Desk() {
   }
 
   if play.year.is_over() { <Report/> } else { <Workbench/> }
+  if not play.year.headlines.is_empty() {
+    <p class="panel news" role="status"><b>"Last week: "</b>{play.year.headlines.join(" ")}</p>
+  }
 }
 
 view Workbench() {
@@ -27,9 +30,6 @@ view Workbench() {
     }
   </section>
   <KilnPanel/>
-  if not play.headlines.is_empty() {
-    <p class="panel news" role="status"><b>"Last week: "</b>{play.headlines.join(" ")}</p>
-  }
 }
 
 view Welcome() {

@@ -2,6 +2,7 @@
 import random
 import ./access { reaches_every_building }
 import ./kiln { Glaze, Kiln }
+import ./news
 import ./road { Crew, Repair, Road }
 import ./town { Lot, Town }
 import ./traffic { Traffic, open_streets }
@@ -22,6 +23,8 @@ pub type Game {
   pub readonly kiln: Kiln,
   // What all the trips of each finished week cost.
   pub readonly weekly_seconds: List<Int>,
+  // The news of the last finished week.
+  pub readonly headlines: List<Text> = [],
 }
   claim reaches_every_building(@town, open_streets(@roads))
   claim no_crew_is_in_two_places(@roads)
@@ -30,11 +33,14 @@ pub type Game {
   claim every site in @roads { site.holes <= 6 and site.strain < site.surface().strength }
   // The kiln fires at the start of each of the four seasons, and at no other time.
   claim @kiln.firings == 1 + min(@weekly_seconds.size / 13, 3)
+  // Every week but the first has news.
+  claim @headlines.is_empty() == @weekly_seconds.is_empty()
   // These cover any way of changing a year that's added later.
   claim every method except [pass_week] {
     @weekly_seconds == old @weekly_seconds
       and @roads.map(site => site.traffic_wear) == (old @roads).map(site => site.traffic_wear)
   }
+  claim every method except [pass_week] { @headlines == old @headlines }
   claim every method except [order] { @kiln.laid == old @kiln.laid }
   claim every method except [order] {
     every street in 0..@roads.size { @roads[street].holes >= (old @roads)[street].holes }
@@ -273,6 +279,7 @@ pub fn Game.pass_week(edit self) {
   driven = @traffic()
   sky = @forecast[@week()]
   next_week = @week() + 1
+  before = copy @roads
   for street, edit site in @roads {
     proof traffic.wear_adds_up(driven.trips, street, @town.layout.streets[street].kind)
     site.pass_week(driven.loads[street].wear(@town.layout.streets[street].kind), sky.wear)
@@ -280,7 +287,9 @@ pub fn Game.pass_week(edit self) {
 
   proof access.reopening_is_safe(@town, open_streets(old @roads), open_streets(@roads))
   @weekly_seconds.push(driven.seconds())
-  if next_week % weeks_in_season == 0 and next_week < weeks_in_year { @kiln.fire() }
+  fires = next_week % weeks_in_season == 0 and next_week < weeks_in_year
+  if fires { @kiln.fire() }
+  @headlines = news.headlines(@town.layout.streets, driven.loads, before, @roads, fires)
 }
 
 pub fn Game.hole_count(self) -> Int { @roads.sum(it => it.holes) }

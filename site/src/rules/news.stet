@@ -1,8 +1,17 @@
 // What's worth telling the player about a week that has just passed.
-import ./game { Game }
+import ./layout { Street }
+import ./road { Road }
+import ./traffic { Load }
 
-pub fn headlines(before: Game, after: Game) -> List<Text> {
-  opened = after.hole_count() - before.hole_count()
+// `loads` is the traffic that took the roads from `before` to `after`.
+pub fn headlines(
+  streets: [Street],
+  loads: [Load],
+  before: [Road],
+  after: [Road],
+  has_fired: Bool,
+) -> List<Text> {
+  opened = after.sum(road => road.holes) - before.sum(road => road.holes)
   var lines: List<Text> = [
     if opened == 0 {
       "No new potholes."
@@ -11,10 +20,9 @@ pub fn headlines(before: Game, after: Game) -> List<Text> {
     },
   ]
   var broken = List<Text>()
-  for index, load in before.traffic().loads {
-    street = before.town.layout.streets[index]
-    (was, now) = (before.roads[index], after.roads[index])
-    if street.kind == :lane and load.trucks > 0 and now.holes > was.holes {
+  for index, street in streets {
+    (was, now) = (before[index], after[index])
+    if street.kind == :lane and loads[index].trucks > 0 and now.holes > was.holes {
       broken.push(street.name)
     }
 
@@ -22,6 +30,6 @@ pub fn headlines(before: Game, after: Game) -> List<Text> {
   }
 
   if not broken.is_empty() { lines.push("Trucks are breaking up {broken.join(", ")}.") }
-  if after.kiln.firings > before.kiln.firings { lines.push("Fresh tiles are out of the kiln.") }
+  if has_fired { lines.push("Fresh tiles are out of the kiln.") }
   lines
 }

@@ -1,11 +1,11 @@
 import ./designs { Design }
+import ./game { Game }
 import ./samples { car, hamlet, truck }
 import ./town
 
 fn next_headlines(edit year: Game) -> List<Text> {
-  before = copy year
   year.pass_week()
-  headlines(before, year)
+  year.headlines
 }
 
 test "the news follows a closure, from its detour to its reopening" {
