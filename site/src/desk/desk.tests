@@ -1,5 +1,6 @@
 import test_tabs { css }
-import ../playing { open_saved, text_of }
+import ../playing { open_saved, sample_after, text_of }
+import ../rules/game
 import ../rules/journal { Journal, Move }
 
 with test_tabs
@@ -8,4 +9,30 @@ test "pressing a lane's name in the news chooses it" {
   tab = open_saved(Journal { moves: List.filled(7, Move.pass_week) })
   tab.click(css(".news button", text: "Ember Lane"))
   expect text_of(tab, ".chosen h2") == "Ember Lane"
+}
+
+test "whichever street the desk names, pressing the name chooses it, by mouse or keyboard" {
+  set_time_limit(120s)
+  (record, chosen, part, count) = each(
+    (Journal { moves: List.filled(7, Move.pass_week) }, "Otter Lane", ".news", 2),
+    // Two mosaics have set, and both crews have new jobs.
+    (sample_after(7), "Goose Street", ".news", 2),
+    (sample_after(7), "Goose Street", ".crews", 2),
+    // The detour is hardest on one street, and puts trucks on another.
+    (Journal { seed: 6 }, "Dove Avenue", ".detour", 2),
+  )
+  on_map = css(".target[aria-label=\"{chosen}\"]")
+  tab = open_saved(record)
+  tab.press_in(on_map, "enter")
+  streets = game.start(record.seed).town.layout.streets
+  named = streets.map(street => street.name).filter(name => text_of(tab, part).contains(name))
+  expect named.size == count and tab.texts(css("{part} button")).sorted() == named.sorted()
+  for name in named {
+    for key in ["mouse", "enter", "space"] {
+      target = css("{part} button", text: name)
+      if key == "mouse" { tab.click(target) } else { tab.press_in(target, key) }
+      expect text_of(tab, ".chosen h2") == name
+      tab.press_in(on_map, "enter")
+    }
+  }
 }
