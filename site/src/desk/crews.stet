@@ -2,6 +2,7 @@
 import icons { Icon }
 import ../play
 import ../rules/road { Crew }
+import ./street_name { StreetName }
 
 pub view Crews() {
   <div class="crews">
@@ -12,7 +13,11 @@ pub view Crews() {
         <div>
           <b>{crew.label}</b>
           <p class="job">
-            if job is some(street) { "On {play.streets[street].name}" } else { "Ready for a job" }
+            if job is some(street) {
+              "On " <StreetName street={street}/>
+            } else {
+              "Ready for a job"
+            }
           </p>
         </div>
       </div>

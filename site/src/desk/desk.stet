@@ -2,6 +2,7 @@
 import ../play
 import ./crews { Crews }
 import ./kiln_panel { KilnPanel }
+import ./last_week { LastWeek }
 import ./repairs { Repairs }
 import ./report { Report }
 import ./street_card { StreetCard }
@@ -14,9 +15,7 @@ pub view Desk() {
   }
 
   if play.year.is_over() { <Report/> } else { <Workbench/> }
-  if not play.year.headlines.is_empty() {
-    <p class="panel news" role="status"><b>"Last week: "</b>{play.year.headlines.join(" ")}</p>
-  }
+  if not play.year.headlines.is_empty() { <LastWeek/> }
 }
 
 view Workbench() {

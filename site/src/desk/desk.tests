@@ -36,3 +36,17 @@ test "whichever street the desk names, pressing the name chooses it, by mouse or
     }
   }
 }
+
+test "each kind of news has its sentence" {
+  set_time_limit(120s)
+  (weeks, news) = each(
+    (1, "1 new pothole opened."),
+    (
+      7,
+      "5 new potholes opened. The mosaic on Reed Bridge has set. The mosaic on Alder Lane has set.",
+    ),
+    (9, "No new potholes."),
+    (13, "6 new potholes opened. Fresh tiles are out of the kiln."),
+  )
+  expect text_of(open_saved(sample_after(weeks)), ".news") == "Last week: {news}"
+}

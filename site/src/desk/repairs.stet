@@ -6,6 +6,7 @@ import ../rules/kiln { Glaze, count_of }
 import ../rules/road { Repair }
 import ../wording
 import ./brush
+import ./street_name { StreetName }
 
 pub view Repairs(street: Size) {
   <Offer street={street} repair={brush.fill} label="Quick fill" class="fill">
@@ -23,7 +24,6 @@ pub view Repairs(street: Size) {
 
 view Detour(surges: [Surge]) {
   if surges.first() is some(worst) {
-    street = play.streets[worst.street]
     extra = if worst.trucks > 0 {
       worst.trucks.with_noun("more truck", "more trucks")
     } else {
@@ -31,9 +31,9 @@ view Detour(surges: [Surge]) {
     }
     danger = surges.first_where(surge => surge.puts_trucks_on_lane(play.streets))
     <p class="detour" class.danger={danger is not none}>
-      "The dotted detour is hardest on {street.name}, with {extra}."
+      "The dotted detour is hardest on " <StreetName street={worst.street} mark=","/> " with {extra}."
       if danger is some(lane) and lane != worst {
-        " It also puts trucks on {play.streets[lane.street].name}."
+        " It also puts trucks on " <StreetName street={lane.street} mark="."/>
       }
     </p>
   } else {

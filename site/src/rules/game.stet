@@ -2,7 +2,7 @@
 import random
 import ./access { reaches_every_building }
 import ./kiln { Glaze, Kiln }
-import ./news
+import ./news { Headline }
 import ./road { Crew, Repair, Road }
 import ./town { Lot, Town }
 import ./traffic { Traffic, open_streets }
@@ -24,7 +24,7 @@ pub type Game {
   // What all the trips of each finished week cost.
   pub readonly weekly_seconds: List<Int>,
   // The news of the last finished week.
-  pub readonly headlines: List<Text> = [],
+  pub readonly headlines: List<Headline> = [],
 }
   claim reaches_every_building(@town, open_streets(@roads))
   claim no_crew_is_in_two_places(@roads)

@@ -3,6 +3,12 @@ import ./layout { Street }
 import ./road { Road }
 import ./traffic { Load }
 
+pub type Headline =
+  | opened(potholes: Int)
+  | mosaic_set(street: Size)
+  | trucks_broke(lanes: List<Size>)
+  | kiln_fired
+
 // `loads` is the traffic that took the roads from `before` to `after`.
 pub fn headlines(
   streets: [Street],
@@ -10,26 +16,19 @@ pub fn headlines(
   before: [Road],
   after: [Road],
   has_fired: Bool,
-) -> List<Text> {
+) -> List<Headline> {
   opened = after.sum(road => road.holes) - before.sum(road => road.holes)
-  var lines: List<Text> = [
-    if opened == 0 {
-      "No new potholes."
-    } else {
-      "{opened.with_noun("new pothole", "new potholes")} opened."
-    },
-  ]
-  var broken = List<Text>()
+  var lines: List<Headline> = [:opened(opened)], broken = List<Size>()
   for index, street in streets {
     (was, now) = (before[index], after[index])
     if street.kind == :lane and loads[index].trucks > 0 and now.holes > was.holes {
-      broken.push(street.name)
+      broken.push(index)
     }
 
-    if now.is_open() and not was.is_open() { lines.push("The mosaic on {street.name} has set.") }
+    if now.is_open() and not was.is_open() { lines.push(:mosaic_set(index)) }
   }
 
-  if not broken.is_empty() { lines.push("Trucks are breaking up {broken.join(", ")}.") }
-  if has_fired { lines.push("Fresh tiles are out of the kiln.") }
+  if not broken.is_empty() { lines.push(:trucks_broke(broken)) }
+  if has_fired { lines.push(:kiln_fired) }
   lines
 }

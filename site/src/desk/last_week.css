@@ -1,0 +1,1 @@
+.news { margin: 0; background: var(--warning-soft) }

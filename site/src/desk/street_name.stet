@@ -1,0 +1,10 @@
+// A street's name in a sentence, which chooses that street when it's pressed.
+import ../play
+
+// `mark` is any comma or period that follows, which mustn't wrap to a line of its own.
+pub view StreetName(street: Size, mark: Str = "") {
+  <span>
+    <button class="link" on.click={play.select(street)}>{play.streets[street].name}</button>
+    {mark}
+  </span>
+}
