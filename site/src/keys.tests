@@ -16,6 +16,13 @@ test "the keys play a week, and are refused whatever the buttons are" {
   expect tab.count(css(".barrier")) == 2
 }
 
+test "pressing F over and over on a busy street shows one warning" {
+  tab = open_still()
+  for label in ["Otter Lane", "Quick fill"] { tab.click(label) }
+  for _ in 0..8 { tab.press("f") }
+  expect tab.count(css(".toast")) == 1 and tab.is_visible("There's already work on this street.")
+}
+
 test "the keys do nothing behind a dialog" {
   tab = open_still()
   tab.click("Help")
