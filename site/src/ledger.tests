@@ -41,6 +41,7 @@ test "once every pothole is filled, there's no worst street" {
   }
 
   tab = open_saved(record)
-  tab.click("Worst street")
+  for _ in 0..2 { tab.click("Worst street") }
+  expect tab.count(css(".toast")) == 1
   expect tab.is_visible("There isn't a pothole in town.") and tab.count(css(".highlight")) == 0
 }
