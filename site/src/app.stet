@@ -9,8 +9,12 @@ import ./keys
 import ./ledger { Ledger }
 import ./map/map { TownMap }
 import ./new_town { NewTownDialog }
+import ./notices
 import ./play
 import ./timeline { Timeline }
+
+// No handler can stack up copies of a notice.
+claim never uses toasts.show except [notices.show_once]
 
 var shows_ledger = false
 var shows_help = false

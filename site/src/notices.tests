@@ -23,6 +23,8 @@ test "however refused orders are mixed, each warning shows once, and again after
 
     for warning in [busy, smooth] { expect tab.count(css(".toast", showing: warning)) == 1 }
     if way == "wait" {
+      // A toast stays while the pointer is on it.
+      tab.hover(css("h1"))
       wait(6s)
     } else {
       for _ in 0..2 {

@@ -1,6 +1,7 @@
 // The year that's being played, and the ways in which the page can change it.
 import storage
 import widgets/toasts
+import ./notices
 import ./rules/game { Game }
 import ./rules/journal { Journal, Move }
 import ./rules/road { Repair }
@@ -48,7 +49,7 @@ pub fn select_worst() {
   if @ranking.first_where(entry => entry.potholes > 0) is some(worst) {
     @selected = worst.street
   } else {
-    toasts.show("There isn't a pothole in town.", kind: :success)
+    notices.show_once("There isn't a pothole in town.", :success)
   }
 }
 
@@ -61,7 +62,7 @@ pub fn pass_week() {
 
 fn make(move: Move) {
   journal.apply(edit @session.year, move) catch reason {
-    toasts.show(wording.refusal(reason), kind: :warning)
+    notices.show_once(wording.refusal(reason), :warning)
     return
   }
 
