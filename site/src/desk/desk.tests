@@ -50,3 +50,11 @@ test "each kind of news has its sentence" {
   )
   expect text_of(open_saved(sample_after(weeks)), ".news") == "Last week: {news}"
 }
+
+test "once the year is over, a street can be chosen on the map" {
+  set_time_limit(120s)
+  tab = open_saved(Journal { moves: List.filled(52, Move.pass_week) })
+  tab.click("Otter Lane")
+  expect text_of(tab, ".chosen h2, .condition") == "Otter Lane | Asphalt, 5 potholes"
+  expect tab.count(css(".offer")) == 0 and text_of(tab, ".award h2") == "Pothole Spectator"
+}
