@@ -1,7 +1,8 @@
 import test_tabs { css }
-import ../playing { open_saved, sample_after, text_of }
+import ../playing { open_saved, sample_after, saved_in, text_of }
 import ../rules/game
 import ../rules/journal { Journal, Move }
+import ../rules/road { Surface }
 
 with test_tabs
 
@@ -57,4 +58,32 @@ test "once the year is over, a street can be chosen on the map" {
   tab.click("Otter Lane")
   expect text_of(tab, ".chosen h2, .condition") == "Otter Lane | Asphalt, 5 potholes"
   expect tab.count(css(".offer")) == 0 and text_of(tab, ".award h2") == "Pothole Spectator"
+}
+
+test "each kind of street in a finished year can be looked at, but not mended" {
+  set_time_limit(120s)
+  var record = sample_after(52)
+  year = record.replay()
+  uses_ledger = each(false, true)
+  tab = open_saved(record)
+  report = text_of(tab, ".award h2, dd")
+  for surface in Surface.all {
+    street = year.roads.find_where(road => road.surface() == surface and road.holes > 1)
+      else year.roads.find_where(road => road.surface() == surface)
+      else panic("the sample has every surface")
+    name = year.town.layout.streets[street].name
+    if uses_ledger {
+      tab.click("Ledger")
+      tab.click(css(".ledger button", text: name))
+    } else {
+      tab.click(css(".target[aria-label=\"{name}\"]"))
+    }
+
+    for key in ["f", "m"] { tab.press(key) }
+    holes = year.roads[street].holes
+    damage = if holes == 0 { "no potholes" } else { holes.with_noun("pothole", "potholes") }
+    expect text_of(tab, ".chosen") == "{name} {surface.label}, {damage}"
+    expect tab.count(css(".highlight")) == 1 and tab.count(css(".offer, .surge, .stranded")) == 0
+    expect text_of(tab, ".award h2, dd") == report and saved_in(tab) == record
+  }
 }
