@@ -28,9 +28,7 @@ pub view Ledger(on.close) {
     <data_table.Table table={@table} label="Every street" style.max-height="62vh">
       view cell(entry, field) {
         if field == "name" {
-          <button class="link" disabled={play.year.is_over()} on.click={choose(entry.street)}>
-            {entry.name}
-          </button>
+          <button class="link" on.click={choose(entry.street)}>{entry.name}</button>
         } else {
           "{@table.cell_text(entry, field)}"
         }

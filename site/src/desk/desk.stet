@@ -14,13 +14,21 @@ pub view Desk() {
     </p>
   }
 
-  if play.year.is_over() { <Report/> } else { <Workbench/> }
+  if play.year.is_over() { <Review/> } else { <Workbench/> }
   if not play.year.headlines.is_empty() { <LastWeek/> }
+}
+
+view Review() {
+  if play.selected is some(index) {
+    <section class="panel chosen" aria-label="Chosen street"><StreetCard index={index}/></section>
+  }
+
+  <Report/>
 }
 
 view Workbench() {
   <Crews/>
-  <section class="panel chosen" aria-label="Chosen street" tabindex="-1">
+  <section class="panel chosen steady" aria-label="Chosen street" tabindex="-1">
     if play.selected is some(index) {
       <StreetCard index={index}/>
       if play.year.roads[index].work is none { <Repairs street={index}/> }

@@ -21,9 +21,11 @@ pub view StreetCard(index: Size) {
 
   <div class="heading">
     <h2>{@street.name}</h2>
-    <span class="load">
-      "{@load.cars.with_noun("car", "cars")}, {@load.trucks.with_noun("truck", "trucks")}"
-    </span>
+    if not play.year.is_over() {
+      <span class="load">
+        "{@load.cars.with_noun("car", "cars")}, {@load.trucks.with_noun("truck", "trucks")}"
+      </span>
+    }
   </div>
   <p class="condition">{condition(@site)}</p>
   if @site.holes < most_holes and @site.is_open() and not play.year.is_over() {

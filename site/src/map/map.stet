@@ -31,7 +31,7 @@ pub view TownMap() {
       <div class="layer falling"></div>
       <svg class="layer" viewBox="0 0 {map_width} {map_height}" role="group" aria-label="Streets">
         <g aria-hidden="true"><Highlight/><Warnings/></g>
-        if not play.year.is_over() { <StreetButtons/> }
+        <StreetButtons/>
       </svg>
     </div>
   </Zoomable>
