@@ -1,6 +1,7 @@
-import test_tabs { css }
-import ../playing { drawn_on, open_saved, open_still, sample_after }
+import test_tabs { BrowserTab, css, wait }
+import ../playing { drawn_on, open_saved, open_still, sample_after, text_of }
 import ../rules/game
+import ../rules/journal { Journal }
 import ../rules/kiln { Glaze, count_of }
 import ./driving
 
@@ -78,4 +79,33 @@ test "every car and truck that's on its way is drawn" {
   for name in ["car", "truck"] {
     expect moving.has(name) and tab.count(css(".moving .{name}")) == moving.count(it => it == name)
   }
+}
+
+fn open_on_phone(record: Journal, zooms: Int) -> BrowserTab {
+  tab = open_saved(record)
+  tab.resize(390, 800)
+  for _ in 0..zooms { tab.click("Zoom in") }
+  wait(1s)
+  tab
+}
+
+// Whether the street's middle is in both the map's frame and the window.
+fn is_in_view(tab: BrowserTab, name: Str) -> Bool {
+  frame = tab.bounding_box(css(".frame"))
+  street = tab.bounding_box(css(".target[aria-label=\"{name}\"]"))
+  (x, y) = (street.x + street.width / 2.0, street.y + street.height / 2.0)
+  frame.x < x < frame.x + frame.width and max(frame.y, 0.0) < y < frame.y + frame.height
+}
+
+fn scale_of(tab: BrowserTab) -> Text {
+  (tab.bounding_box(css(".map")).width / tab.bounding_box(css(".frame")).width).to_fixed(2)
+}
+
+test "a zoomed map moves to the worst street" {
+  tab = open_on_phone(Journal { seed: 42 }, 2)
+  expect not is_in_view(tab, "Goose Street") and scale_of(tab) == "4.00"
+  tab.click("Worst street")
+  wait(1s)
+  expect text_of(tab, ".chosen h2") == "Goose Street"
+  expect is_in_view(tab, "Goose Street") and scale_of(tab) == "4.00"
 }
