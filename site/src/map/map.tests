@@ -1,7 +1,7 @@
 import test_tabs { BrowserTab, css, wait }
 import ../playing { drawn_on, open_saved, open_still, sample_after, text_of }
 import ../rules/game
-import ../rules/journal { Journal }
+import ../rules/journal { Journal, Move }
 import ../rules/kiln { Glaze, count_of }
 import ./driving
 
@@ -108,4 +108,53 @@ test "a zoomed map moves to the worst street" {
   wait(1s)
   expect text_of(tab, ".chosen h2") == "Goose Street"
   expect is_in_view(tab, "Goose Street") and scale_of(tab) == "4.00"
+}
+
+// Uses the arrow keys to take the map to the far side from the street.
+fn look_away_from(tab: BrowserTab, name: Str) {
+  map = tab.bounding_box(css(".map"))
+  street = tab.bounding_box(css(".target[aria-label=\"{name}\"]"))
+  tab.focus(css(".frame [tabindex]:has(.map)"))
+  key = if street.x - map.x < map.width / 2.0 { "right" } else { "left" }
+  for _ in 0..10 { tab.press(key) }
+  wait(1s)
+  expect not is_in_view(tab, name)
+}
+
+test "however a street is chosen off the map, the map shows it at the same zoom" {
+  set_time_limit(120s)
+  (zooms, scale) = each((1, "2.00"), (2, "4.00"))
+  tab = open_on_phone(
+    Journal { moves: List.filled(7, Move.pass_week) + [:order(0, :fill(:teal))] },
+    zooms,
+  )
+  for (target, name) in [
+    (css(".news button", text: "Ember Lane"), "Ember Lane"),
+    (css(".detour button"), "Quince Street"),
+    (css(".crew button"), "Otter Lane"),
+    // This street is already the chosen one.
+    ("Undo", "Otter Lane"),
+    ("Worst street", "Hazel Bridge"),
+  ] {
+    look_away_from(tab, name)
+    tab.click(target)
+    wait(1s)
+    expect text_of(tab, ".chosen h2") == name and is_in_view(tab, name) and scale_of(tab) == scale
+  }
+}
+
+test "the map moves just when the chosen street's middle is out of view, even at the town's edges" {
+  set_time_limit(120s)
+  streets = game.start(1).town.layout.streets
+  tab = open_on_phone(Journal {}, each(0, 1, 2))
+  (scale, last) = (scale_of(tab), streets.size - 1)
+  for index in [0, 1, 2, 12, 13, last, last - 1, last - 8, 30] {
+    name = streets[index].name
+    (was_in_view, before) = (is_in_view(tab, name), tab.bounding_box(css(".map")))
+    tab.click("Ledger")
+    tab.click(css(".ledger button", text: name))
+    wait(1s)
+    expect is_in_view(tab, name) and scale_of(tab) == scale
+    expect (tab.bounding_box(css(".map")) == before) == was_in_view
+  }
 }
