@@ -10,7 +10,7 @@ It's HTML and SVG, written in Stet, whose pages are experimental. It has only be
 
 ## How to play
 
-Click a street, choose glazes and a pattern, and give each of your two crews a job. Then press **Next week**. A street's name in the news, a crew's card or the detour's sentence chooses it too. Once the year is over, choosing a street shows its name and condition with the report.
+Click a street, choose glazes and a pattern, and give each of your two crews a job. Then press **Next week**. A street's name in the news, a crew's card or the detour's sentence chooses it too. When a street is chosen other than on the map, and its middle is out of view, the map moves to show it at the same zoom. If the page has been scrolled away from the map, it scrolls back. Once the year is over, choosing a street shows its name and condition with the report.
 
 - A **quick fill** takes a crew one week, and four tiles for each pothole. The street stays open, but patched asphalt breaks sooner.
 - A **mosaic** takes a crew two weeks, closes the street for three, and is eight times as strong as asphalt. The map shows the detour first, and warns you if trucks would take a lane.

@@ -24,6 +24,9 @@ live saved = storage.slot("mosaic-road-crew", Journal {}, on.outside_change: fol
 var session = resume(@saved.value)
 pub var selected: Size? = none
 
+// The map moves to the selected street whenever this goes up, even if it's the same street again.
+pub var requests_to_show = 0
+
 pub live year = @session.year
 pub live town = @year.town
 pub live streets = @town.layout.streets
@@ -43,11 +46,17 @@ live seed = @town.seed
 pub live benchmark = score.benchmark(game.start(@seed))
 pub live tally = @benchmark.score(@year.weekly_seconds)
 
-pub fn select(street: Size) { @selected = street }
+pub fn select(street: Size) {
+  @selected = street
+  @requests_to_show += 1
+}
+
+// This leaves the map where it is, under the player's finger.
+pub fn select_on_map(street: Size) { @selected = street }
 
 pub fn select_worst() {
   if @ranking.first_where(entry => entry.potholes > 0) is some(worst) {
-    @selected = worst.street
+    select(worst.street)
   } else {
     notices.show_once("There isn't a pothole in town.", :success)
   }
@@ -74,7 +83,7 @@ fn make(move: Move) {
 pub fn undo() {
   var record = copy @session.record
   move = record.moves.pop() else return
-  if move is :order(street, _) { @selected = street }
+  if move is :order(street, _) { select(street) }
   @session = resume(record)
   @saved.set(@session.record)
 }

@@ -1,8 +1,10 @@
 // The town's map, in layers from the ground up.
-import extra/zoomable { Zoomable }
+import browser
+import extra/zoomable { Zoom, Zoomable }
 import ../play
 import ../rules/layout { map_height, map_width }
 import ./buildings { Buildings, Driveways }
+import ./framing
 import ./paving { Paving }
 import ./picking { Highlight, StreetButtons }
 import ./scenery { Scenery }
@@ -11,7 +13,27 @@ import ./vehicles { Vehicles }
 import ./warnings { Warnings }
 
 pub view TownMap() {
-  <Zoomable label="Map of {play.town.name}" most={4.0} class="frame">
+  var zoom = Zoom()
+
+  task show_chosen_street {
+    restart on play.requests_to_show
+
+    street = play.selected else return
+    (from, to) = play.town.layout.ends(street)
+    frame = document.get_element_by_id("town-map") else panic("the map is drawn")
+    @zoom = framing.showing(@zoom, from.toward(to, 0.5), frame.get_bounding_client_rect().width)
+
+    // On a phone, the whole map may have been scrolled away.
+    Window.scroll_into_view("town-map")
+  }
+
+  <Zoomable
+    label="Map of {play.town.name}"
+    zoom={edit @zoom}
+    most={4.0}
+    id="town-map"
+    class="frame"
+  >
     <div class="map season-{play.season.name} sky-{play.sky.name}">
       <svg viewBox="0 0 {map_width} {map_height}" aria-hidden="true">
         <Scenery town={play.town}/>

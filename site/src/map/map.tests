@@ -1,4 +1,4 @@
-import test_tabs { BrowserTab, css, wait }
+import test_tabs { BoundingBox, BrowserTab, css, wait }
 import ../playing { drawn_on, open_saved, open_still, sample_after, text_of }
 import ../rules/game
 import ../rules/journal { Journal, Move }
@@ -89,12 +89,16 @@ fn open_on_phone(record: Journal, zooms: Int) -> BrowserTab {
   tab
 }
 
-// Whether the street's middle is in both the map's frame and the window.
+// Whether the street's middle is in both the map's frame and the window, and behind no button.
 fn is_in_view(tab: BrowserTab, name: Str) -> Bool {
   frame = tab.bounding_box(css(".frame"))
   street = tab.bounding_box(css(".target[aria-label=\"{name}\"]"))
   (x, y) = (street.x + street.width / 2.0, street.y + street.height / 2.0)
-  frame.x < x < frame.x + frame.width and max(frame.y, 0.0) < y < frame.y + frame.height
+  frame.x < x < frame.x + frame.width
+    and max(frame.y, 0.0) < y < frame.y + frame.height
+    and not tab.bounding_boxes(css(".frame button")).any(button => {
+      button.overlaps(BoundingBox { x: x - 4.0, y: y - 4.0, width: 8.0, height: 8.0 })
+    })
 }
 
 fn scale_of(tab: BrowserTab) -> Text {
@@ -115,8 +119,8 @@ fn look_away_from(tab: BrowserTab, name: Str) {
   map = tab.bounding_box(css(".map"))
   street = tab.bounding_box(css(".target[aria-label=\"{name}\"]"))
   tab.focus(css(".frame [tabindex]:has(.map)"))
-  key = if street.x - map.x < map.width / 2.0 { "right" } else { "left" }
-  for _ in 0..10 { tab.press(key) }
+  key = if street.x + street.width / 2.0 - map.x < map.width / 2.0 { "right" } else { "left" }
+  for _ in 0..20 { tab.press(key) }
   wait(1s)
   expect not is_in_view(tab, name)
 }
@@ -155,6 +159,18 @@ test "the map moves just when the chosen street's middle is out of view, even at
     tab.click(css(".ledger button", text: name))
     wait(1s)
     expect is_in_view(tab, name) and scale_of(tab) == scale
-    expect (tab.bounding_box(css(".map")) == before) == was_in_view
+    (map, frame) = (tab.bounding_box(css(".map")), tab.bounding_box(css(".frame")))
+    expect (map == before) == was_in_view
+
+    // No gap opens beyond the map's edge.
+    expect map.x < frame.x + 1.0 and map.x + map.width > frame.x + frame.width - 1.0
+    expect map.y < frame.y + 1.0 and map.y + map.height > frame.y + frame.height - 1.0
   }
+}
+
+test "choosing a street on the map doesn't move the map" {
+  tab = open_on_phone(Journal { seed: 42 }, 2)
+  tab.fire_event("Goose Street", "click")
+  wait(1s)
+  expect text_of(tab, ".chosen h2") == "Goose Street" and not is_in_view(tab, "Goose Street")
 }

@@ -23,9 +23,9 @@ pub view StreetButtons() {
       aria-label={street.name}
       aria-pressed={play.selected == index}
       data-tip={street.name}
-      on.click={play.select(index)}
-      on.keydown.enter={play.select(index)}
-      on.keydown.space.prevent={play.select(index)}
+      on.click={play.select_on_map(index)}
+      on.keydown.enter={play.select_on_map(index)}
+      on.keydown.space.prevent={play.select_on_map(index)}
     />
   }
 }
