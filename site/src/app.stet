@@ -26,7 +26,7 @@ view Page() {
     on.keydown={
       chosen = @listener.press(event, keys.commands) else return
 
-      // A key that's held would take back weeks of play in a second, and there's no redo.
+      // A key that's held would take back weeks of play in a second.
       if not event.repeat { keys.run(chosen) }
     }
   >

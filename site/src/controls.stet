@@ -18,7 +18,7 @@ pub view Controls() {
     if play.year.is_over() {
       // Undo stays away from where "Next week" was, or one click too many would take back the
       // ending.
-      <UndoButton/>
+      <UndoAndRedo/>
       <p class="today date">"The year is over"</p>
     } else {
       <span class="sky"><WeatherIcon sky={play.sky}/></span>
@@ -26,7 +26,7 @@ pub view Controls() {
         <p class="date">"Week {play.year.week() + 1} of {weeks_in_year}"</p>
         <p class="outlook">"{play.season.label} · {play.sky.label}"</p>
       </div>
-      <UndoButton/>
+      <UndoAndRedo/>
       <button class="primary" on.click={play.pass_week()}>
         "Next week"<Icon name={icons.arrow_right}/>
       </button>
@@ -34,7 +34,7 @@ pub view Controls() {
   </div>
 }
 
-view UndoButton() {
+view UndoAndRedo() {
   <button
     class="icon"
     aria-label="Undo"
@@ -43,5 +43,14 @@ view UndoButton() {
     on.click={play.undo()}
   >
     <Icon name={icons.undo_2}/>
+  </button>
+  <button
+    class="icon"
+    aria-label="Redo"
+    data-tip="Make the move that was last taken back"
+    disabled={not play.can_redo}
+    on.click={play.redo()}
+  >
+    <Icon name={icons.redo_2}/>
   </button>
 }

@@ -24,6 +24,9 @@ pub view Help(on.close) {
       </li>
       <li>"You can't close a street if that would cut off a house or a landmark."</li>
       <li>"The kiln fires at the start of each season, and spare tiles keep."</li>
+      <li>
+        "Undo takes back an order or a week. Redo makes it again, until you make another move."
+      </li>
     </ul>
     <shortcuts.Sheet commands={keys.commands}/>
   </Dialog>

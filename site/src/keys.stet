@@ -3,7 +3,7 @@ import widgets/shortcuts { Command }
 import ./desk/brush
 import ./play
 
-pub type Action = worst_street | fill | mosaic | next_week | undo
+pub type Action = worst_street | fill | mosaic | next_week | undo | redo
 
 pub const commands: List<Command<Action>> = [
   Command { id: :worst_street, label: "Pick the worst street", keys: "w" },
@@ -11,6 +11,7 @@ pub const commands: List<Command<Action>> = [
   Command { id: :mosaic, label: "Lay a mosaic", keys: "m" },
   Command { id: :next_week, label: "Next week", keys: "n" },
   Command { id: :undo, label: "Undo", keys: "u" },
+  Command { id: :redo, label: "Redo", keys: "r" },
 ]
 
 pub fn run(chosen: Action) {
@@ -20,5 +21,6 @@ pub fn run(chosen: Action) {
     :mosaic => if play.selected is some(street) { play.order(street, brush.mosaic) }
     :next_week => if not play.year.is_over() { play.pass_week() }
     :undo => play.undo()
+    :redo => play.redo()
   }
 }

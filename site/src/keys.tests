@@ -53,7 +53,9 @@ test "holding U takes back one move" {
 
 // Returns the save and the count of toasts, once a key has been held for this many repeats.
 fn after_holding(key: Str, repeats: Int) -> (Journal, Int) {
-  tab = open_saved(Journal { moves: [:pass_week, :pass_week] })
+  // That leaves two moves to undo, and two to redo.
+  tab = open_saved(Journal { moves: [:pass_week, :pass_week, :pass_week, :pass_week] })
+  for _ in 0..2 { tab.press("u") }
   tab.click("Apple Lane")
   tab.key_down(key)
   for _ in 0..repeats { tab.key_repeat(key) }

@@ -2,41 +2,35 @@
 import storage
 import widgets/toasts
 import ./notices
-import ./rules/game { Game }
+import ./rules/game
 import ./rules/journal { Journal, Move }
 import ./rules/road { Repair }
 import ./rules/score
+import ./rules/session
 import ./rules/survey
 import ./rules/town { Seed }
 import ./rules/weather { Weather }
 import ./wording
 
-// The journal is kept with the year that it leads to.
-data Session { record: Journal, year: Game }
-
-fn resume(take record: Journal) -> Session {
-  reached = record.replay()
-  Session { record, year: reached }
-}
-
 live saved = storage.slot("mosaic-road-crew", Journal {}, on.outside_change: follow_other_tab())
 
-var session = resume(@saved.value)
+var current = session.resume(@saved.value)
 pub var selected: Size? = none
 
 // The map moves to the selected street whenever this goes up, even if it's the same street again.
 pub var requests_to_show = 0
 
-pub live year = @session.year
+pub live year = @current.year
 pub live town = @year.town
 pub live streets = @town.layout.streets
 pub live traffic = @year.traffic()
 pub live ranking = survey.worst_first(@year)
 pub live season = weather.season_of(@year.week())
-pub live can_undo = not @session.record.moves.is_empty()
+pub live can_undo = not @current.record.moves.is_empty()
+pub live can_redo = not @current.undone.is_empty()
 
 // The save is left as it is until the next move.
-pub live is_partly_loaded = @saved.is_unreadable or @saved.value != @session.record
+pub live is_partly_loaded = @saved.is_unreadable or @saved.value != @current.record
 
 // The sky clears when the year is over.
 pub live sky = @year.forecast.get(@year.week()) else Weather.fair
@@ -64,28 +58,32 @@ pub fn select_worst() {
 
 pub fn order(street: Size, repair: Repair) { make(:order(street, repair)) }
 
-pub fn pass_week() {
-  make(:pass_week)
-  if @year.is_over() { @selected = none }
-}
+pub fn pass_week() { make(:pass_week) }
 
 fn make(move: Move) {
-  journal.apply(edit @session.year, move) catch reason {
+  @current.make(move) catch reason {
     notices.show_once(wording.refusal(reason), :warning)
     return
   }
 
-  @session.record.moves.push(move)
-  @saved.set(@session.record)
+  finish_move()
 }
 
-// Takes back the last order or week.
 pub fn undo() {
-  var record = copy @session.record
-  move = record.moves.pop() else return
+  move = @current.undo() else return
   if move is :order(street, _) { select(street) }
-  @session = resume(record)
-  @saved.set(@session.record)
+  finish_move()
+}
+
+pub fn redo() {
+  move = @current.redo() else return
+  if move is :order(street, _) { select(street) }
+  finish_move()
+}
+
+fn finish_move() {
+  if @year.is_over() { @selected = none }
+  @saved.set(@current.record)
 }
 
 pub fn start(chosen: Seed) { replace_year(Journal { seed: chosen }) }
@@ -94,16 +92,16 @@ pub fn start(chosen: Seed) { replace_year(Journal { seed: chosen }) }
 action replace_year(record: Journal) {
   overlap if running
 
-  cleared = copy @session.record
+  cleared = copy @current.record
   notice = "Your year in {@town.name} was cleared."
   @selected = none
-  @session = resume(record)
-  @saved.set(@session.record)
+  @current = session.resume(record)
+  @saved.set(@current.record)
   if cleared.moves.is_empty() { return }
   if await toasts.show_with_button(notice, "Bring it back", duration: 30s) { replace_year(cleared) }
 }
 
 fn follow_other_tab() {
   @selected = none
-  @session = resume(@saved.value)
+  @current = session.resume(@saved.value)
 }

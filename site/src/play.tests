@@ -160,9 +160,9 @@ fn figures_on(tab: BrowserTab) -> Text {
   "{text_of(tab, ".date, .job, .stock")} | {tab.count(css(".pothole"))} potholes"
 }
 
-type Step = fill | mosaic | next_week | undo | reload
+type Step = fill | mosaic | next_week | undo | redo | reload
 
-test "after shuffled orders, weeks, undos and reloads, the page and its save have the right year" {
+test "after shuffled orders, weeks, undos, redos and reloads, the page and its save are right" {
   set_time_limit(120s)
   var rng = random.new(each(1, 2)), steps = List.filled(6, Step.all).flat_map(it => it)
   rng.shuffle(edit steps)
@@ -170,10 +170,13 @@ test "after shuffled orders, weeks, undos and reloads, the page and its save hav
   design = Design { pattern: :chevrons, ground: :cobalt, accent: :saffron }
 
   // The model keeps a whole copy of each earlier year, so that its undo replays nothing.
-  var model = game.start(1), earlier = List<Game>(), moves = List<Move>()
+  var model = game.start(1), earlier = List<game.Game>(), moves = List<Move>()
 
   // Each finished week's news, as it read when that week ended.
   var news = List<Text>()
+
+  // What the model was before each undo that can still be redone.
+  var later = List<(game.Game, List<Move>, List<Text>)>()
   names = model.town.layout.streets.map(street => street.name)
   for step in steps {
     match step {
@@ -188,6 +191,7 @@ test "after shuffled orders, weeks, undos and reloads, the page and its save hav
           earlier.push(model)
           moves.push(:order(street, repair))
           model.order(street, repair)
+          later.clear()
         }
       }
       :next_week => {
@@ -195,14 +199,26 @@ test "after shuffled orders, weeks, undos and reloads, the page and its save hav
         earlier.push(model)
         moves.push(:pass_week)
         model.pass_week()
+        later.clear()
         news.push(text_of(tab, ".news"))
       }
       :undo => {
         tab.press("u")
+        if not moves.is_empty() { later.push((model, moves, news)) }
         if earlier.pop() is some(previous) { model = previous }
         if moves.pop() == :pass_week { _ = news.pop() }
       }
-      :reload => tab.reload()
+      :redo => {
+        tab.press("r")
+        if later.pop() is some(next) {
+          earlier.push(model)
+          (model, moves, news) = next
+        }
+      }
+      :reload => {
+        tab.reload()
+        later.clear()
+      }
     }
 
     expect text_of(tab, ".date") == "Week {model.week() + 1} of 52"
@@ -212,6 +228,7 @@ test "after shuffled orders, weeks, undos and reloads, the page and its save hav
     expect tab.count(css(".news")) == min(model.week(), 1)
     expect text_of(tab, ".news") == (news.last() else "")
     expect tab.is_disabled("Undo") == moves.is_empty()
+      and tab.is_disabled("Redo") == later.is_empty()
     stored = tab.stored(:local, "mosaic-road-crew") else json.encode(Journal {})
     expect json.decode<Journal>(stored) == Journal { seed: 1, moves }
   }

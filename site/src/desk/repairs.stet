@@ -31,7 +31,9 @@ view Detour(surges: [Surge]) {
     }
     danger = surges.first_where(surge => surge.puts_trucks_on_lane(play.streets))
     <p class="detour" class.danger={danger is not none}>
-      "The dotted detour is hardest on " <StreetName street={worst.street} mark=","/> " with {extra}."
+      "The dotted detour is hardest on "
+      <StreetName street={worst.street} mark=","/>
+      " with {extra}."
       if danger is some(lane) and lane != worst {
         " It also puts trucks on " <StreetName street={lane.street} mark="."/>
       }
