@@ -15,7 +15,7 @@ Click a street, choose glazes and a pattern, and give each of your two crews a j
 - A **quick fill** takes a crew one week, and four tiles for each pothole. The street stays open, but patched asphalt breaks sooner.
 - A **mosaic** takes a crew two weeks, closes the street for three, and is eight times as strong as asphalt. The map shows the detour first, and warns you if trucks would take a lane.
 
-The keys are W for the worst street, F to fill, M for a mosaic, N for the next week, U to undo and R to redo. Holding one doesn't repeat it, and the same warning shows only once at a time. The year is saved in the browser. A new year replaces it, and for half a minute the page offers to bring it back. A town's number always gives the same streets and weather, so friends can compare their years.
+The keys are W for the worst street, F to fill, M for a mosaic, N for the next week, U to undo and R to redo. Holding one doesn't repeat it, and the same warning shows only once at a time. The year is saved in the browser. A new year moves it to **Past years**, and for half a minute the page offers to bring it back. A town's number always gives the same streets and weather, so friends can compare their years.
 
 ## The owner's rules
 

@@ -36,6 +36,9 @@ main {
 .year { grid-area: year }
 .desk { grid-area: desk; display: grid; gap: 0.6rem }
 
+/* Without their icons, the tools still fit on one line. */
+@media (max-width: 73rem), (max-height: 45rem) { .tools :global(svg) { display: none } }
+
 @media (max-width: 56rem) {
   .page { padding: 0 0.6rem 5rem }
   main { grid-template: "board" "desk" "year" / minmax(0, 1fr) }

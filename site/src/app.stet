@@ -10,6 +10,7 @@ import ./ledger { Ledger }
 import ./map/map { TownMap }
 import ./new_town { NewTownDialog }
 import ./notices
+import ./past_years { PastYears }
 import ./play
 import ./timeline { Timeline }
 
@@ -17,6 +18,7 @@ import ./timeline { Timeline }
 claim never uses toasts.show except [notices.show_once]
 
 var shows_ledger = false
+var shows_past = false
 var shows_help = false
 var listener = shortcuts.Listener()
 
@@ -44,6 +46,9 @@ view Page() {
           <Icon name={icons.list}/>"Ledger"
         </button>
         <button class="ghost" on.click={new_town.ask()}><Icon name={icons.map}/>"New town"</button>
+        <button class="ghost" on.click={@shows_past = true}>
+          <Icon name={icons.history}/>"Past years"
+        </button>
         <button class="ghost" on.click={@shows_help = true}>
           <Icon name={icons.book_open}/>"Help"
         </button>
@@ -56,6 +61,7 @@ view Page() {
       <div class="year"><Timeline/></div>
     </main>
     if @shows_ledger { <Ledger on.close={@shows_ledger = false}/> }
+    if @shows_past { <PastYears on.close={@shows_past = false}/> }
     if @shows_help { <Help on.close={@shows_help = false}/> }
     <NewTownDialog/>
     <toasts.ToastList/>

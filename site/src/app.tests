@@ -59,6 +59,15 @@ test "the page fits a phone, where a street can be picked after zooming in" {
   expect not tab.overflows_horizontally(css("html"))
 }
 
+test "long street names and the bar of buttons fit the smallest phone" {
+  set_time_limit(120s)
+  tab = open_saved(sample_after(51))
+  tab.resize(320, 640)
+  button = tab.bounding_box("Next week")
+  expect tab.has_text(css(".crews"), "Thimble Avenue") and button.x + button.width <= 320.0
+  expect not tab.overflows_horizontally(css("html"))
+}
+
 test "whatever has a tooltip can take the keyboard's focus, during the year and after it" {
   set_time_limit(120s)
   tab = open_saved(sample_after(each(3, 52)))

@@ -18,3 +18,5 @@ p { margin: 0; line-height: 1.2 }
     border-top: 1px solid var(--border);
   }
 }
+
+@media (max-width: 23rem) { .sky { display: none } }

@@ -4,6 +4,7 @@ import widgets/toasts
 import ./notices
 import ./rules/game
 import ./rules/journal { Journal, Move }
+import ./rules/past { Past, PastYear }
 import ./rules/road { Repair }
 import ./rules/score
 import ./rules/session
@@ -13,6 +14,10 @@ import ./rules/weather { Weather }
 import ./wording
 
 live saved = storage.slot("mosaic-road-crew", Journal {}, on.outside_change: follow_other_tab())
+
+// This has a slot of its own, so that damage to it can't harm the year being played.
+live shelf = storage.slot("mosaic-road-crew-past", Past())
+pub live past_years = @shelf.value.years
 
 var current = session.resume(@saved.value)
 pub var selected: Size? = none
@@ -86,19 +91,40 @@ fn finish_move() {
   @saved.set(@current.record)
 }
 
-pub fn start(chosen: Seed) { replace_year(Journal { seed: chosen }) }
+pub fn start(chosen: Seed) { open(Journal { seed: chosen }) }
 
-// One press too many can get here, so a year that has any moves is offered back.
-action replace_year(record: Journal) {
-  overlap if running
+// Makes this the year being played, and puts the one that it replaces among the past years.
+pub fn open(record: Journal) {
+  replaced = PastYear {
+    record: @current.record,
+    town_name: @town.name,
+    progress: if @year.is_over() {
+      :finished(@tally.rank(), @tally.percent_saved())
+    } else {
+      :in_week(@year.week() + 1)
+    },
+  }
 
-  cleared = copy @current.record
-  notice = "Your year in {@town.name} was cleared."
+  @shelf.change(it => it.exchange(replaced, record))
   @selected = none
   @current = session.resume(record)
   @saved.set(@current.record)
-  if cleared.moves.is_empty() { return }
-  if await toasts.show_with_button(notice, "Bring it back", duration: 30s) { replace_year(cleared) }
+  if @shelf.value.has(replaced.record) { offer_back(replaced.record, replaced.town_name) }
+}
+
+// One press too many can replace a year. The offer is a short cut to its row, and goes if that does.
+action offer_back(record: Journal, town_name: Text) {
+  restart if running for record
+
+  notice = "Your year in {town_name} was cleared."
+  is_wanted = await race(
+    () => await toasts.show_with_button(notice, "Bring it back", duration: 30s),
+    () => {
+      await until not @shelf.value.has(record)
+      false
+    },
+  )
+  if is_wanted { open(record) }
 }
 
 fn follow_other_tab() {

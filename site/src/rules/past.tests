@@ -1,21 +1,22 @@
 import ./journal { Move }
 import ./town { Seed }
 
-fn played(seed: Int, weeks: Size = 1) -> Journal {
-  Journal { seed: Seed(seed), moves: List.filled(weeks, Move.pass_week) }
+fn played(seed: Int, weeks: Size = 1) -> PastYear {
+  record = Journal { seed: Seed(seed), moves: List.filled(weeks, Move.pass_week) }
+  PastYear { record, town_name: "Hamlet", progress: :in_week(weeks + 1) }
 }
 
-fn seeds(past: Past) -> List<Int> { past.years.map(year => Int(year.seed)) }
+fn seeds(past: Past) -> List<Int> { past.years.map(year => Int(year.record.seed)) }
 
 test "a thirteenth year pushes out the oldest, but opening one pushes out none" {
   var past = Past()
-  for seed in 1..=13 { past.exchange(played(seed), played(seed + 1, weeks: 0)) }
+  for seed in 1..=13 { past.exchange(played(seed), Journal {}) }
   expect seeds(past) == [13, 12, 11, 10, 9, 8, 7, 6, 5, 4, 3, 2]
-  past.exchange(played(14), played(7))
+  past.exchange(played(14), played(7).record)
   expect seeds(past) == [14, 13, 12, 11, 10, 9, 8, 6, 5, 4, 3, 2]
 
   // Nor does a year that's listed already, which just moves to the top.
-  past.exchange(played(5), played(5, weeks: 0))
+  past.exchange(played(5), Journal {})
   expect seeds(past) == [5, 14, 13, 12, 11, 10, 9, 8, 6, 4, 3, 2]
 }
 
@@ -30,8 +31,8 @@ test "years differ by their town or their moves, and one with no move isn't list
 
 test "opening the twin of the year being played takes it off the list" {
   var past = Past()
-  past.exchange(played(1), played(1, weeks: 0))
-  past.exchange(played(1), played(1))
+  past.exchange(played(1), Journal {})
+  past.exchange(played(1), played(1).record)
   expect past.years.is_empty()
 }
 

@@ -1,5 +1,6 @@
 // How well the year is going. The measure is the time that drivers lose, against the same trips on
 // perfect streets.
+import json { Json }
 import ./game { Game }
 import ./road { Road }
 import ./town { Town }
@@ -70,6 +71,8 @@ pub table Rank | label: Str           | least_percent: Int {
   artisan      | "Street Artisan"     | 63
   master       | "Master Mosaicist"   | 70
 }
+
+pub Rank is Json
 
 // The report's medals and its next goal count on the ranks being in order.
 claim every index in 1..Rank.all.size {

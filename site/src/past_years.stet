@@ -1,0 +1,47 @@
+// The list of years that were replaced, from which any can be opened again.
+import widgets/dialog { Dialog }
+import ./play
+import ./rules/journal { Journal }
+import ./rules/past { Progress, most_years }
+import ./rules/weather { weeks_in_year }
+
+pub view PastYears(on.close) {
+  fn open(record: Journal) {
+    play.open(record)
+    on.close()
+  }
+
+  <Dialog class="past" aria-label="Past years" on.close={on.close()}>
+    <div class="row">
+      <h2>"Past years"</h2>
+      <button class="end" on.click={on.close()}>"Close"</button>
+    </div>
+    <p class="muted">
+      "The list holds {most_years} years. One more pushes out the one that was replaced longest ago."
+    </p>
+    if play.past_years.is_empty() {
+      <p class="empty">
+        "When you start another year, the one that you were playing is kept here, so that you can come back to it."
+      </p>
+    } else {
+      <ul class="list">
+        for year in play.past_years key year.record {
+          <li>
+            <button class="plain" on.click={open(year.record)}>
+              <b>"{year.town_name}, town no. {year.record.seed}"</b>
+              " "
+              <span class="muted">{describe(year.progress)}</span>
+            </button>
+          </li>
+        }
+      </ul>
+    }
+  </Dialog>
+}
+
+fn describe(progress: Progress) -> Text {
+  match progress {
+    :in_week(week) => "Week {week} of {weeks_in_year}"
+    :finished(rank, percent_saved) => "{rank.label}, {percent_saved}% saved"
+  }
+}

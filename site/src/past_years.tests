@@ -1,0 +1,116 @@
+import test_tabs { BrowserTab, becomes_true, css, wait }
+import ./playing { open_saved, open_still, sample_after, saved_in, text_of }
+import ./rules/journal { Move }
+import ./rules/town { Seed }
+
+with test_tabs
+
+const list_key = "mosaic-road-crew-past"
+
+fn start_town(tab: BrowserTab, seed: Int) {
+  tab.click("New town")
+  tab.type("Town number", "{seed}")
+  tab.click("Start")
+}
+
+fn rows_in(tab: BrowserTab) -> List<Text> {
+  tab.click("Past years")
+  rows = tab.texts(css(".past li"))
+  tab.click("Close")
+  rows
+}
+
+fn open_row(tab: BrowserTab, row: Str) {
+  tab.click("Past years")
+  tab.click(css(".past li button", text: row))
+}
+
+fn row_in_week_2(seed: Int) -> Text {
+  "{town.generate(Seed(seed)).name}, town no. {seed} Week 2 of 52"
+}
+
+test "an empty list says what it's for, and how many it holds" {
+  tab = open_still()
+  start_town(tab, 42)
+  tab.click("Past years")
+  expect tab.count(css(".past li")) == 0 and tab.has_text(css(".past"), "holds 12 years")
+  expect text_of(tab, ".past .empty").starts_with("When you start another year")
+}
+
+test "a finished year outlasts a new town and a reload, and opens with its Undo" {
+  set_time_limit(120s)
+  tab = open_saved(Journal { moves: List.filled(52, Move.pass_week) })
+  start_town(tab, 42)
+  tab.reload()
+  row = "Cinderham, town no. 1 Pothole Spectator, 0% saved"
+  expect rows_in(tab) == [row]
+  open_row(tab, row)
+  expect tab.texts(css(".legend b"))[0] == "17,584 min" and rows_in(tab) == []
+  tab.click("Undo")
+  expect text_of(tab, ".date") == "Week 52 of 52"
+}
+
+test "a row has its own town's rank and percentage, and opens just the year that was saved" {
+  set_time_limit(120s)
+  tab = open_saved(sample_after(52))
+  start_town(tab, 1)
+  for label in ["Otter Lane", "Quick fill"] { tab.click(label) }
+  open_row(tab, "Tesselmouth, town no. 42 Street Artisan, 68% saved")
+  expect saved_in(tab) == sample_after(52)
+  expect rows_in(tab) == ["Cinderham, town no. 1 Week 1 of 52"]
+}
+
+test "a thirteenth year pushes out the oldest, and opening a row pushes out none" {
+  set_time_limit(120s)
+  tab = open_still()
+  for seed in 1..=13 {
+    start_town(tab, seed)
+    tab.click("Next week")
+  }
+
+  start_town(tab, 14)
+  expect rows_in(tab) == List.filled_by(12, index => row_in_week_2(13 - index))
+  tab.click("Next week")
+  open_row(tab, row_in_week_2(2))
+  expect rows_in(tab) == List.filled_by(12, index => row_in_week_2(14 - index))
+}
+
+test "the same year is listed once, and offered back once" {
+  tab = open_still()
+  for _ in 0..2 {
+    for label in ["Next week", "New town", "Replay this town"] { tab.click(label) }
+  }
+
+  expect rows_in(tab) == [row_in_week_2(1)] and tab.count(css(".toast")) == 1
+}
+
+test "Bring it back does what opening the row does, and then neither is left" {
+  set_time_limit(120s)
+  tab = open_still()
+  tab.click("Next week")
+  start_town(tab, 7)
+  tab.click("Next week")
+  if each(true, false) { tab.click("Bring it back") } else { open_row(tab, row_in_week_2(1)) }
+  expect saved_in(tab) == Journal { moves: [:pass_week] } and rows_in(tab) == [row_in_week_2(7)]
+  expect tab.count(css(".toast")) == 1 and tab.has_text(css(".toast"), town.generate(7).name)
+}
+
+test "every tab sees the same list, even while it's open" {
+  set_time_limit(120s)
+  (first, second) = (open_still(), open_still())
+  second.click("Past years")
+  first.click("Next week")
+  start_town(first, 7)
+  expect becomes_true(5s, () => second.texts(css(".past li")) == [row_in_week_2(1)])
+  second.click(css(".past li button"))
+  expect becomes_true(5s, () => text_of(first, ".town-name") == "Cinderham, town no. 1")
+  expect rows_in(first) == [] and first.count(css(".toast")) == 0
+}
+
+test "Help mentions Redo and past years" {
+  tab = open_still()
+  tab.click("Help")
+  for words in ["Redo makes it again", "Past years keeps"] {
+    expect tab.has_text(css("dialog"), words)
+  }
+}
