@@ -78,6 +78,8 @@ The tests replay one whole saved year, site/src/rules/town_42.json, and years in
 - Lost time is measured against the same trips on perfect streets, and a pothole counts as 20 seconds. The rank compares it with the same year left unmended.
 - The news is always that of the last finished week, so week 1 has none, and week 52's shows with the report.
 - Undo goes back as far as the start of the year. A save is the town's number and the moves, which are played again on loading. A damaged save is cut short at any move that isn't allowed. The page warns of a save that was cut short or couldn't be read, and leaves it alone until the next move.
+- A row counts a losing year's percentage as negative. If the year being played has the same town and moves as a row that's opened, they're one year, and it leaves the list. "Bring it back" is offered only while its year is listed.
+- A list of past years that can't be read is left alone until a year is next put on it. If the list can't be saved, the page says so and play goes on, but the old save is kept until the list has room.
 
 ## The code
 

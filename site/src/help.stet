@@ -27,7 +27,9 @@ pub view Help(on.close) {
       <li>
         "Undo takes back an order or a week. Redo makes it again, until you make another move."
       </li>
-      <li>"Starting another town doesn't lose your year. Past years keeps the last twelve, to open again."</li>
+      <li>
+        "Starting another town doesn't lose your year. Past years keeps the last twelve, to open again."
+      </li>
     </ul>
     <shortcuts.Sheet commands={keys.commands}/>
   </Dialog>

@@ -21,7 +21,9 @@ pub view NewTownDialog() {
   <Dialog aria-label="Start a new year" on.close={@is_open = false}>
     <form on.submit={begin(@seed else return)}>
       <h2>"Start a new year"</h2>
-      if play.can_undo { <p>"Your year in {play.town.name} will be kept under Past years."</p> }
+      if play.can_undo {
+        <p>"Your year in {play.town.name} will be kept under Past years."</p>
+      }
       <label>
         "Town number"
         <input

@@ -4,6 +4,7 @@ import ./play
 import ./rules/journal { Journal }
 import ./rules/past { Progress, most_years }
 import ./rules/weather { weeks_in_year }
+import ./wording
 
 pub view PastYears(on.close) {
   fn open(record: Journal) {
@@ -19,7 +20,9 @@ pub view PastYears(on.close) {
     <p class="muted">
       "The list holds {most_years} years. One more pushes out the one that was replaced longest ago."
     </p>
-    if play.past_years.is_empty() {
+    if play.is_past_unreadable {
+      <p class="alert warning">{wording.unreadable_past}</p>
+    } else if play.past_years.is_empty() {
       <p class="empty">
         "When you start another year, the one that you were playing is kept here, so that you can come back to it."
       </p>

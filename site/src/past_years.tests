@@ -1,3 +1,4 @@
+import json
 import test_tabs { BrowserTab, becomes_true, css, wait }
 import ./playing { open_saved, open_still, sample_after, saved_in, text_of }
 import ./rules/journal { Move }
@@ -113,4 +114,78 @@ test "Help mentions Redo and past years" {
   for words in ["Redo makes it again", "Past years keeps"] {
     expect tab.has_text(css("dialog"), words)
   }
+}
+
+test "a list that can't be read gets a warning, and doesn't harm the year being played" {
+  set_time_limit(120s)
+  warning =
+    "Your past years couldn't be read. The next year that you replace will start a new list."
+  damage = each(`{"years": [{"record": {"seed": 3, "mo`, `{"years": 7}`, `{}`)
+  tab = open_saved(sample_after(2))
+  expect not tab.is_visible(warning)
+  tab.store(:local, list_key, damage)
+  if each(false, true) { tab.reload() } else { wait(1s) }
+  expect text_of(tab, ".unloaded") == warning and text_of(tab, ".date") == "Week 3 of 52"
+  tab.click("Past years")
+  expect tab.has_text(css(".past"), warning) and tab.count(css(".past .empty")) == 0
+  for label in ["Close", "Next week"] { tab.click(label) }
+  expect saved_in(tab).moves == sample_after(2).moves + [:pass_week]
+  expect tab.stored(:local, list_key) == damage
+
+  start_town(tab, 7)
+  tab.reload()
+  expect rows_in(tab) == ["Tesselmouth, town no. 42 Week 4 of 52"] and saved_in(tab).seed == 7
+  expect not tab.is_visible(warning) and tab.stored(:local, "{list_key}.unread") == damage
+}
+
+test "a year isn't lost if there's no room to list it" {
+  set_time_limit(120s)
+  tab = open_saved(sample_after(2))
+  tab.set_storage_full(true)
+  start_town(tab, 7)
+  expect tab.has_text(css(".town-name"), "town no. 7") and tab.count(css(".unloaded")) == 0
+  expect saved_in(tab) == sample_after(2)
+
+  // Once there's room, the next move saves both years.
+  tab.set_storage_full(false)
+  tab.press("n")
+  tab.reload()
+  expect rows_in(tab) == ["Tesselmouth, town no. 42 Week 3 of 52"]
+  expect saved_in(tab) == Journal { seed: 7, moves: [:pass_week] }
+}
+
+test "a tab that missed another's moves doesn't lose them by starting a year" {
+  tab = open_saved(sample_after(1))
+  tab.click("New town")
+  tab.store(:local, "mosaic-road-crew", json.encode(sample_after(2)), is_heard: false)
+  tab.click("Start")
+  expect rows_in(tab) == ["Tesselmouth, town no. 42 Week 3 of 52"]
+  expect saved_in(tab).moves.is_empty() and text_of(tab, ".date") == "Week 1 of 52"
+}
+
+test "tabs that replace the year at the same moment lose none" {
+  set_time_limit(120s)
+  first = open_saved(Journal { seed: 2, moves: [:pass_week] })
+  start_town(first, 3)
+  first.press("n")
+  (second, third) = (open_still(), open_still())
+  first.click("Past years")
+  for tab in [second, third] { tab.click("New town") }
+  first.click(css(".past li button"))
+  for tab in [second, third] { tab.click("Start") }
+  wait(1s)
+  for tab in [first, second, third] { expect rows_in(tab) == [row_in_week_2(2), row_in_week_2(3)] }
+}
+
+test "a listed year isn't lost if there's no room to open it" {
+  set_time_limit(120s)
+  tab = open_saved(sample_after(2))
+  start_town(tab, 7)
+  if each(false, true) { tab.press("n") }
+  before = (saved_in(tab), rows_in(tab))
+  tab.set_storage_full(true)
+  open_row(tab, "Tesselmouth, town no. 42 Week 3 of 52")
+  expect text_of(tab, ".date") == "Week 3 of 52"
+  tab.reload()
+  expect (saved_in(tab), rows_in(tab)) == before
 }

@@ -18,6 +18,7 @@ live saved = storage.slot("mosaic-road-crew", Journal {}, on.outside_change: fol
 // This has a slot of its own, so that damage to it can't harm the year being played.
 live shelf = storage.slot("mosaic-road-crew-past", Past())
 pub live past_years = @shelf.value.years
+pub live is_past_unreadable = @shelf.is_unreadable
 
 var current = session.resume(@saved.value)
 pub var selected: Size? = none
@@ -35,7 +36,8 @@ pub live can_undo = not @current.record.moves.is_empty()
 pub live can_redo = not @current.undone.is_empty()
 
 // The save is left as it is until the next move.
-pub live is_partly_loaded = @saved.is_unreadable or @saved.value != @current.record
+pub live is_partly_loaded =
+  not @shelf.has_failed and (@saved.is_unreadable or @saved.value != @current.record)
 
 // The sky clears when the year is over.
 pub live sky = @year.forecast.get(@year.week()) else Weather.fair
@@ -88,13 +90,24 @@ pub fn redo() {
 
 fn finish_move() {
   if @year.is_over() { @selected = none }
-  @saved.set(@current.record)
+  save()
+}
+
+// Until the list has been saved, the old save is all that would be left of a replaced year.
+fn save() {
+  if @shelf.has_failed {
+    @shelf.change(_ => {})
+  }
+
+  if not @shelf.has_failed { @saved.set(@current.record) }
 }
 
 pub fn start(chosen: Seed) { open(Journal { seed: chosen }) }
 
 // Makes this the year being played, and puts the one that it replaces among the past years.
 pub fn open(record: Journal) {
+  // A tab that was asleep may have missed another's moves.
+  @saved.read_again()
   replaced = PastYear {
     record: @current.record,
     town_name: @town.name,
@@ -108,11 +121,12 @@ pub fn open(record: Journal) {
   @shelf.change(it => it.exchange(replaced, record))
   @selected = none
   @current = session.resume(record)
-  @saved.set(@current.record)
+  save()
   if @shelf.value.has(replaced.record) { offer_back(replaced.record, replaced.town_name) }
 }
 
-// One press too many can replace a year. The offer is a short cut to its row, and goes if that does.
+// One press too many can replace a year. The offer is a short cut to its row, and goes if that
+// does.
 action offer_back(record: Journal, town_name: Text) {
   restart if running for record
 

@@ -1,6 +1,9 @@
 // Sentences that more than one part of the page uses.
 import ./rules/game { Refusal }
 
+pub const unreadable_past =
+  "Your past years couldn't be read. The next year that you replace will start a new list."
+
 pub fn refusal(reason: Refusal) -> Text {
   match reason {
     :year_is_over => "The year is over."

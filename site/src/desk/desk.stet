@@ -1,5 +1,6 @@
 // The column beside the map, where the week's decisions are made.
 import ../play
+import ../wording
 import ./crews { Crews }
 import ./kiln_panel { KilnPanel }
 import ./last_week { LastWeek }
@@ -14,6 +15,9 @@ pub view Desk() {
     </p>
   }
 
+  if play.is_past_unreadable {
+    <p class="panel unloaded" role="alert">{wording.unreadable_past}</p>
+  }
   if play.year.is_over() { <Review/> } else { <Workbench/> }
   if not play.year.headlines.is_empty() { <LastWeek/> }
 }
