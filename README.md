@@ -63,9 +63,12 @@ These are proved too:
 - **Surfaces.** A mosaic is eight times as strong as asphalt, and is still a mosaic after a fill. A fill turns asphalt into patched asphalt, which is weaker. No street has more than six potholes. How much wear a fill leaves is only tested.
 - **Weather.** A year has 52 weeks, with a frost in midwinter and none in summer. A thaw comes just when a frost ends, and wears streets the most. The exact chances and amounts are only tested.
 - **Ranks.** Provided that an unmended year would lose some time, the rank is the highest that was earned, and losing fewer minutes never earns a lower one. Each rank asks for more than the one before. Working out the minutes for either year, and the exact percentage for each rank, are only tested.
-- **Loading.** A save is cut short only at a move that isn't allowed. That it gives back the year that was saved is only tested.
+- **Loading.** A save is cut short only at a move that isn't allowed. However a year was reached, by playing, loading, Undo or Redo, it's just the one that its town and moves give, news and all. Writing those moves to the browser and reading them back is only tested.
+- **Redo.** Undo takes back just the last move, and Redo makes just the one that was last taken back. Undo and then Redo gives back exactly the same year. An accepted move leaves nothing to redo, and a refused one changes nothing. That a change of year or another tab's move clears it is only tested.
+- **News.** Every week but the first has news, and only a week's passing changes it. What it says is only tested.
+- **Past years.** The list has at most twelve years, each with a move and none twice. A replaced year that has a move goes on top, unless it's the very year that's opened, and the rest keep their order. A year leaves only by being opened, or as the oldest when twelve later ones are listed, and opening a listed year pushes none out. That the page hands the list the right year, saves it and shares it between tabs is only tested, as is what a row says.
 
-All the rest is only tested: the towns' streets, buildings and drivers, the detour's preview, the news, the ledger, saving and undo, and all that the page shows. Small claims about the order of the preview and the ledger don't make their figures right, so tests check those.
+All the rest is only tested: the towns' streets, buildings and drivers, the detour's preview, the ledger, saving, and all that the page shows. Small claims about the order of the preview and the ledger don't make their figures right, so tests check those.
 
 The tests replay one whole saved year, site/src/rules/town_42.json, and years in eight other towns, against figures that were recorded from the game. If they fail after a change to the rules or the generator, that change alters the years that players have saved, and mustn't be made.
 
@@ -85,4 +88,4 @@ The tests replay one whole saved year, site/src/rules/town_42.json, and years in
 
 Beside rules/, site/src has play.stet for the page's state, map/ for the drawing, and desk/ for the panels next to it.
 
-The page uses Stet's look, icons, zoomable, data_table, dialog, toasts, tooltips and shortcuts. It leaves out extra/undo, since the saved moves already give an undo that outlasts a reload, and Redo needs only the moves that were taken back.
+The page uses Stet's look, icons, zoomable, data_table, dialog, toasts, tooltips and shortcuts. It leaves out extra/undo, since the saved moves already give an undo that outlasts a reload, and Redo needs only the moves that were taken back. Past years is a plain list and not a data_table, since each row is one button and the order is fixed.

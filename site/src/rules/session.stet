@@ -13,7 +13,9 @@ pub type Session {
   claim every method { @record.seed == old @record.seed }
 
 pub fn resume(take record: Journal) -> Session {
-  claim result.undone.is_empty()
+  spec given = old record
+  claim result.undone.is_empty() and result.record.seed == given.seed
+  claim journal.outcome(given.seed, given.moves) is none or result.record == given
 
   year = record.replay()
   Session { record, year, undone: [] }
