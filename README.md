@@ -10,10 +10,12 @@ It's HTML and SVG, written in Stet, whose pages are experimental. It has only be
 
 ## How to play
 
-Click a street, choose glazes and a pattern, and give each of your two crews a job. Then press **Next week**. A street's name in the news, a crew's card or the detour's sentence chooses it too. When a street is chosen other than on the map, and its middle is out of view, the map moves to show it at the same zoom. If the page has been scrolled away from the map, it scrolls back. Once the year is over, choosing a street shows its name and condition with the report.
+Click a street, choose glazes and a pattern, and give each of your two crews a job. Then press **Next week**.
 
 - A **quick fill** takes a crew one week, and four tiles for each pothole. The street stays open, but patched asphalt breaks sooner.
 - A **mosaic** takes a crew two weeks, closes the street for three, and is eight times as strong as asphalt. The map shows the detour first, and warns you if trucks would take a lane.
+
+You can also choose a street by its name in the news, a crew's card or the detour's sentence. When a street is chosen other than on the map, and its middle is out of view, the map moves to show it at the same zoom. If the page has been scrolled away from the map, it scrolls back. Once the year is over, choosing a street shows its name and condition with the report.
 
 The keys are W for the worst street, F to fill, M for a mosaic, N for the next week, U to undo and R to redo. Holding one doesn't repeat it, and the same warning shows only once at a time. The year is saved in the browser. A new year moves it to **Past years**, and for half a minute the page offers to bring it back. A town's number always gives the same streets and weather, so friends can compare their years.
 
@@ -82,7 +84,7 @@ The tests replay one whole saved year, site/src/rules/town_42.json, and years in
 - The news is always that of the last finished week, so week 1 has none, and week 52's shows with the report.
 - Undo goes back as far as the start of the year. A save is the town's number and the moves, which are played again on loading. A damaged save is cut short at any move that isn't allowed. The page warns of a save that was cut short or couldn't be read, and leaves it alone until the next move.
 - A row counts a losing year's percentage as negative. If the year being played has the same town and moves as a row that's opened, they're one year, and it leaves the list. "Bring it back" is offered only while its year is listed.
-- A list of past years that can't be read is left alone until a year is next put on it. If the list can't be saved, the page says so and play goes on, but the old save is kept until the list has room.
+- A list of past years that can't be read is left alone until a year is next put on it. If the list can't be saved, the page says so and play goes on, but the old save is kept until the list has room. If there's room for the list but not for a year that's just been opened, that year lasts only until a reload.
 
 ## The code
 
