@@ -15,9 +15,11 @@ Click a street, choose glazes and a pattern, and give each of your two crews a j
 - A **quick fill** takes a crew one week, and four tiles for each pothole. The street stays open, but patched asphalt breaks sooner.
 - A **mosaic** takes a crew two weeks, closes the street for three, and is eight times as strong as asphalt. The map shows the detour first, and warns you if trucks would take a lane.
 
-You can also choose a street by its name in the news, a crew's card or the detour's sentence. When a street is chosen other than on the map, and its middle is out of view, the map moves to show it at the same zoom. If the page has been scrolled away from the map, it scrolls back. Once the year is over, choosing a street shows its name and condition with the report.
+Or plan the mosaics, and hand over the chores. **Plan it** puts a mosaic on the plan, the **foreman** runs a week or a season for you, and the **projection** says how the year would end if the foreman ran the rest. Their rules are below.
 
-The keys are W for the worst street, F to fill, M for a mosaic, N for the next week, U to undo and R to redo. Holding one doesn't repeat it, and the same warning shows only once at a time. The year is saved in the browser. A new year moves it to **Past years**, and for half a minute the page offers to bring it back. A town's number always gives the same streets and weather, so friends can compare their years.
+You can also choose a street by its name in the news, the plan, a crew's card or the detour's sentence. When a street is chosen other than on the map, and its middle is out of view, the map moves to show it at the same zoom. If the page has been scrolled away from the map, it scrolls back. Once the year is over, choosing a street shows its name and condition with the report.
+
+The keys are W for the worst street, F to fill, M for a mosaic, P to plan one, N for the next week, L to leave it to the foreman, U to undo and R to redo. Holding one doesn't repeat it, and the same warning shows only once at a time. The year is saved in the browser. A new year moves it to **Past years**, and for half a minute the page offers to bring it back. A town's number always gives the same streets and weather, so friends can compare their years.
 
 ## The owner's rules
 
@@ -26,6 +28,25 @@ These must always hold:
 - A year that has a move is never lost by starting or opening another, until twelve later ones push it out.
 - Undo and then Redo gives back exactly the year that you had, news included.
 - No change may alter how a saved year plays: it opens with the same streets, tiles and score. So a save needn't record its rules.
+- The foreman does only what you could have ordered by hand, with the same effect on streets, tiles and score.
+- The projection is exact: if you leave the rest of the year to the foreman, by weeks or by seasons, it ends on that very figure.
+
+**The plan is a list of mosaics for the foreman to lay.**
+
+- **Plan it** adds the chosen street to the end, with the current glazes and pattern. It takes no crew or tiles.
+- It's refused, with the first reason that applies, if the year is over, the street has a mosaic or is already planned, closing it would cut off a building even with every other street open, or the plan already has eight.
+- Until the year ends, the desk lists the plan and the map marks its streets. A row has the street's name, its price, any reason that it can't begin now, and buttons to move it up and remove it.
+- Laying a mosaic on a planned street by hand takes it off the plan. Otherwise your own orders, and Next week, ignore the plan.
+
+**The foreman runs this week, or every week to the end of this season.** Your chosen glazes and pattern stay as they were. In each week, the foreman:
+
+1. Goes down the plan, and begins each mosaic that wouldn't be refused at that moment. Those come off the plan, and the rest keep their order.
+2. Gives each crew that's still free a quick fill on the street that Worst street would choose, looking again after each order. The fill takes the glaze with the most to spare, which is its stock less what the plan still needs of it. Ties go to the first in the kiln's order. If that's too few, or there's no pothole, the crew rests.
+3. Passes the week. Its news also names the streets that the foreman began work on.
+
+Each change to the plan, and each press of a foreman's button, is one move, even for a whole season. Undo, Redo, reloading, other tabs and Past years treat these like any move, and a refused one changes nothing.
+
+**The projection is how the year would end if the foreman ran all the rest,** with the plan as it stands. Until the year ends, the page shows its minutes lost and its percentage saved. Lay a mosaic and Plan it, when enabled, each say how many minutes pressing it would take off the projection or add to it, or that it makes no difference. These figures follow a moment later, and an out-of-date one never shows.
 
 **Past years are kept.**
 
@@ -35,7 +56,7 @@ These must always hold:
 - The list holds twelve years. A thirteenth pushes out the one that was replaced longest ago. Opening a row never pushes one out.
 - A list that can't be read gets a warning, and doesn't harm the year being played.
 
-**Undo has a Redo.** It makes again the move that was last taken back, with the same glazes and pattern, and can be repeated as far as Undo went. An accepted order, Next week, a change of year, a move in another tab or a reload leaves nothing to redo. A refused order doesn't affect it.
+**Undo has a Redo.** It makes again the move that was last taken back, with the same glazes and pattern, and can be repeated as far as Undo went. Any other accepted move, a change of year, a move in another tab or a reload leaves nothing to redo. A refused order doesn't affect it.
 
 **Ranks are the same in every town.** In the owner's model of the rules, careful play saved 71% to 78% in each of twenty towns, and the top rank asks for 70%.
 
