@@ -44,7 +44,7 @@ test "a year that's cleared by one Enter too many can be brought back" {
   tab.press_in("New town", "enter")
   tab.press("enter")
   expect text_of(tab, ".date") == "Week 1 of 52"
-  expect tab.is_visible("Your year in Cinderham was cleared.")
+  expect tab.is_visible("Your year in Cinderham was moved to Past years.")
   wait(25s)
   tab.click("Bring it back")
   tab.reload()

@@ -130,7 +130,7 @@ pub fn open(record: Journal) {
 action offer_back(record: Journal, town_name: Text) {
   restart if running for record
 
-  notice = "Your year in {town_name} was cleared."
+  notice = "Your year in {town_name} was moved to Past years."
   is_wanted = await race(
     () => await toasts.show_with_button(notice, "Bring it back", duration: 30s),
     () => {
