@@ -34,7 +34,7 @@ main {
 
 .board { grid-area: board }
 .year { grid-area: year }
-.desk { grid-area: desk; display: grid; gap: 0.6rem }
+.desk { grid-area: desk; display: grid; grid-template-columns: minmax(0, 1fr); gap: 0.6rem }
 
 /* Without their icons, the tools still fit on one line. */
 @media (max-width: 73rem), (max-height: 45rem) { .tools :global(svg) { display: none } }

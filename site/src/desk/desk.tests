@@ -87,3 +87,16 @@ test "each kind of street in a finished year can be looked at, but not mended" {
     expect text_of(tab, ".award h2, dd") == report and saved_in(tab) == record
   }
 }
+
+test "whichever street is chosen, its desk fits the smallest phone" {
+  set_time_limit(120s)
+
+  // In the second, both crews are on streets that have long names.
+  record = each(Journal { seed: 42 }, sample_after(51))
+  tab = open_saved(record)
+  tab.resize(320, 700)
+  for street in game.start(42).town.layout.streets {
+    tab.press_in(css(".target[aria-label=\"{street.name}\"]"), "enter")
+    expect not tab.overflows_horizontally(css("html, .desk, .desk .panel"))
+  }
+}
