@@ -2,9 +2,10 @@
 import storage
 import widgets/toasts
 import ./notices
-import ./rules/game
+import ./rules/game { Refusal }
 import ./rules/journal { Journal, Move }
 import ./rules/past { Past, PastYear }
+import ./rules/plan { PlanRefusal }
 import ./rules/road { Repair }
 import ./rules/score
 import ./rules/session
@@ -69,7 +70,12 @@ pub fn pass_week() { make(:pass_week) }
 
 fn make(move: Move) {
   @current.make(move) catch reason {
-    notices.show_once(wording.refusal(reason), :warning)
+    warning = match reason {
+      Refusal(why) => wording.refusal(why)
+      PlanRefusal(why) => wording.plan_refusal(why)
+    }
+
+    notices.show_once(warning, :warning)
     return
   }
 

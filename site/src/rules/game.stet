@@ -1,8 +1,11 @@
-// A year in a town. It changes in just two ways: a repair is ordered, or a week passes.
+// A year in a town. Its streets and tiles change in just two ways: a repair is ordered, or a week
+// passes.
 import random
 import ./access { reaches_every_building }
+import ./designs { Design }
 import ./kiln { Glaze, Kiln }
 import ./news { Headline }
+import ./plan { Plan, PlanRefusal, Planned }
 import ./road { Crew, Repair, Road }
 import ./town { Lot, Town }
 import ./traffic { Traffic, open_streets }
@@ -25,6 +28,7 @@ pub type Game {
   pub readonly weekly_seconds: List<Int>,
   // The news of the last finished week.
   pub readonly headlines: List<Headline> = [],
+  pub readonly plan: Plan = Plan(),
 }
   claim reaches_every_building(@town, open_streets(@roads))
   claim no_crew_is_in_two_places(@roads)
@@ -35,6 +39,10 @@ pub type Game {
   claim @kiln.firings == 1 + min(@weekly_seconds.size / 13, 3)
   // Every week but the first has news.
   claim @headlines.is_empty() == @weekly_seconds.is_empty()
+  // The plan never asks for a second mosaic on a street.
+  claim every row in @plan.rows {
+    row.street < @roads.size and @roads[row.street].mosaic.is_empty()
+  }
   // These cover any way of changing a year that's added later.
   claim every method except [pass_week] {
     @weekly_seconds == old @weekly_seconds
@@ -74,6 +82,7 @@ pub fn start(seed: town.Seed) -> Game {
   claim result.town.seed == seed and result.town.has_trips_between_buildings()
   claim result.forecast == weather.year(seed)
   claim result.weekly_seconds.is_empty() and result.kiln.laid.is_empty()
+  claim result.plan.rows.is_empty()
   claim every site in result.roads {
     site.work is none and site.surface() == :asphalt and site.traffic_wear == 0
   }
@@ -222,6 +231,14 @@ pub fn Game.order(edit self, street: Size, repair: Repair) -> ignorable Crew {
 
   claim @kiln.firings == before.kiln.firings and @weekly_seconds == before.weekly_seconds
 
+  // A mosaic takes its own street off the plan, and an order does nothing else to the plan.
+  claim @plan.rows
+    == if succeeds and repair is :mosaic(_) {
+      before.plan.rows.filter(row => row.street != street)
+    } else {
+      before.plan.rows
+    }
+
   claim if repair is :mosaic(_) and not reaches_every_building(@town, before.open_without(street)) {
     fails
   }
@@ -234,7 +251,92 @@ pub fn Game.order(edit self, street: Size, repair: Repair) -> ignorable Crew {
   crew = @free_crew() else panic("a repair is refused unless a crew is free")
   @kiln.spend(@tiles_for(street, repair))
   @roads[street].begin(@town.layout.streets[street], repair, crew)
+  if repair is :mosaic(_) { @plan.remove(street) }
   crew
+}
+
+fn Game.all_open_but(self, street: Size) -> List<Bool> {
+  claim result.size == @roads.size
+  claim every index in 0..result.size { result[index] == (index != street) }
+
+  List.filled_by(@roads.size, index => index != street)
+}
+
+// Returns why a mosaic can't be planned for the street, or none if it can.
+pub fn Game.plan_refusal(self, street: Size) -> PlanRefusal? {
+  // It gives the first reason that applies.
+  claim if @is_over() {
+    result == :year_is_over
+  } else if @roads[street].surface() == :mosaic {
+    result == :has_mosaic
+  } else if @plan.rows.any(row => row.street == street) {
+    result == :already_planned
+  } else if not reaches_every_building(@town, @all_open_but(street)) {
+    result is some(:cuts_off(count)) and count == access.stranded(@town, @all_open_but(street)).size
+  } else if @plan.rows.size == 8 {
+    result == :full
+  } else {
+    result is none
+  }
+
+  if @is_over() { return :year_is_over }
+  if @roads[street].surface() == :mosaic { return :has_mosaic }
+  if @plan.has(street) { return :already_planned }
+  stranded = access.cut_off_buildings(@town, @all_open_but(street))
+  if not stranded.is_empty() { return :cuts_off(stranded.size) }
+  if @plan.rows.size >= plan.most_mosaics { return :full }
+  none
+}
+
+// Whether no street, crew, tile, week or news differs.
+pub spec fn Game.differs_only_in_plan(self, before: Game) -> Bool {
+  identical(@roads, before.roads)
+    and identical(@kiln, before.kiln)
+    and @weekly_seconds == before.weekly_seconds
+    and @headlines == before.headlines
+}
+
+pub fn Game.add_to_plan(edit self, street: Size, design: Design) {
+  spec before = old self
+  claim if fails reason {
+    before.plan_refusal(street) == reason and identical(self, before)
+  } else {
+    before.plan_refusal(street) is none
+      and @plan.rows == before.plan.rows + [Planned { street, design }]
+  }
+
+  claim @differs_only_in_plan(before)
+
+  if @plan_refusal(street) is some(reason) { fail reason }
+  @plan.add(Planned { street, design })
+}
+
+pub spec fn Game.has_planned(self, street: Size) -> Bool { not @is_over() and @plan.has(street) }
+
+pub fn Game.move_up_plan(edit self, street: Size) {
+  spec before = old self
+  claim succeeds == (before.has_planned(street) and before.plan.rows.first()?.street != street)
+  claim if fails { identical(self, before) } else { @plan.has_moved_up(before.plan, street) }
+  claim @differs_only_in_plan(before)
+
+  if @is_over() { fail PlanRefusal.year_is_over }
+  @plan.move_up(street)
+}
+
+pub fn Game.remove_from_plan(edit self, street: Size) {
+  spec before = old self
+  claim succeeds == before.has_planned(street)
+  claim if fails {
+    identical(self, before)
+  } else {
+    @plan.rows == before.plan.rows.filter(row => row.street != street)
+  }
+
+  claim @differs_only_in_plan(before)
+
+  if @is_over() { fail PlanRefusal.year_is_over }
+  if not @plan.has(street) { fail PlanRefusal.not_planned }
+  @plan.remove(street)
 }
 
 pub fn Game.pass_week(edit self) {
@@ -273,7 +375,7 @@ pub fn Game.pass_week(edit self) {
   claim terminates
   claim fails == old @is_over()
   claim if fails { identical(self, old self) }
-  claim @kiln.laid == old @kiln.laid
+  claim @kiln.laid == old @kiln.laid and @plan == old @plan
 
   if @is_over() { fail Refusal.year_is_over }
   driven = @traffic()

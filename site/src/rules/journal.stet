@@ -1,26 +1,50 @@
 // A year is saved as its town's number and the moves that were made. Loading plays them again, so
 // even a journal that was edited by hand can't get round a rule.
 import json { Json }
+import ./designs { Design }
 import ./game { Game }
 import ./road { Repair }
 import ./town { Seed }
 
-pub type Move = order(street: Size, repair: Repair) | pass_week
+pub type Move =
+  | order(street: Size, repair: Repair)
+  | pass_week
+  | plan(street: Size, design: Design)
+  | move_up(street: Size)
+  | unplan(street: Size)
+
 pub Move is Json
+
+pub fn Move.street(self) -> Size? {
+  match self {
+    :order(street, _) | :plan(street, _) | :move_up(street) | :unplan(street) => street
+    :pass_week => none
+  }
+}
 
 pub data Journal { seed: Seed = 1, moves: List<Move> = [] }
 pub Journal is Json
 
+spec fn is_allowed(year: Game, move: Move) -> Bool {
+  match move {
+    :order(street, repair) => year.allows(street, repair)
+    :pass_week => not year.is_over()
+    :plan(street, _) => year.plan_refusal(street) is none
+    :move_up(street) => year.has_planned(street) and year.plan.rows.first()?.street != street
+    :unplan(street) => year.has_planned(street)
+  }
+}
+
 pub fn apply(edit year: Game, move: Move) {
   claim if fails { identical(year, old year) }
-  claim succeeds == match move {
-    :order(street, repair) => (old year).allows(street, repair)
-    :pass_week => not (old year).is_over()
-  }
+  claim succeeds == is_allowed(old year, move)
 
   match move {
     :order(street, repair) => _ = year.order(street, repair)
     :pass_week => year.pass_week()
+    :plan(street, design) => year.add_to_plan(street, design)
+    :move_up(street) => year.move_up_plan(street)
+    :unplan(street) => year.remove_from_plan(street)
   }
 }
 
@@ -34,7 +58,7 @@ pub spec fn outcome(seed: Seed, moves: [Move]) -> Game? {
 fn opening(seed: Seed) -> Game? { game.start(seed) }
 
 fn after(take year: Game, move: Move) -> Game? {
-  if move is :order(street, _) and street >= year.roads.size { return none }
+  if move.street() is some(street) and street >= year.roads.size { return none }
   apply(edit year, move) catch _ { return none }
   year
 }
@@ -58,10 +82,8 @@ pub fn Journal.replay(edit self) -> Game {
   claim result.week() == @moves.count(move => move is :pass_week)
 
   // It stops early only at a move that really isn't allowed.
-  claim match (old @moves).get(@moves.size) {
-    some(:order(street, repair)) => street >= result.roads.size or not result.allows(street, repair)
-    some(:pass_week) => result.is_over()
-    none => true
+  claim if (old @moves).get(@moves.size) is some(move) {
+    (move.street() is some(street) and street >= result.roads.size) or not is_allowed(result, move)
   }
 
   var year = game.start(@seed), allowed = 0
@@ -70,7 +92,7 @@ pub fn Journal.replay(edit self) -> Game {
     invariant year.week() == @moves[..at].count(it => it is :pass_week)
 
     proof earlier_moves_are_allowed(@seed, @moves, at + 1)
-    if move is :order(street, _) and street >= year.roads.size { break }
+    if move.street() is some(street) and street >= year.roads.size { break }
     apply(edit year, move) catch _ { break }
     allowed += 1
   }

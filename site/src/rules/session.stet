@@ -33,7 +33,7 @@ pub fn Session.make(edit self, move: Move) {
   @undone.clear()
 }
 
-// Takes back the last order or week, and returns it.
+// Takes back the last move, and returns it.
 pub fn Session.undo(edit self) -> Move? {
   claim result == (old @record.moves).last()
   claim if result is some(move) {
