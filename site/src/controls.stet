@@ -38,7 +38,7 @@ view UndoAndRedo() {
   <button
     class="icon"
     aria-label="Undo"
-    data-tip="Take back the last order or week"
+    data-tip="Take back the last move"
     disabled={not play.can_undo}
     on.click={play.undo()}
   >

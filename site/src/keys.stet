@@ -3,12 +3,13 @@ import widgets/shortcuts { Command }
 import ./desk/brush
 import ./play
 
-pub type Action = worst_street | fill | mosaic | next_week | undo | redo
+pub type Action = worst_street | fill | mosaic | plan | next_week | undo | redo
 
 pub const commands: List<Command<Action>> = [
   Command { id: :worst_street, label: "Pick the worst street", keys: "w" },
   Command { id: :fill, label: "Quick fill", keys: "f" },
   Command { id: :mosaic, label: "Lay a mosaic", keys: "m" },
+  Command { id: :plan, label: "Plan a mosaic", keys: "p" },
   Command { id: :next_week, label: "Next week", keys: "n" },
   Command { id: :undo, label: "Undo", keys: "u" },
   Command { id: :redo, label: "Redo", keys: "r" },
@@ -19,8 +20,14 @@ pub fn run(chosen: Action) {
     :worst_street => if not play.year.is_over() { play.select_worst() }
     :fill => if play.selected is some(street) { play.order(street, brush.fill) }
     :mosaic => if play.selected is some(street) { play.order(street, brush.mosaic) }
+    :plan => if play.selected is some(street) { play.make(:plan(street, brush.design)) }
     :next_week => if not play.year.is_over() { play.pass_week() }
     :undo => play.undo()
     :redo => play.redo()
   }
+}
+
+// A browser presses the focused button over and over while Enter is held.
+pub fn ignore_held_enter(event: KeyEvent) {
+  if event.repeat and event.key == "Enter" { event.prevent_default() }
 }

@@ -68,7 +68,7 @@ pub fn order(street: Size, repair: Repair) { make(:order(street, repair)) }
 
 pub fn pass_week() { make(:pass_week) }
 
-fn make(move: Move) {
+pub fn make(move: Move) {
   @current.make(move) catch reason {
     warning = match reason {
       Refusal(why) => wording.refusal(why)
@@ -84,13 +84,13 @@ fn make(move: Move) {
 
 pub fn undo() {
   move = @current.undo() else return
-  if move is :order(street, _) { select(street) }
+  if move.street() is some(street) { select(street) }
   finish_move()
 }
 
 pub fn redo() {
   move = @current.redo() else return
-  if move is :order(street, _) { select(street) }
+  if move.street() is some(street) { select(street) }
   finish_move()
 }
 

@@ -36,3 +36,17 @@ pub fn text_of(tab: BrowserTab, selector: Str) -> Text { tab.texts(css(selector)
 pub fn drawn_on(tab: BrowserTab, street: Int, selector: Str) -> Int {
   tab.count(css("[data-street=\"{street}\"] {selector}"))
 }
+
+// Chooses a street on the map, though the desk may name it too.
+pub fn choose(tab: BrowserTab, name: Str) {
+  tab.press_in(css(".target[aria-label=\"{name}\"]"), "enter")
+}
+
+pub fn plan_each(tab: BrowserTab, names: [Str]) {
+  for name in names {
+    choose(tab, name)
+    tab.click("Plan it")
+  }
+}
+
+pub fn planned_on(tab: BrowserTab) -> List<Text> { tab.texts(css(".plan li b")) }

@@ -4,6 +4,7 @@ import ../wording
 import ./crews { Crews }
 import ./kiln_panel { KilnPanel }
 import ./last_week { LastWeek }
+import ./plan_panel { PlanPanel }
 import ./repairs { Repairs }
 import ./report { Report }
 import ./street_card { StreetCard }
@@ -20,6 +21,7 @@ pub view Desk() {
   }
   if play.year.is_over() { <Review/> } else { <Workbench/> }
   if not play.year.headlines.is_empty() { <LastWeek/> }
+  if not play.year.is_over() { <PlanPanel/> }
 }
 
 view Review() {
@@ -35,7 +37,7 @@ view Workbench() {
   <section class="panel chosen steady" aria-label="Chosen street" tabindex="-1">
     if play.selected is some(index) {
       <StreetCard index={index}/>
-      if play.year.roads[index].work is none { <Repairs street={index}/> }
+      <Repairs street={index}/>
     } else {
       <Welcome/>
     }

@@ -2,24 +2,65 @@
 import ../play
 import ../preview
 import ../rules/detour { Surge }
-import ../rules/kiln { Glaze, count_of }
-import ../rules/road { Repair }
+import ../rules/game { Refusal }
 import ../wording
 import ./brush
+import ./price { Price }
 import ./street_name { StreetName }
 
 pub view Repairs(street: Size) {
-  <Offer street={street} repair={brush.fill} label="Quick fill" class="fill">
+  // A street that's being filled takes no order, but it can be planned.
+  live takes_orders = play.year.roads[street].work is none
+
+  if @takes_orders { <FillOffer street={street}/> }
+  if play.year.roads[street].is_open() {
+    <MosaicOffer street={street} takes_orders={@takes_orders}/>
+  }
+}
+
+view FillOffer(street: Size) {
+  live refusal = play.year.refusal(street, brush.fill)
+
+  <div class="offer fill">
+    <div class="heading">
+      <button disabled={@refusal is not none} on.click={play.order(street, brush.fill)}>
+        "Quick fill"
+      </button>
+      <Price tiles={play.year.tiles_for(street, brush.fill)}/>
+    </div>
     <p class="terms">
       "Takes a crew 1 week. The street stays open, but patched asphalt breaks sooner."
     </p>
-  </Offer>
-  <Offer street={street} repair={brush.mosaic} label="Lay a mosaic" class="mosaic">
+    if @refusal is some(reason) { <Refused reason={reason}/> }
+  </div>
+}
+
+view MosaicOffer(street: Size, takes_orders: Bool) {
+  live refusal = play.year.refusal(street, brush.mosaic)
+  live plan_refusal = play.year.plan_refusal(street)
+
+  <div class="offer mosaic">
+    <div class="heading">
+      if takes_orders {
+        <button disabled={@refusal is not none} on.click={play.order(street, brush.mosaic)}>
+          "Lay a mosaic"
+        </button>
+      }
+      <button
+        disabled={@plan_refusal is not none}
+        on.click={play.make(:plan(street, brush.design))}
+      >
+        "Plan it"
+      </button>
+      <Price tiles={play.year.tiles_for(street, brush.mosaic)}/>
+    </div>
     <p class="terms">
       "Takes a crew 2 weeks and closes the street for 3. It's 8 times as strong as asphalt."
     </p>
     if preview.surges is some(surges) { <Detour surges={surges}/> }
-  </Offer>
+    if takes_orders and @refusal is some(reason) { <Refused reason={reason}/> }
+    if @plan_refusal is some(reason) { <p class="unplannable">{wording.plan_refusal(reason)}</p> }
+  </div>
 }
 
 view Detour(surges: [Surge]) {
@@ -43,22 +84,8 @@ view Detour(surges: [Surge]) {
   }
 }
 
-view Offer(street: Size, repair: Repair, label: Str, children: view(), ...div) {
-  live refusal = play.year.refusal(street, repair)
-  live tiles = play.year.tiles_for(street, repair)
-
-  <div class="offer" ...>
-    <div class="heading">
-      <button disabled={@refusal is not none} on.click={play.order(street, repair)}>{label}</button>
-      for glaze in Glaze.all.filter(it => @tiles.has(it)) {
-        <span class="price glaze-{glaze.name}">"{count_of(@tiles, glaze)} {glaze.name}"</span>
-      }
-    </div>
-    children()
-    if @refusal is some(reason) {
-      <p class="refusal" class.danger={reason is :cuts_off(_) | :short_of(_)}>
-        {wording.refusal(reason)}
-      </p>
-    }
-  </div>
+view Refused(reason: Refusal) {
+  <p class="refusal" class.danger={reason is :cuts_off(_) | :short_of(_)}>
+    {wording.refusal(reason)}
+  </p>
 }

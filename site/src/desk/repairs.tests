@@ -3,6 +3,7 @@ import ../playing { drawn_on, open_saved, open_still, text_of }
 import ../rules/designs { Design }
 import ../rules/game
 import ../rules/journal { Journal }
+import ../rules/road { Repair }
 
 with test_tabs
 

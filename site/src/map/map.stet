@@ -7,6 +7,7 @@ import ./buildings { Buildings, Driveways }
 import ./framing
 import ./paving { Paving }
 import ./picking { Highlight, StreetButtons }
+import ./plan_marks { PlanMarks }
 import ./scenery { Scenery }
 import ./surface { Surface, along }
 import ./vehicles { Vehicles }
@@ -52,7 +53,11 @@ pub view TownMap() {
       </svg>
       <div class="layer falling"></div>
       <svg class="layer" viewBox="0 0 {map_width} {map_height}" role="group" aria-label="Streets">
-        <g aria-hidden="true"><Highlight/><Warnings/></g>
+        <g aria-hidden="true">
+          <Highlight/>
+          if not play.year.is_over() { <PlanMarks/> }
+          <Warnings/>
+        </g>
         <StreetButtons/>
       </svg>
     </div>
