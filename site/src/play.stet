@@ -57,8 +57,8 @@ pub fn select(street: Size) {
 pub fn select_on_map(street: Size) { @selected = street }
 
 pub fn select_worst() {
-  if @ranking.first_where(entry => entry.potholes > 0) is some(worst) {
-    select(worst.street)
+  if survey.worst_street(@ranking) is some(street) {
+    select(street)
   } else {
     notices.show_once("There isn't a pothole in town.", :success)
   }

@@ -19,6 +19,13 @@ pub view LastWeek() {
           }
         }
         :kiln_fired => " Fresh tiles are out of the kiln."
+        :foreman_began(streets) => {
+          " The foreman began work on"
+          for index, street in streets key street {
+            if index > 0 { " and" }
+            " " <StreetName street={street} mark={if index < streets.size - 1 { "" } else { "." }}/>
+          }
+        }
       }
     }
   </p>

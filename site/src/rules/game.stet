@@ -339,7 +339,8 @@ pub fn Game.remove_from_plan(edit self, street: Size) {
   @plan.remove(street)
 }
 
-pub fn Game.pass_week(edit self) {
+// The streets that the foreman began work on are just for the news.
+pub fn Game.pass_week(edit self, foreman_began: [Size] = []) {
   // Traffic wears each street by just the vehicles whose routes went down it.
   spec trips = (old self).traffic().trips
   claim fails or every street in 0..@roads.size {
@@ -391,7 +392,8 @@ pub fn Game.pass_week(edit self) {
   @weekly_seconds.push(driven.seconds())
   fires = next_week % weeks_in_season == 0 and next_week < weeks_in_year
   if fires { @kiln.fire() }
-  @headlines = news.headlines(@town.layout.streets, driven.loads, before, @roads, fires)
+  @headlines =
+    news.headlines(@town.layout.streets, driven.loads, before, @roads, fires, foreman_began)
 }
 
 pub fn Game.hole_count(self) -> Int { @roads.sum(it => it.holes) }

@@ -2,6 +2,7 @@
 // even a journal that was edited by hand can't get round a rule.
 import json { Json }
 import ./designs { Design }
+import ./foreman
 import ./game { Game }
 import ./road { Repair }
 import ./town { Seed }
@@ -12,13 +13,15 @@ pub type Move =
   | plan(street: Size, design: Design)
   | move_up(street: Size)
   | unplan(street: Size)
+  | foreman_week
+  | foreman_season
 
 pub Move is Json
 
 pub fn Move.street(self) -> Size? {
   match self {
     :order(street, _) | :plan(street, _) | :move_up(street) | :unplan(street) => street
-    :pass_week => none
+    :pass_week | :foreman_week | :foreman_season => none
   }
 }
 
@@ -28,7 +31,7 @@ pub Journal is Json
 spec fn is_allowed(year: Game, move: Move) -> Bool {
   match move {
     :order(street, repair) => year.allows(street, repair)
-    :pass_week => not year.is_over()
+    :pass_week | :foreman_week | :foreman_season => not year.is_over()
     :plan(street, _) => year.plan_refusal(street) is none
     :move_up(street) => year.has_planned(street) and year.plan.rows.first()?.street != street
     :unplan(street) => year.has_planned(street)
@@ -45,6 +48,8 @@ pub fn apply(edit year: Game, move: Move) {
     :plan(street, design) => year.add_to_plan(street, design)
     :move_up(street) => year.move_up_plan(street)
     :unplan(street) => year.remove_from_plan(street)
+    :foreman_week => foreman.run_week(edit year)
+    :foreman_season => foreman.run_season(edit year)
   }
 }
 
@@ -72,6 +77,17 @@ proof fn earlier_moves_are_allowed(seed: Seed, moves: [Move], count: Int) {
   }
 }
 
+// How many weeks have passed once these moves have been made.
+spec fn weeks_after(moves: [Move]) -> Int {
+  last = moves.last() else return 0
+  earlier = weeks_after(moves[..moves.size - 1])
+  match last {
+    :pass_week | :foreman_week => earlier + 1
+    :foreman_season => (earlier / 13 + 1) * 13
+    :order(_, _) | :plan(_, _) | :move_up(_) | :unplan(_) => earlier
+  }
+}
+
 // If a move isn't allowed, this drops it and those after it.
 pub fn Journal.replay(edit self) -> Game {
   claim @seed == old @seed and result.town.seed == @seed
@@ -79,7 +95,7 @@ pub fn Journal.replay(edit self) -> Game {
   claim @moves.size <= (old @moves).size and @moves == (old @moves)[..@moves.size]
   claim identical(outcome(@seed, @moves), some(result))
   claim outcome(@seed, old @moves) is none or @moves == old @moves
-  claim result.week() == @moves.count(move => move is :pass_week)
+  claim result.week() == weeks_after(@moves)
 
   // It stops early only at a move that really isn't allowed.
   claim if (old @moves).get(@moves.size) is some(move) {
@@ -89,7 +105,7 @@ pub fn Journal.replay(edit self) -> Game {
   var year = game.start(@seed), allowed = 0
   for at, move in @moves {
     invariant allowed == at and identical(outcome(@seed, @moves[..at]), some(year))
-    invariant year.week() == @moves[..at].count(it => it is :pass_week)
+    invariant year.week() == weeks_after(@moves[..at])
 
     proof earlier_moves_are_allowed(@seed, @moves, at + 1)
     if move.street() is some(street) and street >= year.roads.size { break }

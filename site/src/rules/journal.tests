@@ -26,11 +26,11 @@ test "a year that was saved earlier plays out just as it did" {
     == score.Score { lost: 6054, lost_if_neglected: 19_154 }
 }
 
-// Plays as many of the sample year's moves as another town allows, and loads that year. Returns its
+// Plays as many of the moves as the town allows, and loads that year. Returns its
 // lost minutes, and a digest of its streets and tiles.
-fn fingerprint(seed: Seed) -> (Int, Text) {
+fn fingerprint(seed: Seed, moves: [Move]) -> (Int, Text) {
   var played = game.start(seed), journal = Journal { seed }, streets = ""
-  for move in json.decode<Journal>(saved_year).moves {
+  for move in moves {
     if move is :order(street, _) and street >= played.roads.size { continue }
     apply(edit played, move) catch _ { continue }
     journal.moves.push(move)
@@ -59,5 +59,20 @@ test "years in other towns keep their streets, tiles and score" {
     (4705, 7980, "59ec6a8c"),
     (9999, 11_109, "9e8f5e19"),
   )
-  expect fingerprint(Seed(seed)) == (lost, digest)
+  expect fingerprint(Seed(seed), json.decode<Journal>(saved_year).moves) == (lost, digest)
+}
+
+// These were recorded from the game too, so the foreman's choices can't change either.
+test "years that were saved with a plan and the foreman keep their streets, tiles and score" {
+  (seed, lost, digest) =
+    each((1, 7070, "e79f799b"), (42, 7136, "0b6d55a5"), (777, 6971, "c07646ee"))
+  moves = json.decode<List<Move>>(`
+    [{"plan": [4, {"pattern": "waves", "ground": "teal", "accent": "plum"}]},
+      {"plan": [22, {"pattern": "checks", "ground": "teal", "accent": "teal"}]},
+      {"plan": [36, {"pattern": "ribbon", "ground": "cobalt", "accent": "teal"}]},
+      {"move_up": 36}, "foreman_week", {"unplan": 22}, "pass_week",
+      {"plan": [14, {"pattern": "diamonds", "ground": "teal", "accent": "teal"}]},
+      "foreman_season", "foreman_season", "foreman_week", "foreman_season", "foreman_season"]
+    `)
+  expect fingerprint(Seed(seed), moves) == (lost, digest)
 }

@@ -8,6 +8,7 @@ pub type Headline =
   | mosaic_set(street: Size)
   | trucks_broke(lanes: List<Size>)
   | kiln_fired
+  | foreman_began(streets: List<Size>)
 
 // `loads` is the traffic that took the roads from `before` to `after`.
 pub fn headlines(
@@ -16,6 +17,7 @@ pub fn headlines(
   before: [Road],
   after: [Road],
   has_fired: Bool,
+  foreman_began: [Size],
 ) -> List<Headline> {
   opened = after.sum(road => road.holes) - before.sum(road => road.holes)
   var lines: List<Headline> = [:opened(opened)], broken = List<Size>()
@@ -30,5 +32,6 @@ pub fn headlines(
 
   if not broken.is_empty() { lines.push(:trucks_broke(broken)) }
   if has_fired { lines.push(:kiln_fired) }
+  if not foreman_began.is_empty() { lines.push(:foreman_began(foreman_began)) }
   lines
 }

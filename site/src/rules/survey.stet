@@ -39,3 +39,8 @@ pub fn worst_first(year: Game) -> List<Entry> {
 
   entries.sorted_by(entry => (-entry.jolts, -entry.potholes))
 }
+
+// The street that Worst street chooses, or none if there isn't a pothole in town.
+pub fn worst_street(ranking: [Entry]) -> Size? {
+  ranking.first_where(entry => entry.potholes > 0)?.street
+}

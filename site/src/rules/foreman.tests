@@ -1,0 +1,156 @@
+import random
+import ./designs { Design }
+import ./news { Headline }
+import ./plan { Planned }
+import ./samples { car, hamlet }
+import ./town { Seed }
+
+const chevrons = Design { pattern: :chevrons, ground: :cobalt, accent: :saffron }
+
+fn all_of(glaze: Glaze) -> Design { Design { ..chevrons, ground: glaze, accent: glaze } }
+
+fn named(year: Game, name: Str) -> Size {
+  year.town.layout.streets.find_where(street => street.name == name) else panic("no such street")
+}
+
+fn planned(year: Game) -> List<Text> {
+  year.plan.rows.map(row => year.town.layout.streets[row.street].name)
+}
+
+fn stocks(year: Game) -> List<Int> { Glaze.all.map(glaze => year.kiln.stock(glaze)) }
+
+// This is case 5 of the ticket.
+test "a mosaic that's short of tiles waits, while the next goes ahead and no fill uses its glaze" {
+  var year = game.start(42)
+  year.add_to_plan(named(year, "Honey Avenue"), all_of(:cobalt))
+  year.add_to_plan(named(year, "Pear Lane"), Design { ..chevrons, ground: :teal, accent: :coral })
+  run_season(edit year)
+  expect year.roads[named(year, "Pear Lane")].surface() == :mosaic
+  expect planned(year) == ["Honey Avenue"] and year.kiln.stock(:cobalt) == 180
+  run_week(edit year)
+  expect not year.roads[named(year, "Honey Avenue")].is_open() and year.kiln.stock(:cobalt) == 85
+}
+
+// This is case 6 of the ticket.
+test "the crews rest rather than use tiles that the plan needs" {
+  var year = game.start(1)
+  names: List<Text> = [
+    "Honey Avenue", "Ferry Bridge", "Goose Avenue", "Hazel Bridge", "Candle Avenue",
+  ]
+  for index, name in names {
+    year.add_to_plan(named(year, name), all_of(Glaze.all[index]))
+  }
+
+  var by_weeks = copy year, weeks = List<List<Order>>()
+  for _ in 0..13 { weeks.push(run_week(edit by_weeks)) }
+  run_season(edit year)
+  expect year == by_weeks
+    and planned(year) == names
+    and stocks(year) == [180, 180, 180, 180, 180, 92]
+  expect weeks.flat_map(it => it).map(order => order.repair) == List.filled(19, Repair.fill(:ivory))
+  expect weeks.find_last_where(orders => not orders.is_empty()) == 9
+}
+
+test "a season ends with the one that it began in, and a finished year takes no more" {
+  var year = Game(hamlet([car]), [0; 4])
+  (passed, reached) = each((0, 13), (1, 13), (12, 13), (13, 26), (38, 39), (51, 52))
+  for _ in 0..passed { year.pass_week() }
+  run_season(edit year)
+  expect year.week() == reached
+  while not year.is_over() { run_season(edit year) }
+  finished = copy year
+  expect run_week(edit year) fails Refusal.year_is_over
+  expect run_season(edit year) fails Refusal.year_is_over
+  expect year == finished
+}
+
+test "the news names only the foreman's own streets, and nothing if both crews rested" {
+  var year = Game(hamlet([car]), [1000, 0, 2000, 0])
+  year.order(0, :fill(:plum))
+  run_week(edit year)
+  expect year.headlines == [:opened(0), :foreman_began([2])]
+  run_week(edit year)
+  expect year.headlines == [:opened(0)]
+}
+
+// The ticket's three steps, done by hand in a year that has no plan of its own. Returns the streets
+// that work was begun on.
+fn model_week(edit year: Game, edit wanted: List<Planned>) -> List<Size> {
+  var begun = List<Size>(), left = List<Planned>()
+  for row in wanted {
+    if year.refusal(row.street, :mosaic(row.design)) is none {
+      year.order(row.street, :mosaic(row.design))
+      begun.push(row.street)
+    } else {
+      left.push(row)
+    }
+  }
+
+  wanted = left
+  for _ in 0..2 - year.roads.count(road => road.crew() is not none) {
+    var worst: Size? = none, most = (0, 0), to_spare = stocks(year)
+    for street, load in year.traffic().loads {
+      holes = Int(year.roads[street].holes)
+      trouble = (holes * (load.cars + load.trucks), holes)
+      if trouble > most { (worst, most) = (street, trouble) }
+    }
+
+    for row in wanted {
+      for tile in row.design.tiles_for(year.town.layout.streets[row.street]) {
+        to_spare[Int(tile)] -= 1
+      }
+    }
+
+    var glaze = 0
+    for other in 1..6 {
+      if to_spare[other] > to_spare[glaze] { glaze = other }
+    }
+
+    if worst is some(street) and to_spare[glaze] >= 4 * year.roads[street].holes {
+      year.order(street, :fill(Glaze.all[glaze]))
+      begun.push(street)
+    }
+  }
+
+  year.pass_week()
+  begun
+}
+
+test "among the player's own moves, the foreman's weeks match the ticket's steps done by hand" {
+  set_time_limit(120s)
+  seed = Seed(each(1..=30))
+  var rng = random.new(seed)
+  var year = game.start(seed)
+  var model = game.start(seed)
+  var wanted = List<Planned>()
+  while not year.is_over() {
+    street = rng.below(year.roads.size)
+    design = Design { ..chevrons, ground: Glaze.all[rng.below(6)], accent: Glaze.all[rng.below(6)] }
+    match rng.below(10) {
+      // Some towns get a full plan, and some get none.
+      0..=3 => if rng.below(4) < seed % 5 and year.plan_refusal(street) is none {
+        year.add_to_plan(street, design)
+        wanted.push(Planned { street, design })
+      }
+      4 => {
+        repair: Repair = if rng.below(4) == 0 { :mosaic(design) } else { :fill(design.ground) }
+        _ = year.order(street, repair) catch _ { continue }
+        model.order(street, repair)
+        if repair is :mosaic(_) { wanted.retain(row => row.street != street) }
+      }
+      5 => {
+        year.pass_week()
+        model.pass_week()
+      }
+      else => {
+        run_week(edit year)
+        begun = model_week(edit model, edit wanted)
+        extra: List<Headline> = if begun.is_empty() { [] } else { [:foreman_began(begun)] }
+        expect year.headlines == model.headlines + extra
+      }
+    }
+
+    expect year.roads == model.roads and year.kiln == model.kiln
+    expect year.weekly_seconds == model.weekly_seconds and year.plan.rows == wanted
+  }
+}
