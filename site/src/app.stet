@@ -4,6 +4,7 @@ import widgets/toasts
 import widgets/tooltips
 import ./controls { Controls }
 import ./desk/desk { Desk }
+import ./foreman_bar { ForemanBar }
 import ./help { Help }
 import ./keys
 import ./ledger { Ledger }
@@ -56,7 +57,10 @@ view Page() {
       <Controls/>
     </header>
     <main>
-      <div class="board"><TownMap/></div>
+      <div class="board">
+        <TownMap/>
+        if not play.year.is_over() { <ForemanBar/> }
+      </div>
       <div class="desk"><Desk/></div>
       <div class="year"><Timeline/></div>
     </main>

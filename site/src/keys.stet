@@ -3,7 +3,7 @@ import widgets/shortcuts { Command }
 import ./desk/brush
 import ./play
 
-pub type Action = worst_street | fill | mosaic | plan | next_week | undo | redo
+pub type Action = worst_street | fill | mosaic | plan | next_week | foreman | undo | redo
 
 pub const commands: List<Command<Action>> = [
   Command { id: :worst_street, label: "Pick the worst street", keys: "w" },
@@ -11,6 +11,7 @@ pub const commands: List<Command<Action>> = [
   Command { id: :mosaic, label: "Lay a mosaic", keys: "m" },
   Command { id: :plan, label: "Plan a mosaic", keys: "p" },
   Command { id: :next_week, label: "Next week", keys: "n" },
+  Command { id: :foreman, label: "Leave this week to the foreman", keys: "l" },
   Command { id: :undo, label: "Undo", keys: "u" },
   Command { id: :redo, label: "Redo", keys: "r" },
 ]
@@ -22,6 +23,7 @@ pub fn run(chosen: Action) {
     :mosaic => if play.selected is some(street) { play.order(street, brush.mosaic) }
     :plan => if play.selected is some(street) { play.make(:plan(street, brush.design)) }
     :next_week => if not play.year.is_over() { play.pass_week() }
+    :foreman => if not play.year.is_over() { play.make(:foreman_week) }
     :undo => play.undo()
     :redo => play.redo()
   }

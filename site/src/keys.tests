@@ -35,7 +35,7 @@ test "once the year is over, no key but undo changes it" {
   tab = open_saved(sample_after(51))
   tab.press("w")
   expect tab.count(css(".highlight")) == 1
-  for key in ["n", "n", "w", "f", "m"] { tab.press(key) }
+  for key in ["n", "n", "w", "f", "m", "p", "l"] { tab.press(key) }
   expect text_of(tab, ".date") == "The year is over" and text_of(tab, "dd") == "10 | 1,340 | 101"
   expect tab.count(css(".highlight, .toast")) == 0
   tab.press("u")

@@ -1,0 +1,114 @@
+import test_tabs { BrowserTab, becomes_true, css }
+import ./playing {
+  choose, drawn_on, open_saved, open_still, plan_each, planned_on, saved_in, text_of,
+}
+import ./rules/game
+import ./rules/journal { Journal, Move }
+
+with test_tabs
+
+const leave_week = "Leave this week to the foreman"
+const leave_season = "Leave the season to the foreman"
+
+fn progress(tab: BrowserTab) -> Text { text_of(tab, ".date, .legend .lost b") }
+
+// This is case 1 of the ticket.
+test "the foreman's week fills the two worst streets, and is one move" {
+  tab = open_still()
+  tab.click(leave_week)
+  expect progress(tab) == "Week 2 of 52 | 7 min"
+  expect text_of(tab, ".news").ends_with(" The foreman began work on Otter Lane and Reed Lane.")
+  expect text_of(tab, ".stock") == "82 | 82 | 90 | 90 | 90 | 90"
+  tab.click("Undo")
+  expect text_of(tab, ".date, .stock") == "Week 1 of 52 | 90 | 90 | 90 | 90 | 90 | 90"
+  expect tab.is_disabled("Undo")
+}
+
+// This is case 2 of the ticket.
+test "each of the foreman's seasons is one move, even after a reload" {
+  set_time_limit(120s)
+  tab = open_saved(Journal { seed: 42 })
+  for reached in [
+    "Week 14 of 52 | 867 min",
+    "Week 27 of 52 | 2,858 min",
+    "Week 40 of 52 | 5,482 min",
+    "The year is over | 8,461 min",
+  ] {
+    tab.click(leave_season)
+    expect progress(tab) == reached
+  }
+
+  expect not tab.is_visible(leave_week) and not tab.is_visible(leave_season)
+  tab.reload()
+  tab.click("Undo")
+  expect progress(tab) == "Week 40 of 52 | 5,482 min"
+  tab.click("Redo")
+  expect progress(tab) == "The year is over | 8,461 min"
+}
+
+// This is case 4 of the ticket.
+test "a mosaic that would cut buildings off waits until the one before it has set" {
+  set_time_limit(120s)
+  tab = open_still()
+  plan_each(tab, ["Cooper Lane", "Rook Street"])
+  tab.press("l")
+  choose(tab, "Cooper Lane")
+  expect text_of(tab, ".condition") == "Closed for 2 more weeks"
+  expect drawn_on(tab, 0, ".patch .glaze-teal") == 8 and tab.is_visible("Cobalt, 63 left")
+  expect text_of(tab, ".waiting") == "Not yet: closing it would cut off 4 buildings."
+  for _ in 0..2 { tab.press("l") }
+  expect planned_on(tab) == ["Rook Street"]
+  tab.press("l")
+  expect planned_on(tab) == [] and tab.is_visible("Cobalt, 17 left")
+}
+
+test "the foreman leaves the chosen glazes and pattern alone, and another tab follows" {
+  set_time_limit(120s)
+  (tab, other) = (open_still(), open_still())
+  plan_each(tab, ["Garnet Street"])
+  for label in ["Ivory, 90 left", "Plum accent", "Waves", leave_season] { tab.click(label) }
+  for chosen in [".stock.glaze-ivory", ".glaze-plum:not(.stock)", `[aria-label="Waves"]`] {
+    expect tab.attribute(css(".choices > {chosen}"), "aria-pressed") == "true"
+  }
+
+  expect becomes_true(5s, () => text_of(other, ".date") == "Week 14 of 52")
+  figures = ".legend b, .stock, .news, .plan"
+  expect text_of(other, figures) == text_of(tab, figures)
+}
+
+test "holding Enter on a foreman's button makes one move" {
+  (label, move) = each((leave_week, Move.foreman_week), (leave_season, Move.foreman_season))
+  tab = open_still()
+  tab.focus(label)
+  tab.key_down("enter")
+  for _ in 0..3 { tab.key_repeat("enter") }
+  tab.key_up("enter")
+  expect saved_in(tab).moves == [move]
+}
+
+test "at 1280 by 800, the map, both repairs and the foreman's buttons show, even with a full plan" {
+  set_time_limit(120s)
+  tab = open_saved(Journal { seed: 6, moves: [:foreman_week] })
+  tab.resize(1280, 800)
+  names = game.start(6).town.layout.streets.map(street => street.name)
+  for name in names {
+    if planned_on(tab).size == 8 { break }
+    choose(tab, name)
+    if tab.is_enabled("Plan it") { tab.click("Plan it") }
+  }
+
+  // This street has the longest kind of detour, and neither button takes it.
+  for label in ["Cobalt accent", "Dove Avenue"] { tab.click(label) }
+  expect planned_on(tab).size == 8 and tab.count(css(".mosaic p")) == 4
+  expect tab.bounding_box(css("h1")).y > 0.0
+  for target in [
+    css(".frame"),
+    css(".offer.fill"),
+    css(".offer.mosaic"),
+    leave_week,
+    leave_season,
+  ] {
+    box = tab.bounding_box(target)
+    expect box.y + box.height <= 800.0 and box.x + box.width <= 1280.0
+  }
+}
