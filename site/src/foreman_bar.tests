@@ -1,6 +1,6 @@
 import test_tabs { BrowserTab, becomes_true, css }
 import ./playing {
-  choose, drawn_on, open_saved, open_still, plan_each, planned_on, saved_in, text_of,
+  choose, drawn_on, open_saved, open_still, plan_each, planned_on, projection_on, saved_in, text_of,
 }
 import ./rules/game
 import ./rules/journal { Journal, Move }
@@ -15,8 +15,9 @@ fn progress(tab: BrowserTab) -> Text { text_of(tab, ".date, .legend .lost b") }
 // This is case 1 of the ticket.
 test "the foreman's week fills the two worst streets, and is one move" {
   tab = open_still()
+  expect projection_on(tab) == "7,443 min | 57%"
   tab.click(leave_week)
-  expect progress(tab) == "Week 2 of 52 | 7 min"
+  expect progress(tab) == "Week 2 of 52 | 7 min" and projection_on(tab) == "7,443 min | 57%"
   expect text_of(tab, ".news").ends_with(" The foreman began work on Otter Lane and Reed Lane.")
   expect text_of(tab, ".stock") == "82 | 82 | 90 | 90 | 90 | 90"
   tab.click("Undo")
@@ -34,11 +35,13 @@ test "each of the foreman's seasons is one move, even after a reload" {
     "Week 40 of 52 | 5,482 min",
     "The year is over | 8,461 min",
   ] {
+    expect projection_on(tab) == "8,461 min | 55%"
     tab.click(leave_season)
     expect progress(tab) == reached
   }
 
   expect not tab.is_visible(leave_week) and not tab.is_visible(leave_season)
+  expect tab.count(css(".projection")) == 0
   tab.reload()
   tab.click("Undo")
   expect progress(tab) == "Week 40 of 52 | 5,482 min"
@@ -51,15 +54,21 @@ test "a mosaic that would cut buildings off waits until the one before it has se
   set_time_limit(120s)
   tab = open_still()
   plan_each(tab, ["Cooper Lane", "Rook Street"])
+  expect projection_on(tab).starts_with("7,606 min")
   tab.press("l")
   choose(tab, "Cooper Lane")
   expect text_of(tab, ".condition") == "Closed for 2 more weeks"
   expect drawn_on(tab, 0, ".patch .glaze-teal") == 8 and tab.is_visible("Cobalt, 63 left")
   expect text_of(tab, ".waiting") == "Not yet: closing it would cut off 4 buildings."
-  for _ in 0..2 { tab.press("l") }
+  for _ in 0..2 {
+    expect projection_on(tab).starts_with("7,606 min")
+    tab.press("l")
+  }
+
   expect planned_on(tab) == ["Rook Street"]
   tab.press("l")
   expect planned_on(tab) == [] and tab.is_visible("Cobalt, 17 left")
+  expect projection_on(tab).starts_with("7,606 min")
 }
 
 test "the foreman leaves the chosen glazes and pattern alone, and another tab follows" {

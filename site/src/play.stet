@@ -27,6 +27,7 @@ pub var selected: Size? = none
 // The map moves to the selected street whenever this goes up, even if it's the same street again.
 pub var requests_to_show = 0
 
+pub live history = @current.record
 pub live year = @current.year
 pub live town = @year.town
 pub live streets = @town.layout.streets

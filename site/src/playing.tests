@@ -1,6 +1,6 @@
 // What the page tests share.
 import json
-import test_tabs { BrowserTab, css, open_blank_tab }
+import test_tabs { BrowserTab, becomes_true, css, open_blank_tab }
 import ./rules/journal { Journal }
 import ./rules/samples { saved_year }
 
@@ -50,3 +50,11 @@ pub fn plan_each(tab: BrowserTab, names: [Str]) {
 }
 
 pub fn planned_on(tab: BrowserTab) -> List<Text> { tab.texts(css(".plan li b")) }
+
+// Reads a figure that follows a moment later.
+pub fn settled(tab: BrowserTab, selector: Str) -> Text {
+  expect becomes_true(5s, () => not tab.has_text(css("main"), "Working it out…"))
+  text_of(tab, selector)
+}
+
+pub fn projection_on(tab: BrowserTab) -> Text { settled(tab, ".projection b") }

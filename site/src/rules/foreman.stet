@@ -3,6 +3,7 @@
 import ./game { Game, Refusal }
 import ./kiln { Glaze, count_of }
 import ./road { Crew, Repair }
+import ./score { Benchmark, Score }
 import ./survey
 import ./weather { weeks_in_season }
 
@@ -53,4 +54,13 @@ pub fn run_week(edit year: Game) -> ignorable List<Order> {
 pub fn run_season(edit year: Game) {
   run_week(edit year)
   while year.week() % weeks_in_season != 0 { run_week(edit year) }
+}
+
+// The score that the year would end on, if the foreman ran all the rest.
+pub fn projection(take year: Game, benchmark: Benchmark) -> Score {
+  while not year.is_over() {
+    run_week(edit year) catch _ { panic("the year isn't over") }
+  }
+
+  benchmark.score(year.weekly_seconds)
 }

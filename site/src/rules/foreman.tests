@@ -154,3 +154,22 @@ test "among the player's own moves, the foreman's weeks match the ticket's steps
     expect year.weekly_seconds == model.weekly_seconds and year.plan.rows == wanted
   }
 }
+
+test "however the rest is left to the foreman, the year ends on the projection" {
+  set_time_limit(120s)
+  seed = Seed(each(1..=10))
+  benchmark = score.benchmark(game.start(seed))
+  var rng = random.new(seed), year = game.start(seed)
+  for _ in 0..seed * 3 {
+    year.add_to_plan(rng.below(year.roads.size), all_of(Glaze.all[rng.below(3)])) catch _ {
+      year.pass_week()
+    }
+  }
+
+  promised = projection(year, benchmark)
+  while not year.is_over() {
+    if rng.below(4) == 0 { run_season(edit year) } else { run_week(edit year) }
+  }
+
+  expect benchmark.score(year.weekly_seconds) == promised
+}
