@@ -1,6 +1,6 @@
 /* The map is as large as fits in the window, with the masthead above it and the foreman and the year below. */
 .page {
-  --map-width: max(36rem, (100dvh - 15.75rem) * 1180 / 790);
+  --map-width: max(36rem, (100dvh - 16.25rem) * 1180 / 790);
   max-width: calc(var(--map-width) + 25.5rem);
   margin-inline: auto;
   padding: 0 1rem 0.75rem;
@@ -37,7 +37,7 @@ main {
 .desk { grid-area: desk; display: grid; grid-template-columns: minmax(0, 1fr); gap: 0.6rem }
 
 /* Without their icons, the tools still fit on one line. */
-@media (max-width: 73rem), (max-height: 48.25rem) { .tools :global(svg) { display: none } }
+@media (max-width: 73rem), (max-height: 48.75rem) { .tools :global(svg) { display: none } }
 
 @media (max-width: 56rem) {
   .page { padding: 0 0.6rem 5rem }

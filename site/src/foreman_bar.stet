@@ -7,7 +7,7 @@ import ./play
 pub view ForemanBar() {
   <section class="panel" aria-label="The foreman" on.keydown={keys.ignore_held_enter(event)}>
     <div class="projection">
-      <p class="muted">"Projection, if the foreman runs the rest"</p>
+      <p class="muted">"Projection, if left to the foreman"</p>
       <p class="figures">
         if outlook.projection is some(ending) {
           <b>"{ending.lost.with_commas()} min"</b>

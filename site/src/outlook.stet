@@ -3,18 +3,21 @@
 import worker
 import ./play
 import ./rules/foreman
-import ./rules/journal { Journal }
+import ./rules/journal { Journal, Move }
 import ./rules/score { Score }
 
 // A quick run of presses starts no work that the next would only stop.
 const settling_time = 100ms
 
-helper projected() {
+// What the projection would be after the move, or else what it is now.
+pub helper projected(move: Move?) {
   // The answer is kept with what was asked, so that it can't be shown for anything else.
-  var answer: (Journal, Score)? = none
+  var answer: (Journal, Move?, Score)? = none
 
   // This is none while it's being worked out.
-  pub live score: Score? = if @answer is some((record, score)) and record == play.history {
+  pub live score: Score? = if @answer is some((record, asked, score))
+      and record == play.history
+      and asked == move {
     score
   } else {
     none
@@ -22,17 +25,21 @@ helper projected() {
 
   task work_out {
     run while not play.year.is_over()
-    restart on play.history
+    restart on play.history, move
 
     await sleep(settling_time)
-    (record, year, benchmark) = (play.history, play.year, play.benchmark)
+    (record, asked, benchmark) = (play.history, move, play.benchmark)
+    var year = copy play.year
+    if asked is some(next) {
+      journal.apply(edit year, next) catch _ { return }
+    }
 
     // If no worker can be loaded, as when the network has gone, the page does the work itself.
     ending = await worker.run(() => foreman.projection(year, benchmark))
       else foreman.projection(year, benchmark)
-    @answer = (record, ending)
+    @answer = (record, asked, ending)
   }
 }
 
-live as_it_stands = projected()
+live as_it_stands = projected(none)
 pub live projection = @as_it_stands.score

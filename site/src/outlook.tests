@@ -1,6 +1,8 @@
 import json
-import test_tabs { css, wait }
-import ./playing { open_saved, open_still, plan_each, projection_on, text_of }
+import test_tabs { BrowserTab, css, wait }
+import ./playing {
+  choose, open_saved, open_still, plan_each, planned_on, projection_on, settled, text_of,
+}
 
 with test_tabs
 
@@ -43,4 +45,57 @@ test "an answer that was under way when the year changed never shows" {
   tab.press("n")
   always(() => not tab.has_text(css(".projection"), "7,015"), () => wait(1s))
   expect text_of(tab, ".projection b").starts_with("7,089 min")
+}
+
+const worths = "#worth-lay, #worth-plan"
+
+// This is case 3 of the ticket.
+test "both buttons say what a mosaic is worth, and Next week ignores the plan" {
+  set_time_limit(120s)
+  tab = open_still()
+  choose(tab, "Clover Avenue")
+  expect settled(tab, worths) == "Adds 179 min | Adds 179 min"
+  choose(tab, "Garnet Street")
+  expect settled(tab, worths) == "Takes off 428 min | Takes off 428 min"
+  tab.click("Plan it")
+  expect text_of(tab, ".stock") == "90 | 90 | 90 | 90 | 90 | 90"
+  expect text_of(tab, ".job") == "Ready for a job | Ready for a job"
+  expect projection_on(tab) == "7,015 min | 60%"
+
+  // The foreman would lay it this week anyway, and a button that's disabled gives no figure.
+  expect text_of(tab, "#worth-lay") == "Makes no difference" and text_of(tab, "#worth-plan") == ""
+  tab.click("Next week")
+  expect planned_on(tab) == ["Garnet Street"] and tab.count(css(".barrier")) == 0
+  expect projection_on(tab).starts_with("7,089 min")
+}
+
+fn projected_minutes(tab: BrowserTab) -> Int {
+  projection_on(tab).replace(",", "").cut(' ').0.to_int() else panic("the minutes come first")
+}
+
+test "pressing either button changes the projection by just what it said" {
+  set_time_limit(120s)
+  (label, worth) = each(("Lay a mosaic", "#worth-lay"), ("Plan it", "#worth-plan"))
+  tab = open_still()
+  plan_each(tab, ["Cooper Lane", "Garnet Street"])
+  choose(tab, "Rook Street")
+  before = projected_minutes(tab)
+  said = text_of(tab, worth)
+
+  // By hand it goes ahead of the plan, so the two figures differ.
+  expect text_of(tab, "#worth-lay") != text_of(tab, "#worth-plan")
+  tab.click(label)
+  change = projected_minutes(tab) - before
+  expect said == if change > 0 { "Adds {change} min" } else { "Takes off {-change} min" }
+}
+
+test "a worth goes at once when the street, a glaze, the pattern or the year changes" {
+  set_time_limit(120s)
+  tab = open_still()
+  tab.click("Clover Avenue")
+  for label in ["Garnet Street", "Teal, 90 left", "Plum accent", "Waves", "Next week", "Undo"] {
+    expect settled(tab, worths).ends_with(" min")
+    tab.click(label)
+    expect text_of(tab, worths) == "Working it out… | Working it out…"
+  }
 }

@@ -1,8 +1,10 @@
 // The two ways to mend the chosen street, with the price of each or the reason that it's refused.
+import ../outlook
 import ../play
 import ../preview
 import ../rules/detour { Surge }
 import ../rules/game { Refusal }
+import ../rules/journal { Move }
 import ../wording
 import ./brush
 import ./price { Price }
@@ -42,16 +44,9 @@ view MosaicOffer(street: Size, takes_orders: Bool) {
   <div class="offer mosaic">
     <div class="heading">
       if takes_orders {
-        <button disabled={@refusal is not none} on.click={play.order(street, brush.mosaic)}>
-          "Lay a mosaic"
-        </button>
+        <MosaicButton label="Lay a mosaic" name="lay" move={:order(street, brush.mosaic)} is_refused={@refusal is not none}/>
       }
-      <button
-        disabled={@plan_refusal is not none}
-        on.click={play.make(:plan(street, brush.design))}
-      >
-        "Plan it"
-      </button>
+      <MosaicButton label="Plan it" name="plan" move={:plan(street, brush.design)} is_refused={@plan_refusal is not none}/>
       <Price tiles={play.year.tiles_for(street, brush.mosaic)}/>
     </div>
     <p class="terms">
@@ -62,6 +57,37 @@ view MosaicOffer(street: Size, takes_orders: Bool) {
     if @plan_refusal is some(reason) { <p class="unplannable">{wording.plan_refusal(reason)}</p> }
   </div>
 }
+
+view MosaicButton(label: Str, name: Literal, move: Move, is_refused: Bool) {
+  <button
+    class="two-lines"
+    aria-label={label}
+    aria-describedby="worth-{name}"
+    disabled={is_refused}
+    on.click={play.make(move)}
+  >
+    {label}
+    <small id="worth-{name}">if not is_refused { <Worth move={move}/> }</small>
+  </button>
+}
+
+// What the move would do to the projection.
+view Worth(move: Move) {
+  live afterward = outlook.projected(move)
+
+  if outlook.projection is some(now) and @afterward.score is some(then) {
+    {difference(then.lost - now.lost)}
+  } else {
+    "Working it out…"
+  }
+}
+
+fn difference(minutes: Int) -> Text {
+  if minutes == 0 { return "Makes no difference" }
+  "{if minutes > 0 { "Adds" } else { "Takes off" }} {minutes.abs().with_commas()} min"
+}
+
+expect [1, 0, -1234].map(difference) == ["Adds 1 min", "Makes no difference", "Takes off 1,234 min"]
 
 view Detour(surges: [Surge]) {
   if surges.first() is some(worst) {
