@@ -117,3 +117,11 @@ test "a full plan fits the smallest phone, and takes no ninth" {
   expect tab.is_disabled("Plan it") and planned_on(tab).size == 8
   expect tab.has_text(css(".toast"), "The plan already has eight mosaics.")
 }
+
+test "a double click on Quick fill doesn't land on Plan it" {
+  tab = open_still()
+  tab.click("Rook Street")
+  fill = tab.bounding_box("Quick fill")
+  tab.click("Quick fill")
+  expect not tab.bounding_box("Plan it").overlaps(fill)
+}

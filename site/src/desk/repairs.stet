@@ -11,13 +11,16 @@ import ./price { Price }
 import ./street_name { StreetName }
 
 pub view Repairs(street: Size) {
-  // A street that's being filled takes no order, but it can be planned.
   live takes_orders = play.year.roads[street].work is none
 
-  if @takes_orders { <FillOffer street={street}/> }
-  if play.year.roads[street].is_open() {
-    <MosaicOffer street={street} takes_orders={@takes_orders}/>
+  if not play.year.roads[street].is_open() { return }
+  if @takes_orders {
+    <FillOffer street={street}/>
+  } else {
+    // This stands where Quick fill was, so that one click too many plans nothing.
+    <div class="offer"><p class="terms">"It takes no other order this week, but a mosaic can be planned."</p></div>
   }
+  <MosaicOffer street={street} takes_orders={@takes_orders}/>
 }
 
 view FillOffer(street: Size) {
