@@ -25,12 +25,24 @@ pub view Help(on.close) {
       <li>"You can't close a street if that would cut off a house or a landmark."</li>
       <li>"The kiln fires at the start of each season, and spare tiles keep."</li>
       <li>
-        "Undo takes back an order or a week. Redo makes it again, until you make another move."
+        "Undo takes back a move: an order, a week, a change to the plan, or a press of a foreman's button. Redo makes it again, until you make another move."
       </li>
       <li>
         "Starting another town doesn't lose your year. Past years keeps the last twelve, to open again."
       </li>
     </ul>
+    <h3>"The plan"</h3>
+    <p>
+      "Plan it adds a mosaic on the chosen street to the plan, with the current glazes and pattern. It takes no crew or tiles until it's begun. The plan holds eight, which you can move up or remove. Next week ignores it, and laying one by hand takes it off."
+    </p>
+    <h3>"The foreman"</h3>
+    <p>
+      "Leave a week, or the rest of the season, to the foreman. Each week, the foreman begins every planned mosaic that can be begun, from the top. Any crew that's still free fills the worst street, in the glaze with the most to spare beyond the plan's needs, or rests if that's too few. Then the week passes."
+    </p>
+    <h3>"The projection"</h3>
+    <p>
+      "Under the map is exactly how the year would end if the foreman ran all the rest, with the plan as it stands. Lay a mosaic and Plan it each say how many lost minutes they would take off that, or add to it."
+    </p>
     <shortcuts.Sheet commands={keys.commands}/>
   </Dialog>
 }
