@@ -18,7 +18,9 @@ pub view Repairs(street: Size) {
     <FillOffer street={street}/>
   } else {
     // This stands where Quick fill was, so that one click too many plans nothing.
-    <div class="offer"><p class="terms">"It takes no other order this week, but a mosaic can be planned."</p></div>
+    <div class="offer">
+      <p class="terms">"It takes no other order this week, but a mosaic can be planned."</p>
+    </div>
   }
   <MosaicOffer street={street} takes_orders={@takes_orders}/>
 }
@@ -47,9 +49,19 @@ view MosaicOffer(street: Size, takes_orders: Bool) {
   <div class="offer mosaic">
     <div class="heading">
       if takes_orders {
-        <MosaicButton label="Lay a mosaic" name="lay" move={:order(street, brush.mosaic)} is_refused={@refusal is not none}/>
+        <MosaicButton
+          label="Lay a mosaic"
+          name="lay"
+          move={:order(street, brush.mosaic)}
+          is_refused={@refusal is not none}
+        />
       }
-      <MosaicButton label="Plan it" name="plan" move={:plan(street, brush.design)} is_refused={@plan_refusal is not none}/>
+      <MosaicButton
+        label="Plan it"
+        name="plan"
+        move={:plan(street, brush.design)}
+        is_refused={@plan_refusal is not none}
+      />
       <Price tiles={play.year.tiles_for(street, brush.mosaic)}/>
     </div>
     <p class="terms">
@@ -70,7 +82,9 @@ view MosaicButton(label: Str, name: Literal, move: Move, is_refused: Bool) {
     on.click={play.make(move)}
   >
     {label}
-    <small id="worth-{name}">if not is_refused { <Worth move={move}/> }</small>
+    <small id="worth-{name}">
+      if not is_refused { <Worth move={move}/> }
+    </small>
   </button>
 }
 

@@ -9,6 +9,43 @@ import ./weather { weeks_in_season }
 
 pub data Order { street: Size, repair: Repair }
 
+// The year after the player has given these orders, or none if one of them would be refused.
+pub spec fn by_hand(year: Game, orders: [Order]) -> Game? {
+  last = orders.last() else return year
+  after_order(try by_hand(year, orders[..orders.size - 1]), last)
+}
+
+// The year at its end, if the foreman runs each week that's left.
+pub spec fn ending(year: Game) -> Game { after_weeks(year, 52 - year.weekly_seconds.size) }
+
+spec fn after_weeks(year: Game, count: Int) -> Game {
+  if count <= 0 { year } else { after_weeks(after_foremans_week(year), count - 1) }
+}
+
+proof fn one_more_week(year: Game, count: Int) {
+  require count >= 0
+  claim identical(after_weeks(year, count + 1), after_weeks(after_weeks(year, count), 1))
+
+  if count > 0 { one_more_week(after_weeks(year, 1), count - 1) }
+}
+
+// These three are for the claims. They're ordinary functions, since a spec function can't panic.
+fn after_order(take year: Game, order: Order) -> Game? {
+  if order.street >= year.roads.size { return none }
+  _ = year.order(order.street, order.repair) catch _ { return none }
+  year
+}
+
+fn after_next_week(take year: Game) -> Game? {
+  year.pass_week() catch _ { return none }
+  year
+}
+
+fn after_foremans_week(take year: Game) -> Game {
+  _ = run_week(edit year) catch _ { return year }
+  year
+}
+
 // A glaze's stock, less what the plan still needs of it.
 fn spare(year: Game, glaze: Glaze) -> Int {
   year.kiln.stock(glaze)
@@ -17,20 +54,45 @@ fn spare(year: Game, glaze: Glaze) -> Int {
 
 // The fill that a free crew is given, or none if it rests.
 fn next_fill(year: Game) -> Order? {
+  // A fill is for a pothole, and never takes a tile that the plan needs.
+  claim if result is some(order) {
+    order.street < year.roads.size
+      and order.repair is :fill(glaze)
+      and 0 < 4 * year.roads[order.street].holes <= spare(year, glaze)
+  }
+
   street = try survey.worst_street(survey.worst_first(year))
   glaze = Glaze.all.max_by(it => spare(year, it)) else panic("there are six glazes")
   if spare(year, glaze) < year.tiles_for(street, :fill(glaze)).size { return none }
   Order { street, repair: :fill(glaze) }
 }
 
+// Whether every mosaic among the orders is in the year's plan, with the same design.
+spec fn lays_only_what_is_planned(year: Game, orders: [Order]) -> Bool {
+  every order in orders {
+    if order.repair is :mosaic(design) {
+      year.plan.rows.any(row => row.street == order.street and row.design == design)
+    }
+  }
+}
+
 fn give_orders(edit year: Game) -> List<Order> {
+  spec before = old year
+  claim identical(by_hand(before, result), some(year))
+  claim lays_only_what_is_planned(before, result)
+  claim year.weekly_seconds == before.weekly_seconds and identical(year.town, before.town)
+
   var given = List<Order>()
   for row in copy year.plan.rows {
+    invariant identical(by_hand(before, given), some(year))
+
     _ = year.order(row.street, :mosaic(row.design)) catch _ { continue }
     given.push(Order { street: row.street, repair: :mosaic(row.design) })
   }
 
   for _ in Crew.all {
+    invariant identical(by_hand(before, given), some(year))
+
     if year.free_crew() is none { break }
     fill = next_fill(year) else break
     _ = year.order(fill.street, fill.repair) catch _ {
@@ -45,6 +107,19 @@ fn give_orders(edit year: Game) -> List<Order> {
 
 // Returns the orders that were given.
 pub fn run_week(edit year: Game) -> ignorable List<Order> {
+  spec before = old year
+  claim fails == before.is_over()
+  claim if fails { identical(year, before) } else { year.week() == before.week() + 1 }
+  claim fails or lays_only_what_is_planned(before, result)
+
+  // The player could have given the same orders and pressed Next week, to the same effect.
+  claim fails or by_hand(before, result) is not none
+  claim if succeeds and by_hand(before, result) is some(ordered) {
+    if after_next_week(ordered) returns next {
+      next is some(passed) and year.differs_only_in_news(passed)
+    }
+  }
+
   if year.is_over() { fail Refusal.year_is_over }
   given = give_orders(edit year)
   year.pass_week(foreman_began: given.map(order => order.street))
@@ -52,13 +127,33 @@ pub fn run_week(edit year: Game) -> ignorable List<Order> {
 }
 
 pub fn run_season(edit year: Game) {
+  spec before = old year
+  claim fails == before.is_over()
+  claim if fails { identical(year, before) } else { year.week() == (before.week() / 13 + 1) * 13 }
+  claim identical(ending(year), ending(before))
+
+  // A season is nothing but the foreman's weeks, one after another.
+  claim identical(year, after_weeks(before, year.week() - before.week()))
+
   run_week(edit year)
-  while year.week() % weeks_in_season != 0 { run_week(edit year) }
+  while year.week() % weeks_in_season != 0 {
+    invariant before.week() < year.week() <= (before.week() / 13 + 1) * 13
+    invariant identical(ending(year), ending(before))
+    invariant identical(year, after_weeks(before, year.week() - before.week()))
+
+    proof one_more_week(before, year.week() - before.week())
+    run_week(edit year)
+  }
 }
 
 // The score that the year would end on, if the foreman ran all the rest.
 pub fn projection(take year: Game, benchmark: Benchmark) -> Score {
+  spec before = old year
+  claim result == benchmark.score(ending(before).weekly_seconds)
+
   while not year.is_over() {
+    invariant identical(ending(year), ending(before))
+
     run_week(edit year) catch _ { panic("the year isn't over") }
   }
 

@@ -339,6 +339,13 @@ pub fn Game.remove_from_plan(edit self, street: Size) {
   @plan.remove(street)
 }
 
+pub spec fn Game.differs_only_in_news(self, other: Game) -> Bool {
+  identical(@roads, other.roads)
+    and identical(@kiln, other.kiln)
+    and @weekly_seconds == other.weekly_seconds
+    and @plan == other.plan
+}
+
 // The streets that the foreman began work on are just for the news.
 pub fn Game.pass_week(edit self, foreman_began: [Size] = []) {
   // Traffic wears each street by just the vehicles whose routes went down it.

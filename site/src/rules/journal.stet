@@ -42,6 +42,11 @@ pub fn apply(edit year: Game, move: Move) {
   claim if fails { identical(year, old year) }
   claim succeeds == is_allowed(old year, move)
 
+  // The projection is exact, since neither of the foreman's buttons changes where the year ends.
+  claim if move is :foreman_week | :foreman_season {
+    identical(foreman.ending(year), foreman.ending(old year))
+  }
+
   match move {
     :order(street, repair) => _ = year.order(street, repair)
     :pass_week => year.pass_week()

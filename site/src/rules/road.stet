@@ -164,6 +164,10 @@ pub fn Road.pass_week(edit self, traffic: Size, weather: Size) {
   claim @traffic_wear == old @traffic_wear + traffic
   claim if old @is_open() { @is_open() }
 
+  spec wear = old @strain + traffic + weather
+  spec strength = old @surface().strength
+  claim @strain == wear % strength and @holes == min(old @holes + wear / strength, most_holes)
+
   @traffic_wear += traffic
   strain = @strain + traffic + weather
   @holes = min(@holes + strain / @surface().strength, most_holes)
