@@ -52,13 +52,19 @@ fn spare(year: Game, glaze: Glaze) -> Int {
     - year.plan.rows.sum(row => count_of(year.tiles_for(row.street, :mosaic(row.design)), glaze))
 }
 
+// This is kept apart from `spare`, so that a slip there would break the claim below.
+spec fn needed_by_plan(year: Game, glaze: Glaze) -> Int {
+  year.plan.rows.sum(row => count_of(year.tiles_for(row.street, :mosaic(row.design)), glaze))
+}
+
 // The fill that a free crew is given, or none if it rests.
 fn next_fill(year: Game) -> Order? {
   // A fill is for a pothole, and never takes a tile that the plan needs.
   claim if result is some(order) {
     order.street < year.roads.size
       and order.repair is :fill(glaze)
-      and 0 < 4 * year.roads[order.street].holes <= spare(year, glaze)
+      and year.roads[order.street].holes > 0
+      and 4 * year.roads[order.street].holes + needed_by_plan(year, glaze) <= year.kiln.stock(glaze)
   }
 
   street = try survey.worst_street(survey.worst_first(year))
@@ -84,6 +90,7 @@ fn give_orders(edit year: Game) -> List<Order> {
 
   var given = List<Order>()
   for row in copy year.plan.rows {
+    // In both loops, the year is what the orders so far would give by hand.
     invariant identical(by_hand(before, given), some(year))
 
     _ = year.order(row.street, :mosaic(row.design)) catch _ { continue }
@@ -137,8 +144,9 @@ pub fn run_season(edit year: Game) {
 
   run_week(edit year)
   while year.week() % weeks_in_season != 0 {
-    invariant before.week() < year.week() <= (before.week() / 13 + 1) * 13
     invariant identical(ending(year), ending(before))
+
+    // The lemma adds each week to those that have been run.
     invariant identical(year, after_weeks(before, year.week() - before.week()))
 
     proof one_more_week(before, year.week() - before.week())
