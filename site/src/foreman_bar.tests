@@ -121,3 +121,16 @@ test "at 1280 by 800, the map, both repairs and the foreman's buttons show, even
     expect box.y + box.height <= 800.0 and box.x + box.width <= 1280.0
   }
 }
+
+test "tabs that plan and call the foreman at the same moment end up with one year and projection" {
+  set_time_limit(120s)
+  tabs = [open_still(), open_still(), open_still()]
+  for tab in tabs { choose(tab, "Garnet Street") }
+  for index, key in ["p", "l", "p"] { tabs[index].press(key) }
+  figures = ".date, .stock, .plan"
+  expect becomes_true(5s, () => tabs.all(tab => text_of(tab, figures) == text_of(tabs[0], figures)))
+  fresh = open_still()
+  expect not saved_in(fresh).moves.is_empty()
+    and text_of(fresh, figures) == text_of(tabs[0], figures)
+  for tab in tabs { expect projection_on(tab) == projection_on(fresh) }
+}
