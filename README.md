@@ -27,9 +27,10 @@ These must always hold:
 
 - A year that has a move is never lost by starting or opening another, until twelve later ones push it out.
 - Undo and then Redo gives back exactly the year that you had, news included.
-- No change may alter how a saved year plays: it opens with the same streets, tiles and score. So a save needn't record its rules.
+- No change may alter how a saved year plays: it opens with the same streets, tiles and score. So a saved move keeps its meaning for good, and a new rule needs a new kind of move.
 - The foreman does only what you could have ordered by hand, with the same effect on streets, tiles and score.
 - The projection is exact: if you leave the rest of the year to the foreman, by weeks or by seasons, it ends on that very figure.
+- When you press either of the foreman's buttons, no street that has just one pothole gets a fill.
 
 **The plan is a list of mosaics for the foreman to lay.**
 
@@ -41,8 +42,12 @@ These must always hold:
 **The foreman runs this week, or every week to the end of this season.** Your chosen glazes and pattern stay as they were. In each week, the foreman:
 
 1. Goes down the plan, and begins each mosaic that wouldn't be refused at that moment. Those come off the plan, and the rest keep their order.
-2. Gives each crew that's still free a quick fill on the street that Worst street would choose, looking again after each order. The fill takes the glaze with the most to spare, which is its stock less what the plan still needs of it. Ties go to the first in the kiln's order. If that's too few, or there's no pothole, the crew rests.
+2. Gives each crew that's still free a quick fill, but only on a street that has two or more potholes, whatever its surface or traffic. Of those, it's the one that Worst street would rank first, looking again after each order. The fill takes the glaze with the most to spare, which is its stock less what the plan still needs of it. Ties go to the first in the kiln's order. If that's too few, or no street has two potholes, the crew rests.
 3. Passes the week. Its news also names the streets that the foreman began work on.
+
+A planned mosaic begins whether its street has potholes or not. Worst street still chooses a street with one pothole if that's the worst, and you can fill it yourself.
+
+The foreman used to fill a lone pothole too. A press that was saved back then still plays that way, when its year is opened and when it's undone and redone. Every new press, and the projection, follow the rule above, even in such a year.
 
 Each change to the plan, and each press of a foreman's button, is one move, even for a whole season. Undo, Redo, reloading, other tabs and Past years treat these like any move, and a refused one changes nothing.
 
