@@ -1,3 +1,4 @@
+import json
 import test_tabs { BrowserTab, becomes_true, css }
 import ./playing {
   choose, drawn_on, open_saved, open_still, plan_each, planned_on, projection_on, saved_in, text_of,
@@ -133,4 +134,47 @@ test "tabs that plan and call the foreman at the same moment end up with one yea
   expect not saved_in(fresh).moves.is_empty()
     and text_of(fresh, figures) == text_of(tabs[0], figures)
   for tab in tabs { expect projection_on(tab) == projection_on(fresh) }
+}
+
+// This is just as the page saved it when the foreman still filled a lone pothole.
+const old_year =
+  `{"seed":42,"moves":["foreman_season","foreman_season","foreman_season","foreman_season"]}`
+
+test "a year that the old foreman ran opens, undoes and redoes just as it was played" {
+  set_time_limit(120s)
+  tab = open_still()
+  tab.store(:local, "mosaic-road-crew", old_year)
+  tab.reload()
+  expect progress(tab) == "The year is over | 8,461 min" and tab.count(css(".unloaded")) == 0
+  for reached in [
+    "Week 40 of 52 | 5,482 min",
+    "Week 27 of 52 | 2,858 min",
+    "Week 14 of 52 | 867 min",
+  ] {
+    tab.click("Undo")
+    expect progress(tab) == reached
+  }
+
+  for _ in 0..3 { tab.click("Redo") }
+  expect progress(tab) == "The year is over | 8,461 min"
+  expect tab.stored(:local, "mosaic-road-crew") == old_year
+}
+
+test "a past year that the old foreman ran opens with the score in its row" {
+  set_time_limit(120s)
+  tab = open_still()
+  tab.store(
+    :local,
+    "mosaic-road-crew-past",
+    json.fill(
+      `{"years":[{"record":?,"town_name":"Tesselmouth","progress":{"finished":["setter",55]}}]}`,
+      json.decode<json.RawJson>(old_year),
+    ),
+  )
+
+  tab.reload()
+  tab.click("Past years")
+  tab.click(css(".past li button", text: "Tesselmouth, town no. 42 Tile Setter, 55% saved"))
+  expect progress(tab) == "The year is over | 8,461 min"
+  expect text_of(tab, ".award h2") == "Tile Setter" and tab.has_text(css(".verdict"), "55% less")
 }
