@@ -87,7 +87,7 @@ test "the foreman leaves the chosen glazes and pattern alone, and another tab fo
 }
 
 test "holding Enter on a foreman's button makes one move" {
-  (label, move) = each((leave_week, Move.foreman_week), (leave_season, Move.foreman_season))
+  (label, move) = each((leave_week, Move.eager_week), (leave_season, Move.eager_season))
   tab = open_still()
   tab.focus(label)
   tab.key_down("enter")
@@ -98,7 +98,7 @@ test "holding Enter on a foreman's button makes one move" {
 
 test "at 1280 by 800, the map, both repairs and the foreman's buttons show, even with a full plan" {
   set_time_limit(120s)
-  tab = open_saved(Journal { seed: 6, moves: [:foreman_week] })
+  tab = open_saved(Journal { seed: 6, moves: [:eager_week] })
   tab.resize(1280, 800)
   names = game.start(6).town.layout.streets.map(street => street.name)
   for name in names {

@@ -8,7 +8,7 @@ with test_tabs
 
 test "whatever changes the year, the old projection is gone by the time that the change shows" {
   set_time_limit(120s)
-  tab = open_saved(Journal { moves: [:foreman_week] })
+  tab = open_saved(Journal { moves: [:eager_week] })
   before = projection_on(tab)
   change = each("week", "order", "undo", "town", "tab")
   shown = text_of(tab, ".town-name, .date, .job")
@@ -22,7 +22,7 @@ test "whatever changes the year, the old projection is gone by the time that the
       else => {
         tab.store(:local, "mosaic-road-crew", json.encode(Journal {
           seed: 42,
-          moves: [:foreman_week],
+          moves: [:eager_week],
         }))
 
         wait(50ms)

@@ -1,11 +1,19 @@
 // The foreman, who lays the plan's mosaics and fills the worst potholes. Saved years are played
-// again through these rules, so no choice that they make may ever change.
+// again through these rules, so no choice that they make may ever change. A new rule needs a new
+// Habit, and new moves that ask for it.
 import ./game { Game, Refusal }
 import ./kiln { Glaze, count_of }
 import ./road { Crew, Repair }
 import ./score { Benchmark, Score }
 import ./survey
 import ./weather { weeks_in_season }
+
+// How many potholes a street needs before the foreman fills it. The foreman used to be eager, and
+// still is in the moves that were saved then.
+pub table Habit | least_holes: Size {
+  eager         | 1
+  patient       | 2
+}
 
 pub data Order { street: Size, repair: Repair }
 
@@ -16,17 +24,24 @@ pub spec fn by_hand(year: Game, orders: [Order]) -> Game? {
 }
 
 // The year at its end, if the foreman runs each week that's left.
-pub spec fn ending(year: Game) -> Game { after_weeks(year, 52 - year.weekly_seconds.size) }
+pub spec fn ending(year: Game) -> Game { after_weeks(year, :eager, 52 - year.weekly_seconds.size) }
 
-spec fn after_weeks(year: Game, count: Int) -> Game {
-  if count <= 0 { year } else { after_weeks(after_foremans_week(year), count - 1) }
+spec fn after_weeks(year: Game, habit: Habit, count: Int) -> Game {
+  if count <= 0 {
+    year
+  } else {
+    after_weeks(after_foremans_week(year, habit), habit, count - 1)
+  }
 }
 
-proof fn one_more_week(year: Game, count: Int) {
+proof fn one_more_week(year: Game, habit: Habit, count: Int) {
   require count >= 0
-  claim identical(after_weeks(year, count + 1), after_weeks(after_weeks(year, count), 1))
+  claim identical(
+    after_weeks(year, habit, count + 1),
+    after_weeks(after_weeks(year, habit, count), habit, 1),
+  )
 
-  if count > 0 { one_more_week(after_weeks(year, 1), count - 1) }
+  if count > 0 { one_more_week(after_weeks(year, habit, 1), habit, count - 1) }
 }
 
 // These three are for the claims. They're ordinary functions, since a spec function can't panic.
@@ -41,8 +56,8 @@ fn after_next_week(take year: Game) -> Game? {
   year
 }
 
-fn after_foremans_week(take year: Game) -> Game {
-  _ = run_week(edit year) catch _ { return year }
+fn after_foremans_week(take year: Game, habit: Habit) -> Game {
+  _ = run_week(edit year, habit) catch _ { return year }
   year
 }
 
@@ -58,7 +73,7 @@ spec fn needed_by_plan(year: Game, glaze: Glaze) -> Int {
 }
 
 // The fill that a free crew is given, or none if it rests.
-fn next_fill(year: Game) -> Order? {
+fn next_fill(year: Game, habit: Habit) -> Order? {
   // A fill is for a pothole, and never takes a tile that the plan needs.
   claim if result is some(order) {
     order.street < year.roads.size
@@ -67,7 +82,8 @@ fn next_fill(year: Game) -> Order? {
       and 4 * year.roads[order.street].holes + needed_by_plan(year, glaze) <= year.kiln.stock(glaze)
   }
 
-  street = try survey.worst_street(survey.worst_first(year))
+  worst = try survey.worst_first(year).first_where(entry => entry.potholes >= habit.least_holes)
+  street = worst.street
   glaze = Glaze.all.max_by(it => spare(year, it)) else panic("there are six glazes")
   if spare(year, glaze) < year.tiles_for(street, :fill(glaze)).size { return none }
   Order { street, repair: :fill(glaze) }
@@ -82,7 +98,7 @@ spec fn lays_only_what_is_planned(year: Game, orders: [Order]) -> Bool {
   }
 }
 
-fn give_orders(edit year: Game) -> List<Order> {
+fn give_orders(edit year: Game, habit: Habit) -> List<Order> {
   spec before = old year
   claim identical(by_hand(before, result), some(year))
   claim lays_only_what_is_planned(before, result)
@@ -101,7 +117,7 @@ fn give_orders(edit year: Game) -> List<Order> {
     invariant identical(by_hand(before, given), some(year))
 
     if year.free_crew() is none { break }
-    fill = next_fill(year) else break
+    fill = next_fill(year, habit) else break
     _ = year.order(fill.street, fill.repair) catch _ {
       panic("a street that has a pothole has no work on it")
     }
@@ -113,7 +129,7 @@ fn give_orders(edit year: Game) -> List<Order> {
 }
 
 // Returns the orders that were given.
-pub fn run_week(edit year: Game) -> ignorable List<Order> {
+pub fn run_week(edit year: Game, habit: Habit) -> ignorable List<Order> {
   spec before = old year
   claim fails == before.is_over()
   claim if fails { identical(year, before) } else { year.week() == before.week() + 1 }
@@ -128,29 +144,29 @@ pub fn run_week(edit year: Game) -> ignorable List<Order> {
   }
 
   if year.is_over() { fail Refusal.year_is_over }
-  given = give_orders(edit year)
+  given = give_orders(edit year, habit)
   year.pass_week(foreman_began: given.map(order => order.street))
   given
 }
 
-pub fn run_season(edit year: Game) {
+pub fn run_season(edit year: Game, habit: Habit) {
   spec before = old year
   claim fails == before.is_over()
   claim if fails { identical(year, before) } else { year.week() == (before.week() / 13 + 1) * 13 }
-  claim identical(ending(year), ending(before))
+  claim if habit == :eager { identical(ending(year), ending(before)) }
 
   // A season is nothing but the foreman's weeks, one after another.
-  claim identical(year, after_weeks(before, year.week() - before.week()))
+  claim identical(year, after_weeks(before, habit, year.week() - before.week()))
 
-  run_week(edit year)
+  run_week(edit year, habit)
   while year.week() % weeks_in_season != 0 {
-    invariant identical(ending(year), ending(before))
+    invariant if habit == :eager { identical(ending(year), ending(before)) }
 
     // The lemma adds each week to those that have been run.
-    invariant identical(year, after_weeks(before, year.week() - before.week()))
+    invariant identical(year, after_weeks(before, habit, year.week() - before.week()))
 
-    proof one_more_week(before, year.week() - before.week())
-    run_week(edit year)
+    proof one_more_week(before, habit, year.week() - before.week())
+    run_week(edit year, habit)
   }
 }
 
@@ -162,7 +178,7 @@ pub fn projection(take year: Game, benchmark: Benchmark) -> Score {
   while not year.is_over() {
     invariant identical(ending(year), ending(before))
 
-    run_week(edit year) catch _ { panic("the year isn't over") }
+    run_week(edit year, :eager) catch _ { panic("the year isn't over") }
   }
 
   benchmark.score(year.weekly_seconds)

@@ -19,20 +19,21 @@ fn planned(year: Game) -> List<Text> {
 
 fn stocks(year: Game) -> List<Int> { Glaze.all.map(glaze => year.kiln.stock(glaze)) }
 
-// This is case 5 of the ticket.
 test "a mosaic that's short of tiles waits, while the next goes ahead and no fill uses its glaze" {
+  habit = each(Habit.eager, Habit.patient)
   var year = game.start(42)
   year.add_to_plan(named(year, "Honey Avenue"), all_of(:cobalt))
   year.add_to_plan(named(year, "Pear Lane"), Design { ..chevrons, ground: :teal, accent: :coral })
-  run_season(edit year)
+  run_season(edit year, habit)
   expect year.roads[named(year, "Pear Lane")].surface() == :mosaic
   expect planned(year) == ["Honey Avenue"] and year.kiln.stock(:cobalt) == 180
-  run_week(edit year)
+  run_week(edit year, habit)
   expect not year.roads[named(year, "Honey Avenue")].is_open() and year.kiln.stock(:cobalt) == 85
 }
 
-// This is case 6 of the ticket.
+// The patient foreman's figures are case 7 of the ticket.
 test "the crews rest rather than use tiles that the plan needs" {
+  (habit, fills) = each((Habit.eager, 19), (Habit.patient, 10))
   var year = game.start(1)
   names: List<Text> = [
     "Honey Avenue", "Ferry Bridge", "Goose Avenue", "Hazel Bridge", "Candle Avenue",
@@ -42,40 +43,63 @@ test "the crews rest rather than use tiles that the plan needs" {
   }
 
   var by_weeks = copy year, weeks = List<List<Order>>()
-  for _ in 0..13 { weeks.push(run_week(edit by_weeks)) }
-  run_season(edit year)
+  for _ in 0..13 { weeks.push(run_week(edit by_weeks, habit)) }
+  run_season(edit year, habit)
   expect year == by_weeks
     and planned(year) == names
     and stocks(year) == [180, 180, 180, 180, 180, 92]
-  expect weeks.flat_map(it => it).map(order => order.repair) == List.filled(19, Repair.fill(:ivory))
+  expect weeks.flat_map(it => it).map(order => order.repair)
+    == List.filled(fills, Repair.fill(:ivory))
   expect weeks.find_last_where(orders => not orders.is_empty()) == 9
 }
 
 test "a season ends with the one that it began in, and a finished year takes no more" {
+  habit = each(Habit.eager, Habit.patient)
   var year = Game(hamlet([car]), [0; 4])
   (passed, reached) = each((0, 13), (1, 13), (12, 13), (13, 26), (38, 39), (51, 52))
   for _ in 0..passed { year.pass_week() }
-  run_season(edit year)
+  run_season(edit year, habit)
   expect year.week() == reached
-  while not year.is_over() { run_season(edit year) }
+  while not year.is_over() { run_season(edit year, habit) }
   finished = copy year
-  expect run_week(edit year) fails Refusal.year_is_over
-  expect run_season(edit year) fails Refusal.year_is_over
+  expect run_week(edit year, habit) fails Refusal.year_is_over
+  expect run_season(edit year, habit) fails Refusal.year_is_over
   expect year == finished
 }
 
 test "the news names only the foreman's own streets, and nothing if both crews rested" {
+  habit = each(Habit.eager, Habit.patient)
   var year = Game(hamlet([car]), [1000, 0, 2000, 0])
   year.order(0, :fill(:plum))
-  run_week(edit year)
+  run_week(edit year, habit)
   expect year.headlines == [:opened(0), :foreman_began([2])]
-  run_week(edit year)
+  run_week(edit year, habit)
   expect year.headlines == [:opened(0)]
+}
+
+test "a lone pothole is left, however busy its street, for two on a street that nobody uses" {
+  // All the traffic takes street 0, which is the worst whenever it has a pothole.
+  (holes, filled) = each<(List<Size>, List<Size>)>(
+    ([0, 0, 0, 0], []),
+    ([1, 1, 1, 1], []),
+    ([1, 0, 0, 2], [3]),
+    ([1, 2, 2, 2], [1, 2]),
+    ([1, 2, 3, 6], [3, 2]),
+    ([2, 1, 1, 6], [0, 3]),
+  )
+  var year = Game(hamlet([car]), holes.map(count => count * 1000))
+  expect run_week(edit year, :patient).map(order => order.street) == filled
+}
+
+test "a planned mosaic begins whether its street has no pothole, one or two" {
+  var year = Game(hamlet([car]), [0, Size(each(0, 1000, 2000)), 0, 0])
+  year.add_to_plan(1, chevrons)
+  expect run_week(edit year, :patient) == [Order { street: 1, repair: :mosaic(chevrons) }]
 }
 
 // The ticket's three steps, done by hand in a year that has no plan of its own. Returns the streets
 // that work was begun on.
-fn model_week(edit year: Game, edit wanted: List<Planned>) -> List<Size> {
+fn model_week(edit year: Game, edit wanted: List<Planned>, habit: Habit) -> List<Size> {
   var begun = List<Size>(), left = List<Planned>()
   for row in wanted {
     if year.refusal(row.street, :mosaic(row.design)) is none {
@@ -91,6 +115,7 @@ fn model_week(edit year: Game, edit wanted: List<Planned>) -> List<Size> {
     var worst: Size? = none, most = (0, 0), to_spare = stocks(year)
     for street, load in year.traffic().loads {
       holes = Int(year.roads[street].holes)
+      if habit == :patient and holes < 2 { continue }
       trouble = (holes * (load.cars + load.trucks), holes)
       if trouble > most { (worst, most) = (street, trouble) }
     }
@@ -119,6 +144,7 @@ fn model_week(edit year: Game, edit wanted: List<Planned>) -> List<Size> {
 test "among the player's own moves, the foreman's weeks match the ticket's steps done by hand" {
   set_time_limit(120s)
   seed = Seed(each(1..=30))
+  habit = each(Habit.eager, Habit.patient)
   var rng = random.new(seed)
   var year = game.start(seed)
   var model = game.start(seed)
@@ -143,8 +169,8 @@ test "among the player's own moves, the foreman's weeks match the ticket's steps
         model.pass_week()
       }
       else => {
-        run_week(edit year)
-        begun = model_week(edit model, edit wanted)
+        run_week(edit year, habit)
+        begun = model_week(edit model, edit wanted, habit)
         extra: List<Headline> = if begun.is_empty() { [] } else { [:foreman_began(begun)] }
         expect year.headlines == model.headlines + extra
       }
@@ -168,7 +194,7 @@ test "however the rest is left to the foreman, the year ends on the projection" 
 
   promised = projection(year, benchmark)
   while not year.is_over() {
-    if rng.below(4) == 0 { run_season(edit year) } else { run_week(edit year) }
+    if rng.below(4) == 0 { run_season(edit year, :eager) } else { run_week(edit year, :eager) }
   }
 
   expect benchmark.score(year.weekly_seconds) == promised

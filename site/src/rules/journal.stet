@@ -13,15 +13,22 @@ pub type Move =
   | plan(street: Size, design: Design)
   | move_up(street: Size)
   | unplan(street: Size)
-  | foreman_week
-  | foreman_season
+  // The foreman's moves, by habit.
+  | eager_week
+  | eager_season
+  | patient_week
+  | patient_season
 
-pub Move is Json
+// The eager moves were saved when they were the foreman's only ones.
+pub Move is Json {
+  eager_week as "foreman_week"
+  eager_season as "foreman_season"
+}
 
 pub fn Move.street(self) -> Size? {
   match self {
     :order(street, _) | :plan(street, _) | :move_up(street) | :unplan(street) => street
-    :pass_week | :foreman_week | :foreman_season => none
+    :pass_week | :eager_week | :eager_season | :patient_week | :patient_season => none
   }
 }
 
@@ -31,7 +38,7 @@ pub Journal is Json
 spec fn is_allowed(year: Game, move: Move) -> Bool {
   match move {
     :order(street, repair) => year.allows(street, repair)
-    :pass_week | :foreman_week | :foreman_season => not year.is_over()
+    :pass_week | :eager_week | :eager_season | :patient_week | :patient_season => not year.is_over()
     :plan(street, _) => year.plan_refusal(street) is none
     :move_up(street) => year.has_planned(street) and year.plan.rows.first()?.street != street
     :unplan(street) => year.has_planned(street)
@@ -43,7 +50,7 @@ pub fn apply(edit year: Game, move: Move) {
   claim succeeds == is_allowed(old year, move)
 
   // The projection is exact, since neither of the foreman's buttons changes where the year ends.
-  claim if move is :foreman_week | :foreman_season {
+  claim if move is :eager_week | :eager_season {
     identical(foreman.ending(year), foreman.ending(old year))
   }
 
@@ -53,8 +60,10 @@ pub fn apply(edit year: Game, move: Move) {
     :plan(street, design) => year.add_to_plan(street, design)
     :move_up(street) => year.move_up_plan(street)
     :unplan(street) => year.remove_from_plan(street)
-    :foreman_week => foreman.run_week(edit year)
-    :foreman_season => foreman.run_season(edit year)
+    :eager_week => foreman.run_week(edit year, :eager)
+    :eager_season => foreman.run_season(edit year, :eager)
+    :patient_week => foreman.run_week(edit year, :patient)
+    :patient_season => foreman.run_season(edit year, :patient)
   }
 }
 
@@ -87,8 +96,8 @@ spec fn weeks_after(moves: [Move]) -> Int {
   last = moves.last() else return 0
   earlier = weeks_after(moves[..moves.size - 1])
   match last {
-    :pass_week | :foreman_week => earlier + 1
-    :foreman_season => (earlier / 13 + 1) * 13
+    :pass_week | :eager_week | :patient_week => earlier + 1
+    :eager_season | :patient_season => (earlier / 13 + 1) * 13
     :order(_, _) | :plan(_, _) | :move_up(_) | :unplan(_) => earlier
   }
 }
