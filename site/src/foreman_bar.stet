@@ -20,8 +20,8 @@ pub view ForemanBar() {
       </p>
     </div>
     <div class="buttons">
-      <button on.click={play.make(:eager_week)}>"Leave this week to the foreman"</button>
-      <button on.click={play.make(:eager_season)}>"Leave the season to the foreman"</button>
+      <button on.click={play.make(:patient_week)}>"Leave this week to the foreman"</button>
+      <button on.click={play.make(:patient_season)}>"Leave the season to the foreman"</button>
     </div>
   </section>
 }

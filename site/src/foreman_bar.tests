@@ -5,6 +5,7 @@ import ./playing {
 }
 import ./rules/game
 import ./rules/journal { Journal, Move }
+import ./rules/town { Seed }
 
 with test_tabs
 
@@ -13,12 +14,17 @@ const leave_season = "Leave the season to the foreman"
 
 fn progress(tab: BrowserTab) -> Text { text_of(tab, ".date, .legend .lost b") }
 
-// This is case 1 of the ticket.
+fn street_named(seed: Seed, name: Str) -> Size {
+  streets = game.start(seed).town.layout.streets
+  streets.find_where(street => street.name == name) else panic("no such street")
+}
+
+// This test and the next are case 1 of the ticket.
 test "the foreman's week fills the two worst streets, and is one move" {
   tab = open_still()
-  expect projection_on(tab) == "7,443 min | 57%"
+  expect projection_on(tab) == "6,906 min | 60%"
   tab.click(leave_week)
-  expect progress(tab) == "Week 2 of 52 | 7 min" and projection_on(tab) == "7,443 min | 57%"
+  expect progress(tab) == "Week 2 of 52 | 7 min" and projection_on(tab) == "6,906 min | 60%"
   expect text_of(tab, ".news").ends_with(" The foreman began work on Otter Lane and Reed Lane.")
   expect text_of(tab, ".stock") == "82 | 82 | 90 | 90 | 90 | 90"
   tab.click("Undo")
@@ -26,50 +32,97 @@ test "the foreman's week fills the two worst streets, and is one move" {
   expect tab.is_disabled("Undo")
 }
 
+test "the foreman passes over the worst street while it has one pothole" {
+  set_time_limit(120s)
+  tab = open_still()
+  for label in [leave_week, "Worst street"] { tab.click(label) }
+  willow = street_named(1, "Willow Avenue")
+  expect text_of(tab, ".chosen h2") == "Willow Avenue" and drawn_on(tab, willow, ".pothole") == 1
+  tab.press("l")
+  expect text_of(tab, ".news").ends_with(" The foreman began work on Apple Lane and Magpie Lane.")
+  expect drawn_on(tab, willow, ".pothole") == 1 and drawn_on(tab, willow, ".patch") == 0
+  expect text_of(tab, ".stock") == "82 | 82 | 82 | 74 | 90 | 90"
+  expect projection_on(tab) == "6,906 min | 60%"
+}
+
 // This is case 2 of the ticket.
+test "both crews rest if no street has two potholes, and the player can still fill one" {
+  set_time_limit(120s)
+  tab = open_still()
+  for _ in 0..3 { tab.click(leave_week) }
+  holes = List.filled_by(game.start(1).roads.size, street => drawn_on(tab, street, ".pothole"))
+  expect holes.filter(count => count > 0) == List.filled(8, 1)
+  stocks = text_of(tab, ".stock")
+  tab.click(leave_week)
+  expect progress(tab) == "Week 5 of 52 | 53 min" and text_of(tab, ".stock") == stocks
+  expect not text_of(tab, ".news").contains("foreman")
+  for label in ["Undo", "Worst street"] { tab.click(label) }
+  expect text_of(tab, ".chosen h2") == "Hazel Bridge" and tab.is_visible("Cobalt, 82 left")
+  tab.click("Quick fill")
+  expect tab.is_visible("Cobalt, 78 left") and projection_on(tab).starts_with("6,969 min")
+}
+
+// This is case 3 of the ticket.
+test "the second crew rests rather than fill a busy street's lone pothole" {
+  set_time_limit(120s)
+  tab = open_saved(Journal { seed: 42 })
+  for _ in 0..2 { tab.click(leave_week) }
+  var record = saved_in(tab)
+  (bramble, garnet) = (street_named(42, "Bramble Bridge"), street_named(42, "Garnet Street"))
+  load = record.replay().traffic().loads[bramble]
+  expect drawn_on(tab, bramble, ".pothole") == 1 and load.cars + load.trucks == 32
+  tab.click(leave_week)
+  expect text_of(tab, ".news").ends_with(" The foreman began work on Garnet Street.")
+  expect drawn_on(tab, garnet, ".patch .glaze-plum") == 8 and drawn_on(tab, bramble, ".patch") == 0
+  expect text_of(tab, ".stock") == "82 | 82 | 82 | 82 | 82 | 90"
+}
+
+// This is case 4 of the ticket.
 test "each of the foreman's seasons is one move, even after a reload" {
   set_time_limit(120s)
   tab = open_saved(Journal { seed: 42 })
   for reached in [
-    "Week 14 of 52 | 867 min",
-    "Week 27 of 52 | 2,858 min",
-    "Week 40 of 52 | 5,482 min",
-    "The year is over | 8,461 min",
+    "Week 14 of 52 | 969 min",
+    "Week 27 of 52 | 2,593 min",
+    "Week 40 of 52 | 4,425 min",
+    "The year is over | 6,965 min",
   ] {
-    expect projection_on(tab) == "8,461 min | 55%"
+    expect projection_on(tab) == "6,965 min | 63%"
     tab.click(leave_season)
     expect progress(tab) == reached
   }
 
   expect not tab.is_visible(leave_week) and not tab.is_visible(leave_season)
-  expect tab.count(css(".projection")) == 0
+  expect tab.count(css(".projection")) == 0 and text_of(tab, ".award h2") == "Street Artisan"
   tab.reload()
   tab.click("Undo")
-  expect progress(tab) == "Week 40 of 52 | 5,482 min"
+  expect progress(tab) == "Week 40 of 52 | 4,425 min"
   tab.click("Redo")
-  expect progress(tab) == "The year is over | 8,461 min"
+  expect progress(tab) == "The year is over | 6,965 min"
 }
 
-// This is case 4 of the ticket.
+// This is case 6 of the ticket.
 test "a mosaic that would cut buildings off waits until the one before it has set" {
   set_time_limit(120s)
   tab = open_still()
   plan_each(tab, ["Cooper Lane", "Rook Street"])
-  expect projection_on(tab).starts_with("7,606 min")
+  expect projection_on(tab).starts_with("6,732 min")
+  (cooper, rook) = (street_named(1, "Cooper Lane"), street_named(1, "Rook Street"))
+  expect drawn_on(tab, cooper, ".pothole") == 0
   tab.press("l")
   choose(tab, "Cooper Lane")
   expect text_of(tab, ".condition") == "Closed for 2 more weeks"
   expect drawn_on(tab, 0, ".patch .glaze-teal") == 8 and tab.is_visible("Cobalt, 63 left")
   expect text_of(tab, ".waiting") == "Not yet: closing it would cut off 4 buildings."
   for _ in 0..2 {
-    expect projection_on(tab).starts_with("7,606 min")
+    expect projection_on(tab).starts_with("6,732 min")
     tab.press("l")
   }
 
-  expect planned_on(tab) == ["Rook Street"]
+  expect planned_on(tab) == ["Rook Street"] and drawn_on(tab, rook, ".pothole") == 1
   tab.press("l")
   expect planned_on(tab) == [] and tab.is_visible("Cobalt, 17 left")
-  expect projection_on(tab).starts_with("7,606 min")
+  expect projection_on(tab).starts_with("6,732 min")
 }
 
 test "the foreman leaves the chosen glazes and pattern alone, and another tab follows" {
@@ -87,7 +140,7 @@ test "the foreman leaves the chosen glazes and pattern alone, and another tab fo
 }
 
 test "holding Enter on a foreman's button makes one move" {
-  (label, move) = each((leave_week, Move.eager_week), (leave_season, Move.eager_season))
+  (label, move) = each((leave_week, Move.patient_week), (leave_season, Move.patient_season))
   tab = open_still()
   tab.focus(label)
   tab.key_down("enter")
@@ -98,7 +151,7 @@ test "holding Enter on a foreman's button makes one move" {
 
 test "at 1280 by 800, the map, both repairs and the foreman's buttons show, even with a full plan" {
   set_time_limit(120s)
-  tab = open_saved(Journal { seed: 6, moves: [:eager_week] })
+  tab = open_saved(Journal { seed: 6, moves: [:patient_week] })
   tab.resize(1280, 800)
   names = game.start(6).town.layout.streets.map(street => street.name)
   for name in names {
@@ -158,6 +211,23 @@ test "a year that the old foreman ran opens, undoes and redoes just as it was pl
   for _ in 0..3 { tab.click("Redo") }
   expect progress(tab) == "The year is over | 8,461 min"
   expect tab.stored(:local, "mosaic-road-crew") == old_year
+}
+
+test "a year that the old foreman began goes on by the new rule, and ends on its projection" {
+  set_time_limit(120s)
+  tab = open_still()
+  tab.store(:local, "mosaic-road-crew", `{"seed":1,"moves":["foreman_week","foreman_week"]}`)
+  tab.reload()
+
+  // In that second week, the old foreman filled Willow Avenue's lone pothole.
+  expect drawn_on(tab, street_named(1, "Willow Avenue"), ".patch") == 1
+  (promised, _) = projection_on(tab).cut_text(" | ")
+  tab.press("l")
+  for _ in 0..4 { tab.click(leave_season) }
+  expect saved_in(tab).moves
+    == List.filled(2, Move.eager_week) + [Move.patient_week] + List.filled(4, Move.patient_season)
+  tab.reload()
+  expect progress(tab) == "The year is over | {promised}"
 }
 
 test "a past year that the old foreman ran opens with the score in its row" {

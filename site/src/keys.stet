@@ -23,7 +23,7 @@ pub fn run(chosen: Action) {
     :mosaic => if play.selected is some(street) { play.order(street, brush.mosaic) }
     :plan => if play.selected is some(street) { play.make(:plan(street, brush.design)) }
     :next_week => if not play.year.is_over() { play.pass_week() }
-    :foreman => if not play.year.is_over() { play.make(:eager_week) }
+    :foreman => if not play.year.is_over() { play.make(:patient_week) }
     :undo => play.undo()
     :redo => play.redo()
   }

@@ -8,7 +8,7 @@ with test_tabs
 
 test "whatever changes the year, the old projection is gone by the time that the change shows" {
   set_time_limit(120s)
-  tab = open_saved(Journal { moves: [:eager_week] })
+  tab = open_saved(Journal { moves: [:patient_week] })
   before = projection_on(tab)
   change = each("week", "order", "undo", "town", "tab")
   shown = text_of(tab, ".town-name, .date, .job")
@@ -22,7 +22,7 @@ test "whatever changes the year, the old projection is gone by the time that the
       else => {
         tab.store(:local, "mosaic-road-crew", json.encode(Journal {
           seed: 42,
-          moves: [:eager_week],
+          moves: [:patient_week],
         }))
 
         wait(50ms)
@@ -43,30 +43,32 @@ test "an answer that was under way when the year changed never shows" {
   wait(settling_time + 5ms)
   expect text_of(tab, ".projection b") == ""
   tab.press("n")
-  always(() => not tab.has_text(css(".projection"), "7,015"), () => wait(1s))
-  expect text_of(tab, ".projection b").starts_with("7,089 min")
+  always(() => not tab.has_text(css(".projection"), "6,487"), () => wait(1s))
+  expect text_of(tab, ".projection b").starts_with("6,912 min")
 }
 
 const worths = "#worth-lay, #worth-plan"
 
-// This is case 3 of the ticket.
+// This is case 5 of the ticket.
 test "both buttons say what a mosaic is worth, and Next week ignores the plan" {
   set_time_limit(120s)
   tab = open_still()
+  choose(tab, "Fennel Street")
+  expect settled(tab, worths) == "Adds 190 min | Adds 190 min"
   choose(tab, "Clover Avenue")
-  expect settled(tab, worths) == "Adds 179 min | Adds 179 min"
+  expect settled(tab, worths) == "Takes off 527 min | Takes off 527 min"
   choose(tab, "Garnet Street")
-  expect settled(tab, worths) == "Takes off 428 min | Takes off 428 min"
+  expect settled(tab, worths) == "Takes off 419 min | Takes off 419 min"
   tab.click("Plan it")
   expect text_of(tab, ".stock") == "90 | 90 | 90 | 90 | 90 | 90"
   expect text_of(tab, ".job") == "Ready for a job | Ready for a job"
-  expect projection_on(tab) == "7,015 min | 60%"
+  expect projection_on(tab) == "6,487 min | 63%"
 
   // The foreman would lay it this week anyway, and a button that's disabled gives no figure.
   expect text_of(tab, "#worth-lay") == "Makes no difference" and text_of(tab, "#worth-plan") == ""
   tab.click("Next week")
   expect planned_on(tab) == ["Garnet Street"] and tab.count(css(".barrier")) == 0
-  expect projection_on(tab).starts_with("7,089 min")
+  expect projection_on(tab).starts_with("6,912 min")
 }
 
 fn projected_minutes(tab: BrowserTab) -> Int {

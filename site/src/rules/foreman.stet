@@ -23,8 +23,10 @@ pub spec fn by_hand(year: Game, orders: [Order]) -> Game? {
   after_order(try by_hand(year, orders[..orders.size - 1]), last)
 }
 
-// The year at its end, if the foreman runs each week that's left.
-pub spec fn ending(year: Game) -> Game { after_weeks(year, :eager, 52 - year.weekly_seconds.size) }
+// The year at its end, if the patient foreman runs each week that's left.
+pub spec fn ending(year: Game) -> Game {
+  after_weeks(year, :patient, 52 - year.weekly_seconds.size)
+}
 
 spec fn after_weeks(year: Game, habit: Habit, count: Int) -> Game {
   if count <= 0 {
@@ -153,14 +155,14 @@ pub fn run_season(edit year: Game, habit: Habit) {
   spec before = old year
   claim fails == before.is_over()
   claim if fails { identical(year, before) } else { year.week() == (before.week() / 13 + 1) * 13 }
-  claim if habit == :eager { identical(ending(year), ending(before)) }
+  claim if habit == :patient { identical(ending(year), ending(before)) }
 
   // A season is nothing but the foreman's weeks, one after another.
   claim identical(year, after_weeks(before, habit, year.week() - before.week()))
 
   run_week(edit year, habit)
   while year.week() % weeks_in_season != 0 {
-    invariant if habit == :eager { identical(ending(year), ending(before)) }
+    invariant if habit == :patient { identical(ending(year), ending(before)) }
 
     // The lemma adds each week to those that have been run.
     invariant identical(year, after_weeks(before, habit, year.week() - before.week()))
@@ -178,7 +180,7 @@ pub fn projection(take year: Game, benchmark: Benchmark) -> Score {
   while not year.is_over() {
     invariant identical(ending(year), ending(before))
 
-    run_week(edit year, :eager) catch _ { panic("the year isn't over") }
+    run_week(edit year, :patient) catch _ { panic("the year isn't over") }
   }
 
   benchmark.score(year.weekly_seconds)

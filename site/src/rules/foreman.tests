@@ -194,7 +194,7 @@ test "however the rest is left to the foreman, the year ends on the projection" 
 
   promised = projection(year, benchmark)
   while not year.is_over() {
-    if rng.below(4) == 0 { run_season(edit year, :eager) } else { run_week(edit year, :eager) }
+    if rng.below(4) == 0 { run_season(edit year, :patient) } else { run_week(edit year, :patient) }
   }
 
   expect benchmark.score(year.weekly_seconds) == promised

@@ -13,7 +13,7 @@ pub type Move =
   | plan(street: Size, design: Design)
   | move_up(street: Size)
   | unplan(street: Size)
-  // The foreman's moves, by habit.
+  // The foreman's buttons make the patient moves. The eager ones come only from older saves.
   | eager_week
   | eager_season
   | patient_week
@@ -50,7 +50,7 @@ pub fn apply(edit year: Game, move: Move) {
   claim succeeds == is_allowed(old year, move)
 
   // The projection is exact, since neither of the foreman's buttons changes where the year ends.
-  claim if move is :eager_week | :eager_season {
+  claim if move is :patient_week | :patient_season {
     identical(foreman.ending(year), foreman.ending(old year))
   }
 
