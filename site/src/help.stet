@@ -37,7 +37,10 @@ pub view Help(on.close) {
     </p>
     <h3>"The foreman"</h3>
     <p>
-      "Leave a week, or the rest of the season, to the foreman. Each week, the foreman begins every planned mosaic that can be begun, from the top. Any crew that's still free fills the worst street, in the glaze with the most to spare beyond the plan's needs, or rests if that's too few. Then the week passes."
+      "Leave a week, or the rest of the season, to the foreman. Each week, the foreman begins every planned mosaic that can be begun, from the top. Any crew that's still free fills the worst street that has two or more potholes, in the glaze with the most to spare beyond the plan's needs. It rests if that's too few, or if no street has two. Then the week passes."
+    </p>
+    <p>
+      "The foreman never fills a lone pothole, since roadwork slows every driver and patched asphalt soon breaks again. Worst street may still choose one, and you can fill it yourself."
     </p>
     <h3>"The projection"</h3>
     <p>
