@@ -92,7 +92,7 @@ These are proved too:
 - **Weather.** A year has 52 weeks, with a frost in midwinter and none in summer. A thaw comes just when a frost ends, and wears streets the most. The exact chances and amounts are only tested.
 - **Ranks.** Provided that an unmended year would lose some time, the rank is the highest that was earned, and losing fewer minutes never earns a lower one. Each rank asks for more than the one before. Working out the minutes for either year, and the exact percentage for each rank, are only tested.
 - **The plan.** It has at most eight streets, none twice and none that has a mosaic. Planning is refused just for the reasons above, with the first that applies. Adding, moving up and removing do just that, and change no street, crew, tile or news. A mosaic takes its own street off the plan, and no other order, nor Next week, changes it.
-- **The foreman.** A foreman's week leaves the same streets, tiles, lost time and plan as some orders that you could have given, followed by Next week. It lays no mosaic but a planned one, in its planned design, and the fill that it picks never takes a tile that the plan needs. A season is just such weeks, up to the season's end. Neither is refused until the year is over. That the foreman begins every mosaic that it can, and which streets and glazes it fills with, are only tested, against a plain model of the three steps.
+- **The foreman.** A foreman's week leaves the same streets, tiles, lost time and plan as some orders that you could have given, followed by Next week. It lays no mosaic but a planned one, in its planned design, and the fill that it picks never takes a tile that the plan needs. Under today's rule, it fills only streets that had two or more potholes when that week began, so a street with just one gains no patch. A season is just such weeks, up to the season's end. Neither is refused until the year is over. That the foreman begins every mosaic that it can, fills whenever it can, and takes the right street and glaze, is only tested, against a plain model of the three steps. That the buttons and the key L ask for today's rule, and that older saves get the old one, is only tested too.
 - **The projection.** It's the score of the year that the foreman would end on, and neither of the foreman's buttons changes that ending. What the two mosaic buttons say, and that the page never shows an old figure, are only tested.
 - **Loading.** A save is cut short only at a move that isn't allowed. However a year was reached, by playing, loading, Undo or Redo, it's just the one that its town and moves give, news and all. Writing those moves to the browser and reading them back is only tested.
 - **Redo.** Undo takes back just the last move, and Redo makes just the one that was last taken back. Undo and then Redo gives back exactly the same year. An accepted move leaves nothing to redo, and a refused one changes nothing. That a change of year or another tab's move clears it is only tested.
@@ -101,7 +101,7 @@ These are proved too:
 
 All the rest is only tested: the towns' streets, buildings and drivers, the detour's preview, the ledger, saving, and all that the page shows. Small claims about the order of the preview and the ledger don't make their figures right, so tests check those.
 
-The tests replay one whole saved year, site/src/rules/town_42.json, years in eight other towns, and three that have a plan and the foreman, against figures that were recorded from the game. If they fail after a change to the rules, the foreman or the generator, that change alters the years that players have saved, and mustn't be made.
+The tests replay one whole saved year, site/src/rules/town_42.json, years in eight other towns, and several that the old foreman ran, against figures that were recorded from the game. If they fail after a change to the rules, the foreman or the generator, that change alters the years that players have saved, and mustn't be made.
 
 ## Where the brief was silent
 
@@ -113,6 +113,7 @@ The tests replay one whole saved year, site/src/rules/town_42.json, years in eig
 - The news is always that of the last finished week, so week 1 has none, and week 52's shows with the report.
 - A street that's being filled can be planned. One whose mosaic is still being laid counts as having a mosaic. The first row can't be moved up, and a row's reason is the one that Lay a mosaic would give now, whatever the rows above it would take.
 - Undoing or redoing a change to the plan chooses its street, as it does for an order. After a foreman's season, the news is that of its last week. Holding Enter on a foreman's button or a row's doesn't repeat it either.
+- A press from before the foreman's rule changed is a different move from the same press today. So Past years lists two years that differ only in that, even if they came out alike.
 - A projection that's worse than no repairs has a negative percentage. It's worked out in a worker, or by the page itself if none can be loaded, and says "Working it out…" meanwhile. Page tests have no real worker, so both of those were tried by hand.
 - Undo goes back as far as the start of the year. A save is the town's number and the moves, which are played again on loading. A damaged save is cut short at any move that isn't allowed. The page warns of a save that was cut short or couldn't be read, and leaves it alone until the next move.
 - A row counts a losing year's percentage as negative. If the year being played has the same town and moves as a row that's opened, they're one year, and it leaves the list. "Bring it back" is offered only while its year is listed.

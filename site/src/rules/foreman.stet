@@ -28,7 +28,7 @@ pub spec fn ending(year: Game) -> Game {
   after_weeks(year, :patient, 52 - year.weekly_seconds.size)
 }
 
-spec fn after_weeks(year: Game, habit: Habit, count: Int) -> Game {
+pub spec fn after_weeks(year: Game, habit: Habit, count: Int) -> Game {
   if count <= 0 {
     year
   } else {
@@ -84,6 +84,8 @@ fn next_fill(year: Game, habit: Habit) -> Order? {
       and 4 * year.roads[order.street].holes + needed_by_plan(year, glaze) <= year.kiln.stock(glaze)
   }
 
+  claim if habit == :patient and result is some(order) { year.roads[order.street].holes >= 2 }
+
   worst = try survey.worst_first(year).first_where(entry => entry.potholes >= habit.least_holes)
   street = worst.street
   glaze = Glaze.all.max_by(it => spare(year, it)) else panic("there are six glazes")
@@ -100,16 +102,44 @@ spec fn lays_only_what_is_planned(year: Game, orders: [Order]) -> Bool {
   }
 }
 
+// Whether every fill among the orders is for a street that has two or more potholes.
+spec fn fills_only_two_or_more(year: Game, orders: [Order]) -> Bool {
+  every order in orders {
+    if order.repair is :fill(_) {
+      order.street < year.roads.size and year.roads[order.street].holes >= 2
+    }
+  }
+}
+
+// Whether no street that had just one pothole has gained a patch.
+pub spec fn leaves_lone_potholes(before: Game, after: Game) -> Bool {
+  after.roads.size == before.roads.size and every street in 0..before.roads.size {
+    before.roads[street].holes != 1
+      or after.roads[street].patches.size <= before.roads[street].patches.size
+  }
+}
+
 fn give_orders(edit year: Game, habit: Habit) -> List<Order> {
   spec before = old year
   claim identical(by_hand(before, result), some(year))
   claim lays_only_what_is_planned(before, result)
+  claim if habit == :patient {
+    fills_only_two_or_more(before, result) and leaves_lone_potholes(before, year)
+  }
+
   claim year.weekly_seconds == before.weekly_seconds and identical(year.town, before.town)
 
   var given = List<Order>()
   for row in copy year.plan.rows {
     // In both loops, the year is what the orders so far would give by hand.
     invariant identical(by_hand(before, given), some(year))
+    invariant if habit == :patient {
+      fills_only_two_or_more(before, given) and leaves_lone_potholes(before, year)
+    }
+
+    invariant every street in 0..year.roads.size {
+      year.roads[street].holes <= before.roads[street].holes
+    }
 
     _ = year.order(row.street, :mosaic(row.design)) catch _ { continue }
     given.push(Order { street: row.street, repair: :mosaic(row.design) })
@@ -117,6 +147,13 @@ fn give_orders(edit year: Game, habit: Habit) -> List<Order> {
 
   for _ in Crew.all {
     invariant identical(by_hand(before, given), some(year))
+    invariant if habit == :patient {
+      fills_only_two_or_more(before, given) and leaves_lone_potholes(before, year)
+    }
+
+    invariant every street in 0..year.roads.size {
+      year.roads[street].holes <= before.roads[street].holes
+    }
 
     if year.free_crew() is none { break }
     fill = next_fill(year, habit) else break
@@ -136,6 +173,8 @@ pub fn run_week(edit year: Game, habit: Habit) -> ignorable List<Order> {
   claim fails == before.is_over()
   claim if fails { identical(year, before) } else { year.week() == before.week() + 1 }
   claim fails or lays_only_what_is_planned(before, result)
+  claim if habit == :patient and succeeds { fills_only_two_or_more(before, result) }
+  claim if habit == :patient { leaves_lone_potholes(before, year) }
 
   // The player could have given the same orders and pressed Next week, to the same effect.
   claim fails or by_hand(before, result) is not none

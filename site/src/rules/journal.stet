@@ -54,6 +54,12 @@ pub fn apply(edit year: Game, move: Move) {
     identical(foreman.ending(year), foreman.ending(old year))
   }
 
+  // Both buttons run nothing but patient weeks, in which no lone pothole is filled.
+  claim if move is :patient_week { foreman.leaves_lone_potholes(old year, year) }
+  claim if move is :patient_week | :patient_season {
+    identical(year, foreman.after_weeks(old year, :patient, year.week() - (old year).week()))
+  }
+
   match move {
     :order(street, repair) => _ = year.order(street, repair)
     :pass_week => year.pass_week()
