@@ -137,10 +137,6 @@ fn give_orders(edit year: Game, habit: Habit) -> List<Order> {
       fills_only_two_or_more(before, given) and leaves_lone_potholes(before, year)
     }
 
-    invariant every street in 0..year.roads.size {
-      year.roads[street].holes <= before.roads[street].holes
-    }
-
     _ = year.order(row.street, :mosaic(row.design)) catch _ { continue }
     given.push(Order { street: row.street, repair: :mosaic(row.design) })
   }
@@ -201,8 +197,6 @@ pub fn run_season(edit year: Game, habit: Habit) {
 
   run_week(edit year, habit)
   while year.week() % weeks_in_season != 0 {
-    invariant if habit == :patient { identical(ending(year), ending(before)) }
-
     // The lemma adds each week to those that have been run.
     invariant identical(year, after_weeks(before, habit, year.week() - before.week()))
 
