@@ -101,7 +101,7 @@ These are proved too:
 
 All the rest is only tested: the towns' streets, buildings and drivers, the detour's preview, the ledger, saving, and all that the page shows. Small claims about the order of the preview and the ledger don't make their figures right, so tests check those.
 
-The tests replay one whole saved year, site/src/rules/town_42.json, years in eight other towns, and several that the old foreman ran, against figures that were recorded from the game. If they fail after a change to the rules, the foreman or the generator, that change alters the years that players have saved, and mustn't be made.
+The tests replay one whole saved year, site/src/rules/town_42.json, years in eight other towns, and three that have a plan and the foreman, under both the old rule and today's, against figures that were recorded from the game. If they fail after a change to the rules, the foreman or the generator, that change alters the years that players have saved, and mustn't be made.
 
 ## Where the brief was silent
 

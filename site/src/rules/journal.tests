@@ -64,15 +64,23 @@ test "years in other towns keep their streets, tiles and score" {
 
 // These were recorded from the game too, so the foreman's choices can't change either.
 test "years that were saved with a plan and the foreman keep their streets, tiles and score" {
-  (seed, lost, digest) =
-    each((1, 7070, "e79f799b"), (42, 7136, "0b6d55a5"), (777, 6971, "c07646ee"))
-  moves = json.decode<List<Move>>(`
+  // The prefix is how each habit's moves are saved.
+  (prefix, seed, lost, digest) = each(
+    ("foreman_", 1, 7070, "e79f799b"),
+    ("foreman_", 42, 7136, "0b6d55a5"),
+    ("foreman_", 777, 6971, "c07646ee"),
+    ("patient_", 1, 6401, "c11eb60f"),
+    ("patient_", 42, 6471, "dfa3c328"),
+    ("patient_", 777, 6379, "6ecc089a"),
+  )
+  saved = `
     [{"plan": [4, {"pattern": "waves", "ground": "teal", "accent": "plum"}]},
       {"plan": [22, {"pattern": "checks", "ground": "teal", "accent": "teal"}]},
       {"plan": [36, {"pattern": "ribbon", "ground": "cobalt", "accent": "teal"}]},
       {"move_up": 36}, "foreman_week", {"unplan": 22}, "pass_week",
       {"plan": [14, {"pattern": "diamonds", "ground": "teal", "accent": "teal"}]},
       "foreman_season", "foreman_season", "foreman_week", "foreman_season", "foreman_season"]
-    `)
+    `
+  moves = json.decode<List<Move>>(saved.replace("foreman_", prefix))
   expect fingerprint(Seed(seed), moves) == (lost, digest)
 }
