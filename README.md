@@ -69,37 +69,49 @@ Each change to the plan, and each press of a foreman's button, is one move, even
 
 ## The rules, and what's proved
 
-The rules are in site/src/rules/, which has no vars or views. The proofs cover every call that returns. It's proved that the route search, an order and a week all come to an end. That nothing panics is only tested.
+The rules are in site/src/rules/, apart from the page. Four things that all of them rely on are only tested:
+
+- **That the right rule is run.** Each rule is proved by itself. It isn't proved that a button, a key or a saved move carries out the order that it names, or that today's presses get today's foreman and older saves the old one.
+- **All that the page shows, and all that it saves** in the browser or shares between tabs.
+- **The count of lost minutes,** for your year and the unmended one. The rank and the projection both rest on it.
+- **That nothing crashes or hangs.** The proofs say what happens when a step finishes. Only the route search, an order and Next week are proved never to hang.
+
+The brief's four rules:
 
 1. **Each driver takes the cheapest open route.**
-   - It's proved that in every town, whatever is closed, each driver makes exactly one trip a week, in the town's order, and nobody else makes one. Each trip follows open streets from its start to its end, and no open route costs less after the trips before it.
+   - It's proved that in every town, whatever is closed, each driver makes exactly one trip a week, in a fixed order, and nobody else makes one. Each trip follows open streets from its start to its end. No open route costs less, counting the queues that earlier drivers have made.
    - It's proved that a pothole adds 20 seconds to a street's cost and roadwork adds 30, and that more traffic never lowers it. The exact times for a street's length and its queue are only tested.
 2. **Traffic wear comes only from vehicles that used the street.**
-   - It's proved that a street's traffic wear in a week is the sum of the rates of just the vehicles whose routes went down it, so an unused or closed street takes none. A week's new potholes come only from that wear and the weather's.
-   - It's proved that a truck's rate is at least six times a car's, and 40 times on a lane, and that narrower streets wear faster. The exact rates are only tested.
+   - It's proved that a street's traffic wear in a week is the sum of what each vehicle that drove down it did, so an unused or closed street takes none. New potholes come only from that wear and the weather's.
+   - It's proved that a truck does at least six times a car's wear, and 40 times on a lane, and that narrower streets wear faster. The exact amounts are only tested.
 3. **A closure that would cut off a house is refused.**
    - It's proved that every house and landmark can always be reached from the town's main crossroads, that a closure is never refused for this reason unless it would cut one off, and that the refusal counts those buildings correctly.
    - That a new town is in one piece is checked whenever a year starts, and a test starts all 9,999.
-4. **Tiles are spent in whole numbers.** A repair is paid for with a list of tiles.
-   - It's proved that an order takes just that list from the kiln, that nothing else takes any, and that no glaze goes below zero. The kiln fires 90 of each glaze at the start of each season, and at no other time.
-   - It's proved that a fill's list is four tiles of its glaze for each pothole, and that a mosaic's is the tiles that it lays: as many whole columns as fit, in the design's glazes. Their pattern is only tested.
+4. **Tiles are spent in whole numbers.**
+   - It's proved that a fill takes four tiles of its glaze for each pothole. A mosaic takes just the tiles that it lays: as many whole columns as fit, in the chosen glazes. Their pattern is only tested.
+   - It's proved that nothing else takes a tile, and that no glaze goes below zero. The kiln fires 90 of each glaze at the start of each season, and at no other time.
 
-These are proved too:
+These are proved too, except where they say otherwise:
 
 - **Orders.** An order is accepted just when the year isn't over, the street has no work on it, there's something to do, no building would be cut off, a crew is free and there are enough tiles. There's something to do if the street has a pothole, or if the order is for its first mosaic. A refusal gives a true reason and changes nothing. An accepted order mends all of its street's potholes, and leaves every other street just as it was. Nothing else removes a pothole.
 - **Work.** A fill takes a crew one week and leaves the street open. A mosaic takes a crew two weeks and closes the street for three. No crew is on two streets at once.
 - **Surfaces.** A mosaic is eight times as strong as asphalt, and is still a mosaic after a fill. A fill turns asphalt into patched asphalt, which is weaker. No street has more than six potholes. How much wear a fill leaves is only tested.
 - **Weather.** A year has 52 weeks, with a frost in midwinter and none in summer. A thaw comes just when a frost ends, and wears streets the most. The exact chances and amounts are only tested.
-- **Ranks.** Provided that an unmended year would lose some time, the rank is the highest that was earned, and losing fewer minutes never earns a lower one. Each rank asks for more than the one before. Working out the minutes for either year, and the exact percentage for each rank, are only tested.
-- **The plan.** It has at most eight streets, none twice and none that has a mosaic. Planning is refused just for the reasons above, with the first that applies. Adding, moving up and removing do just that, and change no street, crew, tile or news. A mosaic takes its own street off the plan, and no other order, nor Next week, changes it.
-- **The foreman.** A foreman's week leaves the same streets, tiles, lost time and plan as some orders that you could have given, followed by Next week. It lays no mosaic but a planned one, in its planned design, and the fill that it picks never takes a tile that the plan needs. Under today's rule, it fills only streets that had two or more potholes when that week began, so a street with just one gains no patch. A season is just such weeks, up to the season's end. Neither is refused until the year is over. That the foreman begins every mosaic that it can, fills whenever it can, and takes the right street and glaze, is only tested, against a plain model of the three steps. That the buttons and the key L ask for today's rule, and that older saves get the old one, is only tested too.
-- **The projection.** It's the score of the year that the foreman would end on, and neither of the foreman's buttons changes that ending. What the two mosaic buttons say, and that the page never shows an old figure, are only tested.
-- **Loading.** A save is cut short only at a move that isn't allowed. However a year was reached, by playing, loading, Undo or Redo, it's just the one that its town and moves give, news and all. Writing those moves to the browser and reading them back is only tested.
-- **Redo.** Undo takes back just the last move, and Redo makes just the one that was last taken back. Undo and then Redo gives back exactly the same year. An accepted move leaves nothing to redo, and a refused one changes nothing. That a change of year or another tab's move clears it is only tested.
+- **Ranks.** You get the highest rank that you've earned, and in the same town, losing fewer minutes never earns a lower one. Both assume that an unmended year would lose some time. Each rank asks for more than the one before, but the exact percentages are only tested.
+- **The plan.** It has at most eight streets, none twice and none that has a mosaic. Planning is refused just for the reasons under "The owner's rules", with the first that applies. Adding, moving up and removing do just that, and change no street, crew, tile or news. A mosaic takes its own street off the plan. No other order changes it, and nor does Next week.
+- **The foreman.**
+  - A foreman's week does only what you could have done with orders and Next week, to the same effect on streets, tiles, lost time and the plan. A season is just such weeks, up to the season's end. Neither is refused until the year is over.
+  - The foreman lays only planned mosaics, in their planned glazes and pattern.
+  - Today's foreman fills only streets that had two or more potholes when the week began.
+  - A fill never takes a tile that the plan needs. That's proved of the step that picks a fill. That the crew is then given that very fill is only tested.
+  - That the foreman begins every mosaic that it can, fills whenever it can, and picks the right street and glaze, is only tested, against a separate model of its three steps.
+- **The projection.** It's the score that the year would end on if the foreman ran the rest, and leaving a week or a season to the foreman doesn't change it. The minutes on Lay a mosaic and Plan it are only tested, as is that an old figure never shows.
+- **Loading.** A save is cut short only at a move that isn't allowed. The same town and moves give the same year, news and all, whether you got there by playing, loading, Undo or Redo. That a save from an earlier version still plays as it did is only tested.
+- **Undo and Redo.** Undo takes back just the last move, and Redo makes just the one that was last taken back. Undo and then Redo gives back exactly the same year. An accepted move leaves nothing to redo, and a refused one changes nothing. That a change of year or another tab's move leaves nothing to redo is only tested.
 - **News.** Every week but the first has news, and only a week's passing changes it. What it says is only tested.
-- **Past years.** The list has at most twelve years, each with a move and none twice. A replaced year that has a move goes on top, unless it's the very year that's opened, and the rest keep their order. A year leaves only by being opened, or as the oldest when twelve later ones are listed, and opening a listed year pushes none out. That the page hands the list the right year, saves it and shares it between tabs is only tested, as is what a row says.
+- **Past years.** The list has at most twelve years, each with a move and none twice. A replaced year that has a move goes on top, unless it's the very year that's opened, and the rest keep their order. A year leaves only by being opened, or as the oldest when twelve later ones are listed. Opening a listed year pushes none out. This is about the list alone: a year can still be lost if the browser's storage is full, or if two tabs save at the same instant.
 
-All the rest is only tested: the towns' streets, buildings and drivers, the detour's preview, the ledger, saving, and all that the page shows. Small claims about the order of the preview and the ledger don't make their figures right, so tests check those.
+All the rest is only tested: the towns' streets, buildings and drivers, which street Worst street chooses, and the figures in the ledger and the detour's preview.
 
 The tests replay one whole saved year, site/src/rules/town_42.json, years in eight other towns, and three that have a plan and the foreman, under both the old rule and today's, against figures that were recorded from the game. If they fail after a change to the rules, the foreman or the generator, that change alters the years that players have saved, and mustn't be made.
 
