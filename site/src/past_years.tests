@@ -2,6 +2,7 @@ import json
 import test_tabs { BrowserTab, becomes_true, css, wait }
 import ./playing { open_saved, open_still, sample_after, saved_in, text_of }
 import ./rules/journal { Move }
+import ./rules/past { PastYear }
 import ./rules/town { Seed }
 
 with test_tabs
@@ -161,6 +162,27 @@ test "a tab that missed another's moves doesn't lose them by starting a year" {
   tab.click("Start")
   expect rows_in(tab) == ["Tesselmouth, town no. 42 Week 3 of 52"]
   expect saved_in(tab).moves.is_empty() and text_of(tab, ".date") == "Week 1 of 52"
+}
+
+test "a tab that missed another's opening of a row doesn't open it again, and push a year out" {
+  set_time_limit(120s)
+  listed = List.filled_by(13, index => PastYear {
+    record: Journal { seed: Seed(index + 1), moves: [:pass_week] },
+    town_name: town.generate(Seed(index + 1)).name,
+    progress: :in_week(2),
+  })
+
+  tab = open_saved(listed[12].record)
+  tab.store(:local, list_key, json.fill(`{"years":?}`, listed[..12]))
+  tab.click("Past years")
+
+  // The other tab opens town 1, and plays a week.
+  played_on = Journal { moves: [:pass_week, :pass_week] }
+  tab.store(:local, list_key, json.fill(`{"years":?}`, listed[1..]), is_heard: false)
+  tab.store(:local, "mosaic-road-crew", json.encode(played_on), is_heard: false)
+  tab.click(css(".past li button", text: row_in_week_2(1)))
+  expect rows_in(tab) == List.filled_by(12, index => row_in_week_2(index + 2))
+  expect saved_in(tab) == played_on and text_of(tab, ".date") == "Week 3 of 52"
 }
 
 test "tabs that replace the year at the same moment lose none" {

@@ -1,7 +1,7 @@
 import json
 import random
 import test_tabs { BrowserTab, becomes_true, css, wait }
-import ./playing { drawn_on, open_saved, open_still, sample_after, saved_in, text_of }
+import ./playing { choose, drawn_on, open_saved, open_still, sample_after, saved_in, text_of }
 import ./rules/designs { Design }
 import ./rules/kiln { Glaze }
 
@@ -154,6 +154,48 @@ test "tabs that give orders at the same moment end up with the same year" {
   expect becomes_true(5s, () => tabs.all(tab => figures_on(tab) == figures_on(tabs[0])))
   expect tabs[0].count(css(".cone")) > 0 and figures_on(open_still()) == figures_on(tabs[0])
   expect tabs.all(tab => tab.count(css(".unloaded")) == 0)
+}
+
+test "a tab that missed another's save drops any press that would change the year, and catches up" {
+  set_time_limit(240s)
+  design = Design { pattern: :waves, ground: :teal, accent: :plum }
+  (goose_avenue, ember_lane) = (22, 23)
+  known = Journal { moves: [:plan(goose_avenue, design), :plan(ember_lane, design), :pass_week] }
+  (newer, shown) = each(
+    (Journal { moves: known.moves + [:pass_week] }, "Cinderham, town no. 1 | Week 3 of 52"),
+    (Journal { seed: 7 }, "Cinderbury, town no. 7 | Week 1 of 52"),
+    // As much of this as can be played is the very year that the tab has.
+    (Journal { moves: known.moves + [:unplan(999)] }, "Cinderham, town no. 1 | Week 2 of 52"),
+  )
+  tab = open_saved(known)
+  for control in [
+    "f",
+    "m",
+    "p",
+    "n",
+    "l",
+    "u",
+    "r",
+    "Quick fill",
+    "Lay a mosaic",
+    "Plan it",
+    "Move Ember Lane up",
+    "Remove Ember Lane",
+    "Next week",
+    "Leave this week to the foreman",
+    "Leave the season to the foreman",
+    "Undo",
+    "Redo",
+  ] {
+    for key in ["n", "u"] { tab.press(key) }
+    choose(tab, "Reed Lane")
+    expect saved_in(tab) == known
+    tab.store(:local, "mosaic-road-crew", json.encode(newer), is_heard: false)
+    if control.size == 1 { tab.press(control) } else { tab.click(control) }
+    expect saved_in(tab) == newer and text_of(tab, ".town-name, .date") == shown
+    expect tab.is_disabled("Redo")
+    tab.store(:local, "mosaic-road-crew", json.encode(known))
+  }
 }
 
 fn figures_on(tab: BrowserTab) -> Text {
