@@ -22,6 +22,7 @@ pub live past_years = @shelf.value.years
 pub live is_past_unreadable = @shelf.is_unreadable
 
 var current = session.resume(@saved.value)
+var times_followed = 0
 pub var selected: Size? = none
 
 // The map moves to the selected street whenever this goes up, even if it's the same street again.
@@ -69,7 +70,17 @@ pub fn order(street: Size, repair: Repair) { make(:order(street, repair)) }
 
 pub fn pass_week() { make(:pass_week) }
 
+// A tab that was asleep may have missed another's save. This catches up, and returns true if it
+// had to. A press that was meant for the year as it was is then dropped.
+fn catch_up() -> Bool {
+  before = @times_followed
+  @shelf.read_again()
+  @saved.read_again()
+  @times_followed != before
+}
+
 pub fn make(move: Move) {
+  if catch_up() { return }
   @current.make(move) catch reason {
     warning = match reason {
       Refusal(why) => wording.refusal(why)
@@ -84,12 +95,14 @@ pub fn make(move: Move) {
 }
 
 pub fn undo() {
+  if catch_up() { return }
   move = @current.undo() else return
   if move.street() is some(street) { select(street) }
   finish_move()
 }
 
 pub fn redo() {
+  if catch_up() { return }
   move = @current.redo() else return
   if move.street() is some(street) { select(street) }
   finish_move()
@@ -109,12 +122,19 @@ fn save() {
   if not @shelf.has_failed { @saved.set(@current.record) }
 }
 
-pub fn start(chosen: Seed) { open(Journal { seed: chosen }) }
+pub fn start(chosen: Seed) {
+  _ = catch_up()
+  change_year(Journal { seed: chosen })
+}
+
+// Opens a past year, unless another tab has taken it off the list.
+pub fn open(record: Journal) {
+  _ = catch_up()
+  if @shelf.value.has(record) { change_year(record) }
+}
 
 // Makes this the year being played, and puts the one that it replaces among the past years.
-pub fn open(record: Journal) {
-  // A tab that was asleep may have missed another's moves.
-  @saved.read_again()
+fn change_year(record: Journal) {
   replaced = PastYear {
     record: @current.record,
     town_name: @town.name,
@@ -149,6 +169,7 @@ action offer_back(record: Journal, town_name: Text) {
 }
 
 fn follow_other_tab() {
+  @times_followed += 1
   @selected = none
   @current = session.resume(@saved.value)
 }
