@@ -22,3 +22,23 @@ export async function yearsIn(tab) {
   await tab.click("Close");
   return [played, ...rows];
 }
+
+// A row's button begins with its town's name.
+export async function openRow(tab, town) {
+  await tab.click("Past years");
+  await tab.click(town);
+}
+
+// Fills the site's storage, until only this many characters are free.
+export function fillStorage(tab, room) {
+  return tab.run(spare => {
+    let size = 0;
+    for (let step = 2 ** 23; step >= 1; step /= 2) {
+      try {
+        localStorage.setItem("filler", "x".repeat(size + step));
+        size += step;
+      } catch {}
+    }
+    localStorage.setItem("filler", "x".repeat(size - spare));
+  }, room);
+}
