@@ -9,6 +9,9 @@ with test_tabs
 
 const list_key = "mosaic-road-crew-past"
 
+const no_room =
+  "There's no room in this browser's storage to keep both years, so nothing was changed."
+
 fn start_town(tab: BrowserTab, seed: Int) {
   tab.click("New town")
   tab.type("Town number", "{seed}")
@@ -144,15 +147,39 @@ test "a year isn't lost if there's no room to list it" {
   tab = open_saved(sample_after(2))
   tab.set_storage_full(true)
   start_town(tab, 7)
-  expect tab.has_text(css(".town-name"), "town no. 7") and tab.count(css(".unloaded")) == 0
-  expect saved_in(tab) == sample_after(2)
+  expect text_of(tab, ".town-name, .date") == "Tesselmouth, town no. 42 | Week 3 of 52"
+  expect tab.is_visible(no_room) and tab.count(css(".unloaded")) == 0
+  expect saved_in(tab) == sample_after(2) and rows_in(tab) == []
 
-  // Once there's room, the next move saves both years.
   tab.set_storage_full(false)
+  start_town(tab, 7)
   tab.press("n")
   tab.reload()
   expect rows_in(tab) == ["Tesselmouth, town no. 42 Week 3 of 52"]
   expect saved_in(tab) == Journal { seed: 7, moves: [:pass_week] }
+}
+
+test "a player who has never had room to save can start a town, and both are saved once there is" {
+  set_time_limit(120s)
+  tab = open_still()
+  tab.set_storage_full(true)
+  tab.press("n")
+  start_town(tab, 7)
+  expect tab.has_text(css(".town-name"), "town no. 7") and tab.count(css(".unloaded")) == 0
+
+  tab.set_storage_full(false)
+  tab.press("n")
+  tab.reload()
+  expect rows_in(tab) == [row_in_week_2(1)]
+  expect saved_in(tab) == Journal { seed: 7, moves: [:pass_week] }
+}
+
+test "a change of year sets aside a year that can't be read, and leaves such a list alone" {
+  tab = open_still()
+  for key in ["mosaic-road-crew", list_key] { tab.store(:local, key, "damaged") }
+  start_town(tab, 7)
+  expect saved_in(tab).seed == 7 and tab.stored(:local, "mosaic-road-crew.unread") == "damaged"
+  expect tab.stored(:local, list_key) == "damaged"
 }
 
 test "a tab that missed another's moves doesn't lose them by starting a year" {
@@ -207,7 +234,8 @@ test "a listed year isn't lost if there's no room to open it" {
   before = (saved_in(tab), rows_in(tab))
   tab.set_storage_full(true)
   open_row(tab, "Tesselmouth, town no. 42 Week 3 of 52")
-  expect text_of(tab, ".date") == "Week 3 of 52"
+  expect tab.is_visible(no_room) and tab.has_text(css(".town-name"), "town no. 7")
+  expect (saved_in(tab), rows_in(tab)) == before
   tab.reload()
   expect (saved_in(tab), rows_in(tab)) == before
 }

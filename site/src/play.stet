@@ -1,4 +1,5 @@
 // The year that's being played, and the ways in which the page can change it.
+import json
 import storage
 import widgets/toasts
 import ./notices
@@ -12,12 +13,13 @@ import ./rules/session
 import ./rules/survey
 import ./rules/town { Seed }
 import ./rules/weather { Weather }
+import ./saves { past_key, year_key }
 import ./wording
 
-live saved = storage.slot("mosaic-road-crew", Journal {}, on.outside_change: follow_other_tab())
+live saved = storage.slot(year_key, Journal {}, on.outside_change: follow_other_tab())
 
 // This has a slot of its own, so that damage to it can't harm the year being played.
-live shelf = storage.slot("mosaic-road-crew-past", Past())
+live shelf = storage.slot(past_key, Past())
 pub live past_years = @shelf.value.years
 pub live is_past_unreadable = @shelf.is_unreadable
 
@@ -113,7 +115,7 @@ fn finish_move() {
   save()
 }
 
-// Until the list has been saved, the old save is all that would be left of a replaced year.
+// If there was no room for the list when the year was changed, it's saved first.
 fn save() {
   if @shelf.has_failed {
     @shelf.change(_ => {})
@@ -145,11 +147,37 @@ fn change_year(record: Journal) {
     },
   }
 
-  @shelf.change(it => it.exchange(replaced, record))
+  var past = copy @shelf.value
+  past.exchange(replaced, record)
+
+  // If nothing is saved, there's no save to lose, and the browser may allow none.
+  if not store_together(record, past) and not saves.stored().is_empty() {
+    notices.show_once(
+      "There's no room in this browser's storage to keep both years, so nothing was changed.",
+      :warning,
+    )
+    return
+  }
+
+  if past != @shelf.value { @shelf.set(past) }
   @selected = none
   @current = session.resume(record)
   save()
   if @shelf.value.has(replaced.record) { offer_back(replaced.record, replaced.town_name) }
+}
+
+// The slots save one at a time, so both texts are stored ahead of them. As a slot would, this sets
+// aside one that can't be read before it's replaced.
+fn store_together(record: Journal, past: Past) -> Bool {
+  var texts = Map<Text, Text>()
+  texts[year_key] = json.encode(record)
+  if not past.years.is_empty() or not @shelf.is_unreadable { texts[past_key] = json.encode(past) }
+  for key, text in saves.stored() {
+    is_unreadable = if key == year_key { @saved.is_unreadable } else { @shelf.is_unreadable }
+    if is_unreadable and texts.has(key) { texts["{key}.unread"] = text }
+  }
+
+  saves.store_all(texts)
 }
 
 // One press too many can replace a year. The offer is a short cut to its row, and goes if that
