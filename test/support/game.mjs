@@ -1,5 +1,5 @@
 // What a player does and sees, for the scripts.
-import { settles } from "./chromium.mjs";
+import { settles, sleep } from "./chromium.mjs";
 
 export async function playWeeks(tab, count) {
   for (let week = 0; week < count; week++) await tab.press("n");
@@ -41,4 +41,11 @@ export function fillStorage(tab, room) {
     }
     localStorage.setItem("filler", "x".repeat(size - spare));
   }, room);
+}
+
+// Kills the browser this many milliseconds from now, and starts it again with the same profile.
+export async function crash(browser, delay = 2000) {
+  await sleep(delay);
+  await browser.kill();
+  browser.start();
 }
