@@ -1,0 +1,63 @@
+#!/usr/bin/env node
+import assert from "node:assert/strict";
+import { settles, test } from "./support/chromium.mjs";
+import { crash, openRow, playWeeks, startTown, yearsIn } from "./support/game.mjs";
+
+const pressAll = keys => async tab => {
+  for (const key of keys) await tab.press(key);
+};
+const shownIn = async tab => [...await yearsIn(tab), ...await tab.texts(".job, .stock, .plan li b, .unloaded")];
+
+// Each crash comes before the browser has written out what the last one's recovery put back.
+await test("whatever was last done, and however often it crashes, the page reopens as it was", async browser => {
+  const changes = {
+    "an order": pressAll("wf"),
+    "a plan and the foreman": pressAll("lwp"),
+    "Undo and Redo": pressAll("uur"),
+    "New town": tab => startTown(tab, 42),
+    "a row": async tab => {
+      await tab.press("n");
+      await openRow(tab, "Cinderham");
+    },
+    "a move and a reload": async tab => {
+      await tab.press("n");
+      await tab.visit();
+    },
+  };
+
+  let tab = await browser.open();
+  for (const [name, change] of Object.entries(changes)) {
+    const before = await shownIn(tab);
+    await change(tab);
+    const after = await shownIn(tab);
+    assert.notDeepEqual(after, before, `${name} changed nothing`);
+    await crash(browser);
+    tab = await browser.open();
+    await settles(async () => [name, ...await shownIn(tab)], [name, ...after]);
+  }
+});
+
+await test("a press that comes before the lost play is back doesn't replace it, in any tab", async browser => {
+  const tab = await browser.open();
+  await playWeeks(tab, 2);
+  await startTown(tab, 42);
+  await crash(browser);
+
+  // This presses N as soon as the page is drawn.
+  const hasty = await browser.openBlank();
+  await hasty.send("Page.addScriptToEvaluateOnNewDocument", {
+    source: `new MutationObserver((_, observer) => {
+      const page = document.querySelector(".page");
+      if (!page) return;
+      observer.disconnect();
+      for (const _ of "nnnnnn") page.dispatchEvent(new KeyboardEvent("keydown", { key: "n", bubbles: true }));
+    }).observe(document, { childList: true, subtree: true });`,
+  });
+  await hasty.visit();
+  for (const reopened of [hasty, await browser.open()]) {
+    await settles(() => yearsIn(reopened), [
+      "Tesselmouth, town no. 42 Week 1 of 52",
+      "Cinderham, town no. 1 Week 3 of 52",
+    ]);
+  }
+});
