@@ -1,6 +1,6 @@
 #!/usr/bin/env node
 import assert from "node:assert/strict";
-import { settles, test } from "./support/chromium.mjs";
+import { settles, sleep, test } from "./support/chromium.mjs";
 import { crash, openRow, playWeeks, startTown, yearsIn } from "./support/game.mjs";
 
 const pressAll = keys => async tab => {
@@ -40,6 +40,9 @@ await test("whatever was last done, and however often it crashes, the page reope
 await test("a press that comes before the lost play is back doesn't replace it, in any tab", async browser => {
   const tab = await browser.open();
   await playWeeks(tab, 2);
+
+  // Chromium writes out the first five seconds promptly, and the rest up to a minute later.
+  await sleep(8000);
   await startTown(tab, 42);
   await crash(browser);
 
@@ -60,4 +63,27 @@ await test("a press that comes before the lost play is back doesn't replace it, 
       "Cinderham, town no. 1 Week 3 of 52",
     ]);
   }
+});
+
+await test("tabs that play at the same time reopen on the week that they had agreed on", async browser => {
+  const tabs = [await browser.open(), await browser.open()];
+  await Promise.all(tabs.map(tab => playWeeks(tab, 8)));
+  await sleep(1000);
+  const agreed = await tabs[0].texts(".date");
+  await settles(() => tabs[1].texts(".date"), agreed);
+  await crash(browser, 1000);
+  const tab = await browser.open();
+  await settles(() => tab.texts(".date"), agreed);
+});
+
+await test("the player is warned if a save can't be made safe from a crash", async browser => {
+  const tab = await browser.openBlank();
+  await tab.send("Page.addScriptToEvaluateOnNewDocument", {
+    source: `indexedDB.open = () => { throw new DOMException("Denied", "SecurityError"); }`,
+  });
+  await tab.visit();
+  await playWeeks(tab, 2);
+  await settles(async () => (await tab.texts(".toast")).map(it => it.includes("a crash could lose")), [true]);
+  await tab.visit();
+  await settles(() => tab.texts(".date"), ["Week 3 of 52"]);
 });

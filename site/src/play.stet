@@ -2,6 +2,7 @@
 import json
 import storage
 import widgets/toasts
+import ./backup
 import ./notices
 import ./rules/game { Refusal }
 import ./rules/journal { Journal, Move }
@@ -121,7 +122,9 @@ fn save() {
     @shelf.change(_ => {})
   }
 
-  if not @shelf.has_failed { @saved.set(@current.record) }
+  if @shelf.has_failed { return }
+  @saved.set(@current.record)
+  if not @saved.has_failed { backup.keep() }
 }
 
 pub fn start(chosen: Seed) {
