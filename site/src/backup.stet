@@ -1,6 +1,6 @@
-// A browser that's killed can lose a minute of its storage's texts, so each save is also copied to
-// a file, which is on disk at once. Saves are counted among the texts. A copy with a higher count
-// than theirs has play that they've lost.
+// Each save is also copied to a file. The browser's texts can fall behind, since a crash loses up
+// to a minute of them and a tab that has just woken may still see old ones, but a file doesn't.
+// Saves are counted, so a copy with a count that this tab hasn't seen has play that it has missed.
 import browser
 import json { Json }
 import ./notices
@@ -12,61 +12,69 @@ const file_key = "mosaic-road-crew-backup"
 data Backup { count: Int = 0, texts: Map<Text, Text> = Map() }
 Backup is Json { is_saved = true }
 
-var has_looked = false
-var has_failed = false
+// The count as this tab found it or last left it.
+var own_count = save_count()
+
+// The same, but without this tab's saves that haven't yet been compared with the copy.
+var seen_count = save_count()
+var has_warned = false
 
 fn save_count() -> Int { Storage.get(:local, count_key)?.to_int() else 0 }
 
 // Call this after each save.
-pub action keep() {
-  overlap if running
-
-  // A press that's made before lost play is back mustn't replace it.
-  await until @has_looked
-  _ = Storage.set(:local, count_key, "{save_count() + 1}")
-  write_copy()
+pub fn keep() {
+  before = save_count()
+  if before != @own_count { @seen_count = before }
+  _ = Storage.set(:local, count_key, "{before + 1}")
+  @own_count = save_count()
+  reconcile()
 }
 
-// If there's another save during a write, in any tab, it writes again.
-action write_copy() {
+task recover_on_opening { reconcile() }
+
+// Brings whichever is behind, the texts or the copy, up to date with the other.
+action reconcile() {
   skip if running
 
   loop {
-    latest = Backup { count: save_count(), texts: saves.stored() }
-    is_written = await Storage.set_file(file_key, File([json.encode(latest)], "backup.json"))
-    if not is_written and not @has_failed {
-      notices.show_once(
-        "Your year is saved, but a crash could lose the last minute of it.",
-        :warning,
-      )
-    }
+    found = await read_copy() else return warn_of_crash()
 
-    @has_failed = not is_written
-    if save_count() == latest.count { return }
+    // If another tab has saved since, it's up to that one.
+    if save_count() != @own_count { return }
+    if found.count > @seen_count { return put_back(found) }
+    if found.count == @own_count { return }
+
+    @seen_count = @own_count
+    text = json.encode(Backup { count: @own_count, texts: saves.stored() })
+    if not await Storage.set_file(file_key, File([text], "backup.json")) { return warn_of_crash() }
   }
 }
 
+// A copy that's missing or damaged counts as empty. This is none if the browser can't say.
 fn read_copy() -> Backup? {
-  :found(file) = await Storage.get_file(file_key) else return none
-  json.try_decode<Backup>(try await Files.read_text(file))
+  match await Storage.get_file(file_key) {
+    :found(file) => json.try_decode<Backup>(await Files.read_text(file) else "") else Backup {}
+    :missing => Backup {}
+    :failed(_) => none
+  }
 }
 
-task recover {
-  found = await read_copy() else Backup {}
-  if found.count > save_count() {
-    // The page hears of these as it would of another tab's save.
-    var texts = copy found.texts
-    texts[count_key] = "{found.count}"
-    if not saves.store_all(texts) {
-      notices.show_once(
-        "There's no room in this browser's storage to bring back your latest play. Playing on will replace it.",
-        :warning,
-      )
-    }
-  } else if found.count < save_count() {
-    // The page was closed before its last copy was written.
-    write_copy()
+// This drops any press that was made on the older year. The page hears of it as it would of another
+// tab's save.
+fn put_back(found: Backup) {
+  @seen_count = found.count
+  var texts = copy found.texts
+  texts[count_key] = "{found.count}"
+  if not saves.store_all(texts) {
+    notices.show_once(
+      "There's no room in this browser's storage to bring back your latest play. Playing on will replace it.",
+      :warning,
+    )
   }
+}
 
-  @has_looked = true
+fn warn_of_crash() {
+  if @has_warned or @own_count == 0 { return }
+  @has_warned = true
+  notices.show_once("Your year is saved, but a crash could lose the last minute of it.", :warning)
 }
