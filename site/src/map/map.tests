@@ -174,3 +174,13 @@ test "choosing a street on the map doesn't move the map" {
   wait(1s)
   expect text_of(tab, ".chosen h2") == "Goose Street" and not is_in_view(tab, "Goose Street")
 }
+
+test "on a phone held sideways, the page scrolls to the worst street" {
+  tab = open_still()
+  tab.resize(844, 390)
+  tab.click("Show me the worst street")
+  wait(1s)
+  street = tab.bounding_box(css(".target[aria-label=\"Otter Lane\"]"))
+  expect text_of(tab, ".chosen h2") == "Otter Lane" and is_in_view(tab, "Otter Lane")
+  expect street.y + street.height / 2.0 < tab.bounding_box(css(".controls")).y
+}
