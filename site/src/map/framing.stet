@@ -7,13 +7,22 @@ import ../rules/layout { map_height, map_width }
 const buttons_width = 112.0
 const buttons_height = 40.0
 
-// Moves to the point, at the same scale, unless it's already in view. The frame's width is in
-// pixels.
+// Where a point of the map is drawn, from the frame's top left corner. That and the frame's width
+// are in pixels.
+pub fn place_of(zoom: Zoom, point: Point, frame_width: F64) -> Point {
+  frame_height = frame_width * map_height / map_width
+  Point {
+    x: (0.5 + (point.x / map_width - zoom.x) * zoom.scale) * frame_width,
+    y: (0.5 + (point.y / map_height - zoom.y) * zoom.scale) * frame_height,
+  }
+}
+
+// Moves to the point, at the same scale, unless it's already in view.
 pub fn showing(zoom: Zoom, point: Point, frame_width: F64) -> Zoom {
   (x, y) = (point.x / map_width, point.y / map_height)
   frame_height = frame_width * map_height / map_width
-  from_right = (0.5 - (x - zoom.x) * zoom.scale) * frame_width
-  from_bottom = (0.5 - (y - zoom.y) * zoom.scale) * frame_height
+  place = place_of(zoom, point, frame_width)
+  (from_right, from_bottom) = (frame_width - place.x, frame_height - place.y)
   is_framed = 0.0 < from_right < frame_width and 0.0 < from_bottom < frame_height
   is_covered = from_right < buttons_width and from_bottom < buttons_height
   if is_framed and not is_covered { return zoom }

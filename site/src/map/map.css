@@ -2,6 +2,9 @@
 .map { position: relative; width: 100cqw; overflow: hidden; user-select: none; --water: #93c5d6 }
 svg { display: block; width: 100% }
 
+/* Otherwise the browser scrolls the page to follow the map when that moves in its frame. */
+.frame { overflow-anchor: none }
+
 .season-spring { --grass: #cfe0ac; --leaves-0: #8dba74; --leaves-1: #a5c77e; --leaves-2: #f0c3cb }
 .season-summer { --grass: #c2d694; --leaves-0: #6a9f5f; --leaves-1: #7fae63; --leaves-2: #5b9162 }
 .season-autumn { --grass: #ded5a0; --leaves-0: #d69a4c; --leaves-1: #c4744a; --leaves-2: #a9a55a }
