@@ -1,0 +1,65 @@
+#!/usr/bin/env node
+import assert from "node:assert/strict";
+import { settles, sleep, test } from "./support/chromium.mjs";
+
+// The color on the screen at each match, this many pixels in from its left edge and half way down.
+async function pixels(tab, selector, inset) {
+  const { data } = await tab.send("Page.captureScreenshot");
+  return tab.run(async (png, wanted, across) => {
+    const picture = await createImageBitmap(new Blob([Uint8Array.from(atob(png), it => it.charCodeAt(0))]));
+    const pen = new OffscreenCanvas(picture.width, picture.height).getContext("2d");
+    pen.drawImage(picture, 0, 0);
+    return [...document.querySelectorAll(wanted)].map(element => {
+      const { x, y, height } = element.getBoundingClientRect();
+      return pen.getImageData(x + across, y + height / 2, 1, 1).data.join();
+    });
+  }, data, selector, inset);
+}
+
+// Reads the page without forced colors, and then with them.
+async function bothWays(tab, scheme, read) {
+  const found = [];
+  for (const forced of ["none", "active"]) {
+    await tab.emulate({ "prefers-color-scheme": scheme, "forced-colors": forced });
+    await sleep(300);
+    found.push(await read());
+  }
+  return found;
+}
+
+async function openInWeek27(browser) {
+  const tab = await browser.open();
+  await tab.resize(1280, 1000);
+  for (const _ of [1, 2]) await tab.click("Leave the season");
+  await tab.press("w");
+  await settles(() => tab.texts(".chosen h2"), ["Plover Avenue"]);
+  return tab;
+}
+
+for (const scheme of ["light", "dark"]) {
+  await test(`with ${scheme} forced colors, the strip, the glazes and the prices show`, async browser => {
+    const tab = await openInWeek27(browser);
+    for (const [selector, kinds] of [
+      [".forecast", 5],
+      [".key", 7],
+      [".week:nth-child(26) .bars .lost", 1],
+      [".price", 2],
+    ]) {
+      const [usual, forced] = await bothWays(tab, scheme, () => pixels(tab, selector, 5));
+      assert.equal(forced.join(" "), usual.join(" "), `${selector} changed color`);
+      assert.equal(new Set(forced).size, kinds, selector);
+    }
+
+    for (const glazes of [".swatch.stock", ".swatch:not(.stock)"]) {
+      assert.equal(new Set(await pixels(tab, glazes, 38)).size, 6, glazes);
+    }
+
+    // What's chosen has a ring around it, in the color of the theme's text.
+    const ink = scheme === "light" ? "0,0,0,255" : "255,255,255,255";
+    const ringed = colors => colors.flatMap((color, index) => color === ink ? [index] : []);
+    assert.deepEqual(ringed(await pixels(tab, ".choices button", -3)), [0, 8, 12]);
+
+    // Week 27's ring also fills the gap before week 28.
+    assert.deepEqual(ringed(await pixels(tab, ".forecast", -1)), [26, 27]);
+  });
+}
