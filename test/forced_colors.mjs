@@ -36,6 +36,22 @@ async function openInWeek27(browser) {
   return tab;
 }
 
+// Everything that speaks by its color alone: a painted box with no words in it, a glaze, a plan's
+// number, which matches its mark on the map, and a sentence that's red as a warning.
+function colorsThatSpeak(tab) {
+  return tab.run(() => [...document.querySelectorAll(".page *")].flatMap(element => {
+    if (!(element instanceof HTMLElement) || element.closest(".map") || !element.checkVisibility()) return [];
+    const isIcon = element.querySelector("svg") !== null;
+    const isMark = (element.textContent === "" && !isIcon) || element.matches(".swatch, .place");
+    const [own, before] = [getComputedStyle(element), getComputedStyle(element, "::before")];
+    const paints = [isMark && own, before.content === '""' && before].filter(Boolean)
+      .map(style => `${style.backgroundColor} ${style.backgroundImage}`)
+      .filter(paint => !paint.endsWith(", 0) none"));
+    if (element.matches("p.danger")) paints.push(own.color);
+    return paints.map(paint => [element.className || element.parentElement.className, paint]);
+  }));
+}
+
 for (const scheme of ["light", "dark"]) {
   await test(`with ${scheme} forced colors, the strip, the glazes and the prices show`, async browser => {
     const tab = await openInWeek27(browser);
@@ -61,5 +77,18 @@ for (const scheme of ["light", "dark"]) {
 
     // Week 27's ring also fills the gap before week 28.
     assert.deepEqual(ringed(await pixels(tab, ".forecast", -1)), [26, 27]);
+  });
+
+  await test(`${scheme} forced colors change nothing that speaks by its color, in a year or its report`, async browser => {
+    const tab = await openInWeek27(browser);
+    await tab.press("p");
+    for (const [seasons, shown] of [[0, ".detour.danger"], [2, ".shares"]]) {
+      for (let season = 0; season < seasons; season++) await tab.click("Leave the season");
+      await settles(async () => (await tab.texts(shown)).length, 1);
+      const [usual, forced] = await bothWays(tab, scheme, () => colorsThatSpeak(tab));
+      const changed = usual.filter((mark, index) => String(mark) !== String(forced[index]));
+      assert.ok(usual.length > 100, "the marks weren't found");
+      assert.equal([...new Set(changed.map(([name]) => name.split(" ")[0]))].join(", "), "");
+    }
   });
 }
