@@ -19,6 +19,7 @@ h1 { margin: 0; font-size: 1.5rem; line-height: 1.1 }
   margin-inline: 0.4rem 0.6rem;
   border-radius: 4px;
   rotate: 45deg;
+  forced-color-adjust: none;
   background:
     linear-gradient(var(--background) 0 0) center / 2px 100% no-repeat,
     linear-gradient(var(--background) 0 0) center / 100% 2px no-repeat,

@@ -19,3 +19,9 @@
 .forecast { display: block; height: 0.85rem; border-radius: 3px; background: var(--mark) }
 .is-now .forecast { outline: 2px solid var(--foreground) }
 .seasons { display: grid; grid-template-columns: repeat(4, 1fr); margin-top: 2px; color: var(--muted-foreground) }
+
+@media (forced-colors: active) {
+  .key::before, .bars span, .forecast { forced-color-adjust: none }
+  .key.neglected::before, .bars .neglected { box-shadow: inset 0 0 0 1px CanvasText }
+  .is-now .forecast { position: relative; outline: 3px solid CanvasText }
+}

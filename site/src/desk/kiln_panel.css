@@ -17,3 +17,8 @@ svg { display: block; width: 100%; height: auto; max-height: 3rem }
 }
 
 .stock { height: 2.2rem }
+
+@media (forced-colors: active) {
+  .swatch { forced-color-adjust: none; border-color: CanvasText; outline-color: CanvasText }
+  button[aria-pressed="true"] { forced-color-adjust: none; box-shadow: 0 0 0 2px Canvas, 0 0 0 4px CanvasText }
+}

@@ -15,4 +15,5 @@ li { display: flex; align-items: center; gap: 0.2rem; margin: 0; padding-block: 
   color: #fff;
   font: 700 0.78rem/1.3rem var(--font-sans);
   text-align: center;
+  forced-color-adjust: none;
 }

@@ -13,3 +13,6 @@ p { font-size: 0.78rem; line-height: 1.35 }
 
 /* Where there's room beside the buttons, the glazes go one above the other. */
 .heading :global(.prices) { flex: 1 1 0; justify-content: end }
+
+/* Only its color may say that a detour puts trucks on a lane. */
+@media (forced-colors: active) { p.danger { forced-color-adjust: none } }

@@ -10,3 +10,7 @@ dd { margin: 0; font: 700 1.7rem var(--font-heading) }
 .shares { display: flex; gap: 2px }
 .shares span { height: 1.1rem; border: 1px solid #0002; border-radius: 3px; background: var(--glaze) }
 button { width: 100% }
+
+@media (forced-colors: active) {
+  .medals span, .shares span { forced-color-adjust: none; border: 1px solid CanvasText; outline-color: CanvasText }
+}

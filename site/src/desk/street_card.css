@@ -5,3 +5,4 @@
 .gauge span { flex: none; transition: width 0.3s }
 .worn { background: var(--muted-foreground) }
 .coming { background: var(--coral) }
+@media (forced-colors: active) { .gauge { forced-color-adjust: none; outline: 1px solid CanvasText } }
