@@ -5,7 +5,7 @@ A game in a web page. You patch a town's potholes with bright tiles, while drive
 It's HTML and SVG, written in Stet, whose pages are experimental. It has only been tried in Chromium.
 
     stet run --watch    # serves the page, and needs Node 22.15 or later
-    stet test           # needs Chromium too
+    stet test           # needs Chromium too, and --scripts adds crashes, full storage and the like
     stet prove
 
 ## How to play
@@ -17,15 +17,20 @@ Click a street, choose glazes and a pattern, and give each of your two crews a j
 
 Or plan the mosaics, and hand over the chores. **Plan it** puts a mosaic on the plan, the **foreman** runs a week or a season for you, and the **projection** says how the year would end if the foreman ran the rest. Their rules are below.
 
-You can also choose a street by its name in the news, the plan, a crew's card or the detour's sentence. When a street is chosen other than on the map, and its middle is out of view, the map moves to show it at the same zoom. If the page has been scrolled away from the map, it scrolls back. Once the year is over, choosing a street shows its name and condition with the report.
+You can also choose a street by its name in the news, the plan, a crew's card or the detour's sentence. When a street is chosen other than on the map, and its middle is out of view, the map moves to show it at the same zoom. The page scrolls too, if it has to, so that the street's middle is in the window and clear of the bottom bar and any notice. Once the year is over, choosing a street shows its name and condition with the report.
 
 The keys are W for the worst street, F to fill, M for a mosaic, P to plan one, N for the next week, L to leave it to the foreman, U to undo and R to redo. Holding one doesn't repeat it, and the same warning shows only once at a time. The year is saved in the browser. A new year moves it to **Past years**, and for half a minute the page offers to bring it back. A town's number always gives the same streets and weather, so friends can compare their years.
+
+In a high-contrast theme, the forecast, the chart, the glazes and whatever else speaks by its color keep their colors. The chosen glazes, the chosen pattern and this week are ringed in the theme's own.
 
 ## The owner's rules
 
 These must always hold:
 
 - A year that has a move is never lost by starting or opening another, until twelve later ones push it out.
+- No crash, full storage or sleeping tab loses a year that was saved, beyond the limits below.
+- Every year and every list of past years that an earlier version saved still opens.
+- A street that's chosen other than on the map comes into sight, however the phone is held.
 - Undo and then Redo gives back exactly the year that you had, news included.
 - No change may alter how a saved year plays: it opens with the same streets, tiles and score. So a saved move keeps its meaning for good, and a new rule needs a new kind of move.
 - The foreman does only what you could have ordered by hand, with the same effect on streets, tiles and score.
@@ -61,18 +66,34 @@ Each change to the plan, and each press of a foreman's button, is one move, even
 - The list holds twelve years. A thirteenth pushes out the one that was replaced longest ago. Opening a row never pushes one out.
 - A list that can't be read gets a warning, and doesn't harm the year being played.
 
+**What's saved stays saved.**
+
+- Any move or change of year that was made two seconds or more before a crash is there again, Past years included. It may return a moment after the page opens.
+- If there's no room to keep both years, New town, a row and "Bring it back" are refused with the reason, and change nothing. A browser that allows no storage can still play and start new towns.
+- No move, Undo or Redo is made on a year that another tab has since saved over. The tab drops that press, and shows the newer year.
+
 **Undo has a Redo.** It makes again the move that was last taken back, with the same glazes and pattern, and can be repeated as far as Undo went. Any other accepted move, a change of year, a move in another tab or a reload leaves nothing to redo. A refused order doesn't affect it.
 
 **Ranks are the same in every town.** In the owner's model of the rules, careful play saved 71% to 78% in each of twenty towns, and the top rank asks for 70%.
 
 **Six potholes is the most** that a street can have, however many trucks go on using it.
 
+## Limits
+
+- A crash can lose what was done in its last two seconds.
+- If two tabs save within milliseconds of each other, one's save can be lost.
+- Opening a damaged past year, or replacing a damaged year, keeps only the moves before the damage.
+- At a slight zoom, the zoom buttons can cover a street in their corner.
+- A zoomed map doesn't follow Tab.
+- A street that's being filled shows no detour that week.
+- The projection waits as long as its worker is still loading.
+
 ## The rules, and what's proved
 
 The rules are in site/src/rules/, apart from the page. Four things that all of them rely on are only tested:
 
 - **That the right rule is run.** Each rule is proved by itself. It isn't proved that a button, a key or a saved move carries out the order that it names, or that today's presses get today's foreman and older saves the old one.
-- **All that the page shows, and all that it saves** in the browser or shares between tabs.
+- **All that the page shows, and all that it saves** in the browser or shares between tabs. It's proved only that no key or button makes a move, Undo or Redo until its check for another tab's save has found none. That the check is right is tested.
 - **The count of lost minutes,** for your year and the unmended one. The rank and the projection both rest on it.
 - **That nothing crashes or hangs.** The proofs say what happens when a step finishes. Only the route search, an order and Next week are proved never to hang.
 
@@ -109,7 +130,7 @@ These are proved too, except where they say otherwise:
 - **Loading.** A save is cut short only at a move that isn't allowed. The same town and moves give the same year, news and all, whether you got there by playing, loading, Undo or Redo. That a save from an earlier version still plays as it did is only tested.
 - **Undo and Redo.** Undo takes back just the last move, and Redo makes just the one that was last taken back. Undo and then Redo gives back exactly the same year. An accepted move leaves nothing to redo, and a refused one changes nothing. That a change of year or another tab's move leaves nothing to redo is only tested.
 - **News.** Every week but the first has news, and only a week's passing changes it. What it says is only tested.
-- **Past years.** The list has at most twelve years, each with a move and none twice. A replaced year that has a move goes on top, unless it's the very year that's opened, and the rest keep their order. A year leaves only by being opened, or as the oldest when twelve later ones are listed. Opening a listed year pushes none out. This is about the list alone: a year can still be lost if the browser's storage is full, or if two tabs save at the same instant.
+- **Past years.** The list has at most twelve years, each with a move and none twice. A replaced year that has a move goes on top, unless it's the very year that's opened, and the rest keep their order. A year leaves only by being opened, or as the oldest when twelve later ones are listed. Opening a listed year pushes none out. This is about the list alone. That it and the year are saved safely, through a crash, full storage or a sleeping tab, is only tested.
 
 All the rest is only tested: the towns' streets, buildings and drivers, which street Worst street chooses, and the figures in the ledger and the detour's preview.
 
@@ -129,10 +150,13 @@ The tests replay one whole saved year, site/src/rules/town_42.json, years in eig
 - A projection that's worse than no repairs has a negative percentage. It's worked out in a worker, or by the page itself if none can be loaded, and says "Working it out…" meanwhile. Page tests have no real worker, so both of those were tried by hand.
 - Undo goes back as far as the start of the year. A save is the town's number and the moves, which are played again on loading. A damaged save is cut short at any move that isn't allowed. The page warns of a save that was cut short or couldn't be read, and leaves it alone until the next move.
 - A row counts a losing year's percentage as negative. If the year being played has the same town and moves as a row that's opened, they're one year, and it leaves the list. "Bring it back" is offered only while its year is listed.
-- A list of past years that can't be read is left alone until a year is next put on it. If the list can't be saved, the page says so and play goes on, but the old save is kept until the list has room. If there's room for the list but not for a year that's just been opened, that year lasts only until a reload.
+- A list of past years that can't be read is left alone until a year is next put on it.
+- If a move can't be saved, the page says so and play goes on. A change of year needs room for the save that grows before the other shrinks. It's never refused while nothing at all is saved, and both years are then saved at the first move that has room.
+- A press that's made after a crash, before the lost play is back, is dropped. A tab that wakes may show its press for a moment before it's dropped. A row that another tab has meanwhile taken off the list doesn't open.
+- The page warns once if it can't make a save safe from a crash. If there's no room to put back what a crash took, it says so, and tries again at each reload until a move is saved.
 
 ## The code
 
-Beside rules/, site/src has play.stet for the page's state, outlook.stet for working out the projection, map/ for the drawing, and desk/ for the panels next to it.
+Beside rules/, site/src has play.stet for the page's state, saves.stet and backup.stet for keeping it safe, outlook.stet for working out the projection, map/ for the drawing, and desk/ for the panels next to it. The scripts in test/ drive Chromium themselves, since a page test can't kill the browser, freeze a tab, fill storage to the last character or force colors. Phones and high contrast have only been tried in its emulation.
 
-The page uses Stet's look, icons, zoomable, data_table, dialog, toasts, tooltips and shortcuts. It leaves out extra/undo, since the saved moves already give an undo that outlasts a reload, and Redo needs only the moves that were taken back. Past years is a plain list and not a data_table, since each row is one button and the order is fixed. So is the plan, which also leaves out extra/sortable: its rows move up one place by a button, and each such step is a saved move.
+The page uses Stet's look, icons, zoomable, data_table, dialog, toasts, tooltips and shortcuts. It leaves out extra/undo, since the saved moves already give an undo that outlasts a reload, and Redo needs only the moves that were taken back. Past years is a plain list and not a data_table, since each row is one button and the order is fixed. So is the plan, which also leaves out extra/sortable: its rows move up one place by a button, and each such step is a saved move. The saves leave out storage's area `:unsent`, which also outlasts a crash: moving there would need room for a second copy of an old save, and would part a tab that runs an earlier version from the rest.
