@@ -25,7 +25,8 @@ for (const [way, open] of Object.entries(ways)) {
 }
 
 const journal = (seed, weeks) => ({ seed, moves: Array(weeks).fill("pass_week") });
-const storedIn = tab => tab.run(() => ["", "-past"].map(it => localStorage[`mosaic-road-crew${it}`]));
+const [yearKey, pastKey] = ["mosaic-road-crew", "mosaic-road-crew-past"];
+const storedIn = tab => tab.run(keys => keys.map(key => localStorage[key]), [yearKey, pastKey]);
 
 // The longer year is the listed one or the one being played, so either save may be the one to grow.
 for (const [playedWeeks, listedWeeks] of [[2, 12], [12, 2]]) {
@@ -42,11 +43,10 @@ for (const [playedWeeks, listedWeeks] of [[2, 12], [12, 2]]) {
       const tab = await browser.openBlank();
       for (const room of [0, 10, 60, 150, 1000]) {
         await tab.visit("/blank");
-        await tab.run((year, past) => {
+        await tab.run(saves => {
           localStorage.removeItem("filler");
-          localStorage["mosaic-road-crew"] = JSON.stringify(year);
-          localStorage["mosaic-road-crew-past"] = JSON.stringify(past);
-        }, journal(42, playedWeeks), { years: [row] });
+          for (const [key, value] of Object.entries(saves)) localStorage[key] = JSON.stringify(value);
+        }, { [yearKey]: journal(42, playedWeeks), [pastKey]: { years: [row] } });
         await tab.visit();
         await fillStorage(tab, room);
         const before = await storedIn(tab);

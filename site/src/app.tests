@@ -1,5 +1,5 @@
 import test_tabs { css, open_tab, wait }
-import ./playing { drawn_on, open_saved, open_still, sample_after, text_of }
+import ./playing { choose, drawn_on, open_saved, open_still, sample_after, text_of }
 import ./rules/game
 import ./rules/town
 
@@ -37,7 +37,7 @@ test "the card describes the street that was last chosen" {
   expect text_of(tab, ".wear") == "35% of the way to a new pothole, +5% this week"
 
   // On an avenue, 11 cars and 3 trucks wear it by 33 and 54.
-  tab.press_in("Clover Avenue", "enter")
+  choose(tab, "Clover Avenue")
   expect text_of(tab, ".load, .condition") == "11 cars, 3 trucks | Asphalt, no potholes"
   expect text_of(tab, ".wear") == "41% of the way to a new pothole, +9% this week"
 }

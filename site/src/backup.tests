@@ -1,12 +1,15 @@
 import json
 import test_tabs { BrowserTab, becomes_true, css, wait }
-import ./playing { open_saved, open_still, saved_in, text_of }
-import ./rules/journal { Journal, Move }
+import ./playing { idle_for, open_saved, open_still, saved_in, text_of }
 import ./saves { past_key, year_key }
 
 with test_tabs
 
-fn idle_for(weeks: Int) -> Journal { Journal { moves: List.filled(weeks, Move.pass_week) } }
+// Players' saves are under these keys. Every other test takes them from the code.
+test "the keys in the browser's storage never change" {
+  expect year_key == "mosaic-road-crew" and past_key == "mosaic-road-crew-past"
+  expect count_key == "mosaic-road-crew-count" and file_key == "mosaic-road-crew-backup"
+}
 
 fn copied_year(tab: BrowserTab) -> Text? {
   json.decode<Backup>((try tab.stored_file(file_key)).text()).texts.get(year_key)

@@ -1,11 +1,13 @@
 import json
 import test_tabs { BrowserTab, becomes_true, css }
 import ./playing {
-  choose, drawn_on, open_saved, open_still, plan_each, planned_on, projection_on, saved_in, text_of,
+  choose, drawn_on, open_row, open_saved, open_still, plan_each, planned_on, projection_on,
+  saved_in, text_of,
 }
 import ./rules/game
 import ./rules/journal { Journal, Move }
 import ./rules/town { Seed }
+import ./saves { past_key, year_key }
 
 with test_tabs
 
@@ -196,7 +198,7 @@ const old_year =
 test "a year that the old foreman ran opens, undoes and redoes just as it was played" {
   set_time_limit(120s)
   tab = open_still()
-  tab.store(:local, "mosaic-road-crew", old_year)
+  tab.store(:local, year_key, old_year)
   tab.reload()
   expect progress(tab) == "The year is over | 8,461 min" and tab.count(css(".unloaded")) == 0
   for reached in [
@@ -210,13 +212,13 @@ test "a year that the old foreman ran opens, undoes and redoes just as it was pl
 
   for _ in 0..3 { tab.click("Redo") }
   expect progress(tab) == "The year is over | 8,461 min"
-  expect tab.stored(:local, "mosaic-road-crew") == old_year
+  expect tab.stored(:local, year_key) == old_year
 }
 
 test "a year that the old foreman began goes on by the new rule, and ends on its projection" {
   set_time_limit(120s)
   tab = open_still()
-  tab.store(:local, "mosaic-road-crew", `{"seed":1,"moves":["foreman_week","foreman_week"]}`)
+  tab.store(:local, year_key, `{"seed":1,"moves":["foreman_week","foreman_week"]}`)
   tab.reload()
 
   // In that second week, the old foreman filled Willow Avenue's lone pothole.
@@ -235,7 +237,7 @@ test "a past year that the old foreman ran opens with the score in its row" {
   tab = open_still()
   tab.store(
     :local,
-    "mosaic-road-crew-past",
+    past_key,
     json.fill(
       `{"years":[{"record":?,"town_name":"Tesselmouth","progress":{"finished":["setter",55]}}]}`,
       json.decode<json.RawJson>(old_year),
@@ -243,8 +245,7 @@ test "a past year that the old foreman ran opens with the score in its row" {
   )
 
   tab.reload()
-  tab.click("Past years")
-  tab.click(css(".past li button", text: "Tesselmouth, town no. 42 Tile Setter, 55% saved"))
+  open_row(tab, "Tesselmouth, town no. 42 Tile Setter, 55% saved")
   expect progress(tab) == "The year is over | 8,461 min"
   expect text_of(tab, ".award h2") == "Tile Setter" and tab.has_text(css(".verdict"), "55% less")
 }

@@ -1,5 +1,5 @@
 import test_tabs { css }
-import ./playing { open_saved, open_still, sample_after, saved_in, text_of }
+import ./playing { idle_for, open_saved, open_still, sample_after, saved_in, text_of }
 import ./rules/journal { Journal }
 
 with test_tabs
@@ -54,7 +54,7 @@ test "holding U takes back one move" {
 // Returns the save and the count of toasts, once a key has been held for this many repeats.
 fn after_holding(key: Str, repeats: Int) -> (Journal, Int) {
   // That leaves two moves to undo, and two to redo.
-  tab = open_saved(Journal { moves: [:pass_week, :pass_week, :pass_week, :pass_week] })
+  tab = open_saved(idle_for(4))
   for _ in 0..2 { tab.press("u") }
   tab.click("Apple Lane")
   tab.key_down(key)

@@ -1,5 +1,5 @@
 import test_tabs { css, wait }
-import ./playing { open_saved, open_still, sample_after, saved_in, text_of }
+import ./playing { open_saved, open_still, sample_after, saved_in, start_town, text_of }
 
 with test_tabs
 
@@ -29,9 +29,8 @@ test "canceling keeps the year, and replaying keeps only the town" {
 
 test "a new town is saved before its first move, and is the one that's replayed" {
   tab = open_still()
-  for label in ["Next week", "New town"] { tab.click(label) }
-  tab.type("Town number", "42")
-  tab.click("Start")
+  tab.click("Next week")
+  start_town(tab, 42)
   tab.reload()
   expect text_of(tab, ".town-name, .date") == "Tesselmouth, town no. 42 | Week 1 of 52"
   for label in ["Next week", "New town", "Replay this town"] { tab.click(label) }

@@ -1,5 +1,5 @@
 import test_tabs { css, wait }
-import ./playing { open_still }
+import ./playing { choose, open_still }
 
 with test_tabs
 
@@ -16,7 +16,7 @@ test "however refused orders are mixed, each warning shows once, and again after
       ("Otter Lane", "m", 2),
       ("Clover Avenue", "f", 2),
     ] {
-      tab.press_in(css(".target[aria-label=\"{street}\"]"), "enter")
+      choose(tab, street)
       tab.press(key)
       expect tab.count(css(".toast")) == count
     }

@@ -3,6 +3,7 @@ import test_tabs { BrowserTab, css, wait }
 import ./playing {
   choose, open_saved, open_still, plan_each, planned_on, projection_on, settled, text_of,
 }
+import ./saves { year_key }
 
 with test_tabs
 
@@ -20,10 +21,7 @@ test "whatever changes the year, the old projection is gone by the time that the
       "undo" => tab.press("u")
       "town" => for label in ["New town", "Start"] { tab.click(label) }
       else => {
-        tab.store(:local, "mosaic-road-crew", json.encode(Journal {
-          seed: 42,
-          moves: [:patient_week],
-        }))
+        tab.store(:local, year_key, json.encode(Journal { seed: 42, moves: [:patient_week] }))
 
         wait(50ms)
       }

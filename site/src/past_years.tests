@@ -1,34 +1,16 @@
 import json
 import test_tabs { BrowserTab, becomes_true, css, wait }
-import ./playing { open_saved, open_still, sample_after, saved_in, text_of }
-import ./rules/journal { Move }
+import ./playing {
+  idle_for, open_row, open_saved, open_still, rows_in, sample_after, saved_in, start_town, text_of,
+}
 import ./rules/past { PastYear }
 import ./rules/town { Seed }
+import ./saves { past_key, year_key }
 
 with test_tabs
 
-const list_key = "mosaic-road-crew-past"
-
 const no_room =
   "There's no room in this browser's storage to keep both years, so nothing was changed."
-
-fn start_town(tab: BrowserTab, seed: Int) {
-  tab.click("New town")
-  tab.type("Town number", "{seed}")
-  tab.click("Start")
-}
-
-fn rows_in(tab: BrowserTab) -> List<Text> {
-  tab.click("Past years")
-  rows = tab.texts(css(".past li"))
-  tab.click("Close")
-  rows
-}
-
-fn open_row(tab: BrowserTab, row: Str) {
-  tab.click("Past years")
-  tab.click(css(".past li button", text: row))
-}
 
 fn row_in_week_2(seed: Int) -> Text {
   "{town.generate(Seed(seed)).name}, town no. {seed} Week 2 of 52"
@@ -44,7 +26,7 @@ test "an empty list says what it's for, and how many it holds" {
 
 test "a finished year outlasts a new town and a reload, and opens with its Undo" {
   set_time_limit(120s)
-  tab = open_saved(Journal { moves: List.filled(52, Move.pass_week) })
+  tab = open_saved(idle_for(52))
   start_town(tab, 42)
   tab.reload()
   row = "Cinderham, town no. 1 Pothole Spectator, 0% saved"
@@ -96,7 +78,7 @@ test "Bring it back does what opening the row does, and then neither is left" {
   start_town(tab, 7)
   tab.click("Next week")
   if each(true, false) { tab.click("Bring it back") } else { open_row(tab, row_in_week_2(1)) }
-  expect saved_in(tab) == Journal { moves: [:pass_week] } and rows_in(tab) == [row_in_week_2(7)]
+  expect saved_in(tab) == idle_for(1) and rows_in(tab) == [row_in_week_2(7)]
   expect tab.count(css(".toast")) == 1 and tab.has_text(css(".toast"), town.generate(7).name)
 }
 
@@ -127,19 +109,19 @@ test "a list that can't be read gets a warning, and doesn't harm the year being 
   damage = each(`{"years": [{"record": {"seed": 3, "mo`, `{"years": 7}`, `{}`)
   tab = open_saved(sample_after(2))
   expect not tab.is_visible(warning)
-  tab.store(:local, list_key, damage)
+  tab.store(:local, past_key, damage)
   if each(false, true) { tab.reload() } else { wait(1s) }
   expect text_of(tab, ".unloaded") == warning and text_of(tab, ".date") == "Week 3 of 52"
   tab.click("Past years")
   expect tab.has_text(css(".past"), warning) and tab.count(css(".past .empty")) == 0
   for label in ["Close", "Next week"] { tab.click(label) }
   expect saved_in(tab).moves == sample_after(2).moves + [:pass_week]
-  expect tab.stored(:local, list_key) == damage
+  expect tab.stored(:local, past_key) == damage
 
   start_town(tab, 7)
   tab.reload()
   expect rows_in(tab) == ["Tesselmouth, town no. 42 Week 4 of 52"] and saved_in(tab).seed == 7
-  expect not tab.is_visible(warning) and tab.stored(:local, "{list_key}.unread") == damage
+  expect not tab.is_visible(warning) and tab.stored(:local, "{past_key}.unread") == damage
 }
 
 test "a year isn't lost if there's no room to list it" {
@@ -156,7 +138,7 @@ test "a year isn't lost if there's no room to list it" {
   tab.press("n")
   tab.reload()
   expect rows_in(tab) == ["Tesselmouth, town no. 42 Week 3 of 52"]
-  expect saved_in(tab) == Journal { seed: 7, moves: [:pass_week] }
+  expect saved_in(tab) == idle_for(1, seed: 7)
 }
 
 test "a player who has never had room to save can start a town, and both are saved once there is" {
@@ -171,21 +153,21 @@ test "a player who has never had room to save can start a town, and both are sav
   tab.press("n")
   tab.reload()
   expect rows_in(tab) == [row_in_week_2(1)]
-  expect saved_in(tab) == Journal { seed: 7, moves: [:pass_week] }
+  expect saved_in(tab) == idle_for(1, seed: 7)
 }
 
 test "a change of year sets aside a year that can't be read, and leaves such a list alone" {
   tab = open_still()
-  for key in ["mosaic-road-crew", list_key] { tab.store(:local, key, "damaged") }
+  for key in [year_key, past_key] { tab.store(:local, key, "damaged") }
   start_town(tab, 7)
-  expect saved_in(tab).seed == 7 and tab.stored(:local, "mosaic-road-crew.unread") == "damaged"
-  expect tab.stored(:local, list_key) == "damaged"
+  expect saved_in(tab).seed == 7 and tab.stored(:local, "{year_key}.unread") == "damaged"
+  expect tab.stored(:local, past_key) == "damaged"
 }
 
 test "a tab that missed another's moves doesn't lose them by starting a year" {
   tab = open_saved(sample_after(1))
   tab.click("New town")
-  tab.store(:local, "mosaic-road-crew", json.encode(sample_after(2)), is_heard: false)
+  tab.store(:local, year_key, json.encode(sample_after(2)), is_heard: false)
   tab.click("Start")
   expect rows_in(tab) == ["Tesselmouth, town no. 42 Week 3 of 52"]
   expect saved_in(tab).moves.is_empty() and text_of(tab, ".date") == "Week 1 of 52"
@@ -194,19 +176,19 @@ test "a tab that missed another's moves doesn't lose them by starting a year" {
 test "a tab that missed another's opening of a row doesn't open it again, and push a year out" {
   set_time_limit(120s)
   listed = List.filled_by(13, index => PastYear {
-    record: Journal { seed: Seed(index + 1), moves: [:pass_week] },
+    record: idle_for(1, seed: Seed(index + 1)),
     town_name: town.generate(Seed(index + 1)).name,
     progress: :in_week(2),
   })
 
   tab = open_saved(listed[12].record)
-  tab.store(:local, list_key, json.fill(`{"years":?}`, listed[..12]))
+  tab.store(:local, past_key, json.fill(`{"years":?}`, listed[..12]))
   tab.click("Past years")
 
   // The other tab opens town 1, and plays a week.
-  played_on = Journal { moves: [:pass_week, :pass_week] }
-  tab.store(:local, list_key, json.fill(`{"years":?}`, listed[1..]), is_heard: false)
-  tab.store(:local, "mosaic-road-crew", json.encode(played_on), is_heard: false)
+  played_on = idle_for(2)
+  tab.store(:local, past_key, json.fill(`{"years":?}`, listed[1..]), is_heard: false)
+  tab.store(:local, year_key, json.encode(played_on), is_heard: false)
   tab.click(css(".past li button", text: row_in_week_2(1)))
   expect rows_in(tab) == List.filled_by(12, index => row_in_week_2(index + 2))
   expect saved_in(tab) == played_on and text_of(tab, ".date") == "Week 3 of 52"
@@ -214,7 +196,7 @@ test "a tab that missed another's opening of a row doesn't open it again, and pu
 
 test "tabs that replace the year at the same moment lose none" {
   set_time_limit(120s)
-  first = open_saved(Journal { seed: 2, moves: [:pass_week] })
+  first = open_saved(idle_for(1, seed: 2))
   start_town(first, 3)
   first.press("n")
   (second, third) = (open_still(), open_still())

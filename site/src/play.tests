@@ -4,6 +4,7 @@ import test_tabs { BrowserTab, becomes_true, css, wait }
 import ./playing { choose, drawn_on, open_saved, open_still, sample_after, saved_in, text_of }
 import ./rules/designs { Design }
 import ./rules/kiln { Glaze }
+import ./saves { year_key }
 
 with test_tabs
 
@@ -39,7 +40,7 @@ test "two tabs play the same year" {
 
 test "the game goes on with a damaged save, or with no room for one" {
   tab = open_still()
-  tab.store(:local, "mosaic-road-crew", `{"seed": 0, "moves": 7}`)
+  tab.store(:local, year_key, `{"seed": 0, "moves": 7}`)
   tab.reload()
   tab.set_storage_full(true)
   for _ in 0..2 { tab.click("Next week") }
@@ -82,7 +83,7 @@ test "a year from another tab, or one that's brought back, has the news of its l
   expect news.starts_with("Last week: ")
 
   // Orders that were given since then have mended potholes, which isn't news.
-  first.store(:local, "mosaic-road-crew", json.encode(record))
+  first.store(:local, year_key, json.encode(record))
   wait(1s)
   expect text_of(second, ".news") == news
   for label in ["New town", "Start", "Bring it back"] { second.click(label) }
@@ -93,7 +94,7 @@ test "a save that was edited by hand can't close the only way to a house" {
   tab = open_still()
   tab.store(
     :local,
-    "mosaic-road-crew",
+    year_key,
     `{"seed": 1, "moves": ["pass_week", {"order": [0, {"mosaic": {"pattern": "waves", "ground": "teal", "accent": "plum"}}]}, "pass_week"]}`,
   )
   tab.reload()
@@ -125,7 +126,7 @@ test "there's a warning just when the page shows less than was saved, until the 
   expect tab.count(css(".unloaded")) == 0
 
   // The page first hears of it from another tab, and then loads it afresh.
-  tab.store(:local, "mosaic-road-crew", text)
+  tab.store(:local, year_key, text)
   wait(1s)
   for _ in 0..2 {
     expect (text_of(tab, ".date") == "Week 3 of 52") == (text == whole)
@@ -133,7 +134,7 @@ test "there's a warning just when the page shows less than was saved, until the 
     tab.reload()
   }
 
-  expect tab.stored(:local, "mosaic-road-crew") == text
+  expect tab.stored(:local, year_key) == text
   tab.click("Next week")
   expect tab.count(css(".unloaded")) == 0
 }
@@ -190,11 +191,11 @@ test "a tab that missed another's save drops any press that would change the yea
     for key in ["n", "u"] { tab.press(key) }
     choose(tab, "Reed Lane")
     expect saved_in(tab) == known
-    tab.store(:local, "mosaic-road-crew", json.encode(newer), is_heard: false)
+    tab.store(:local, year_key, json.encode(newer), is_heard: false)
     if control.size == 1 { tab.press(control) } else { tab.click(control) }
     expect saved_in(tab) == newer and text_of(tab, ".town-name, .date") == shown
     expect tab.is_disabled("Redo")
-    tab.store(:local, "mosaic-road-crew", json.encode(known))
+    tab.store(:local, year_key, json.encode(known))
   }
 }
 
@@ -227,7 +228,7 @@ test "after shuffled orders, weeks, undos, redos and reloads, the page and its s
         name = ["Otter Lane", "Reed Lane", "Clover Avenue"][rng.below(3)]
         street = names.find(name) else panic("the first town has that street")
         repair: Repair = if step == :fill { :fill(:cobalt) } else { :mosaic(design) }
-        tab.press_in(css(".target[aria-label=\"{name}\"]"), "enter")
+        choose(tab, name)
         tab.press(if step == :fill { "f" } else { "m" })
         if model.refusal(street, repair) is none {
           earlier.push(model)
@@ -271,7 +272,7 @@ test "after shuffled orders, weeks, undos, redos and reloads, the page and its s
     expect text_of(tab, ".news") == (news.last() else "")
     expect tab.is_disabled("Undo") == moves.is_empty()
       and tab.is_disabled("Redo") == later.is_empty()
-    stored = tab.stored(:local, "mosaic-road-crew") else json.encode(Journal {})
+    stored = tab.stored(:local, year_key) else json.encode(Journal {})
     expect json.decode<Journal>(stored) == Journal { seed: 1, moves }
   }
 }

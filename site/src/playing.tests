@@ -1,8 +1,10 @@
 // What the page tests share.
 import json
 import test_tabs { BrowserTab, becomes_true, css, open_blank_tab }
-import ./rules/journal { Journal }
+import ./rules/journal { Journal, Move }
 import ./rules/samples { saved_year }
+import ./rules/town { Seed }
+import ./saves { year_key }
 
 // Opens the page with its traffic standing still, so that a long test doesn't draw every frame.
 pub fn open_still() -> BrowserTab {
@@ -14,13 +16,18 @@ pub fn open_still() -> BrowserTab {
 
 pub fn open_saved(record: Journal) -> BrowserTab {
   tab = open_still()
-  tab.store(:local, "mosaic-road-crew", json.encode(record))
+  tab.store(:local, year_key, json.encode(record))
   tab.reload()
   tab
 }
 
 pub fn saved_in(tab: BrowserTab) -> Journal {
-  json.decode<Journal>(tab.stored(:local, "mosaic-road-crew") else panic("nothing has been saved"))
+  json.decode<Journal>(tab.stored(:local, year_key) else panic("nothing has been saved"))
+}
+
+// A year in which nothing has been done but to press Next week.
+pub fn idle_for(weeks: Size, seed: Seed = 1) -> Journal {
+  Journal { seed, moves: List.filled(weeks, Move.pass_week) }
 }
 
 // The sample year in town 42, up to the orders that were given once this many weeks had passed.
@@ -37,10 +44,10 @@ pub fn drawn_on(tab: BrowserTab, street: Int, selector: Str) -> Int {
   tab.count(css("[data-street=\"{street}\"] {selector}"))
 }
 
-// Chooses a street on the map, though the desk may name it too.
-pub fn choose(tab: BrowserTab, name: Str) {
-  tab.press_in(css(".target[aria-label=\"{name}\"]"), "enter")
-}
+// A street on the map, though the desk may name it too.
+pub fn on_map(name: Str) -> Text { css(".target[aria-label=\"{name}\"]") }
+
+pub fn choose(tab: BrowserTab, name: Str) { tab.press_in(on_map(name), "enter") }
 
 pub fn plan_each(tab: BrowserTab, names: [Str]) {
   for name in names {
@@ -58,3 +65,22 @@ pub fn settled(tab: BrowserTab, selector: Str) -> Text {
 }
 
 pub fn projection_on(tab: BrowserTab) -> Text { settled(tab, ".projection b") }
+
+pub fn start_town(tab: BrowserTab, seed: Int) {
+  tab.click("New town")
+  tab.type("Town number", "{seed}")
+  tab.click("Start")
+}
+
+// Reads the rows of Past years.
+pub fn rows_in(tab: BrowserTab) -> List<Text> {
+  tab.click("Past years")
+  rows = tab.texts(css(".past li"))
+  tab.click("Close")
+  rows
+}
+
+pub fn open_row(tab: BrowserTab, row: Str) {
+  tab.click("Past years")
+  tab.click(css(".past li button", text: row))
+}

@@ -1,10 +1,10 @@
 import json
 import test_tabs { becomes_true, css, role, wait }
-import ./playing { open_saved, open_still, text_of }
+import ./playing { idle_for, open_saved, open_still, start_town, text_of }
 import ./rules/designs { Design }
 import ./rules/game { Game }
-import ./rules/journal { Journal, Move }
 import ./rules/samples { saved_year }
+import ./saves { year_key }
 
 with test_tabs
 
@@ -61,16 +61,14 @@ test "each town is measured against its own unmended year" {
 
   // While nothing is mended, the two figures have to agree.
   tab = open_still()
-  tab.click("New town")
-  tab.type("Town number", "7")
-  for label in ["Start", "Next week", "Next week", "Next week", "Next week"] { tab.click(label) }
+  start_town(tab, 7)
+  for _ in 0..4 { tab.click("Next week") }
   expect text_of(tab, ".legend b") == "{in_seventh} min | {in_seventh} min"
   tab.reload()
   expect text_of(tab, ".legend b") == "{in_seventh} min | {in_seventh} min"
 
   // Another tab plays a whole year in a third town.
-  idle_year = Journal { seed: 12, moves: List.filled(52, Move.pass_week) }
-  tab.store(:local, "mosaic-road-crew", json.encode(idle_year))
+  tab.store(:local, year_key, json.encode(idle_for(52, seed: 12)))
   expect becomes_true(5s, () => tab.is_visible("The year is over"))
   expect tab.texts(css(".legend b")) == List.filled(2, "{in_twelfth.with_commas()} min")
   expect text_of(tab, ".verdict") == "Drivers lost as much time as they would have with no repairs."
@@ -79,7 +77,7 @@ test "each town is measured against its own unmended year" {
 test "a year that was saved earlier gets the report that it got then" {
   set_time_limit(120s)
   tab = open_still()
-  tab.store(:local, "mosaic-road-crew", saved_year)
+  tab.store(:local, year_key, saved_year)
   tab.reload()
   expect text_of(tab, ".town-name") == "Tesselmouth, town no. 42"
   expect text_of(tab, ".legend b") == "6,054 min | 19,154 min"
@@ -103,9 +101,9 @@ test "the strip has each week's own weather, and marks this week" {
 
 test "a saving of under 1% isn't reported as a tie" {
   set_time_limit(120s)
-  var moves = List.filled(52, Move.pass_week)
-  moves.insert(50, :order(0, :fill(:plum)))
-  tab = open_saved(Journal { seed: 1, moves })
+  var record = idle_for(52)
+  record.moves.insert(50, :order(0, :fill(:plum)))
+  tab = open_saved(record)
   expect text_of(tab, ".legend b") == "17,570 min | 17,584 min"
   expect text_of(tab, ".verdict")
     == "Drivers lost slightly less time than they would have with no repairs."
@@ -114,7 +112,7 @@ test "a saving of under 1% isn't reported as a tie" {
 test "a week's lost minutes can be read with the keyboard" {
   var untouched = game.start(1)
   lost = minutes_to_the_end(edit untouched)
-  tab = open_saved(Journal { moves: [:pass_week, :pass_week] })
+  tab = open_saved(idle_for(2))
   tab.focus("Ribbon")
   for _ in 0..2 { tab.press("tab") }
   wait(1s)

@@ -1,5 +1,5 @@
 import test_tabs { css }
-import ../playing { open_saved, sample_after, saved_in, text_of }
+import ../playing { choose, idle_for, on_map, open_saved, sample_after, saved_in, text_of }
 import ../rules/game
 import ../rules/journal { Journal, Move }
 import ../rules/road { Surface }
@@ -7,7 +7,7 @@ import ../rules/road { Surface }
 with test_tabs
 
 test "pressing a lane's name in the news chooses it" {
-  tab = open_saved(Journal { moves: List.filled(7, Move.pass_week) })
+  tab = open_saved(idle_for(7))
   tab.click(css(".news button", text: "Ember Lane"))
   expect text_of(tab, ".chosen h2") == "Ember Lane"
 }
@@ -15,16 +15,15 @@ test "pressing a lane's name in the news chooses it" {
 test "whichever street the desk names, pressing the name chooses it, by mouse or keyboard" {
   set_time_limit(120s)
   (record, chosen, part, count) = each(
-    (Journal { moves: List.filled(7, Move.pass_week) }, "Otter Lane", ".news", 2),
+    (idle_for(7), "Otter Lane", ".news", 2),
     // Two mosaics have set, and both crews have new jobs.
     (sample_after(7), "Goose Street", ".news", 2),
     (sample_after(7), "Goose Street", ".crews", 2),
     // The detour is hardest on one street, and puts trucks on another.
     (Journal { seed: 6 }, "Dove Avenue", ".detour", 2),
   )
-  on_map = css(".target[aria-label=\"{chosen}\"]")
   tab = open_saved(record)
-  tab.press_in(on_map, "enter")
+  choose(tab, chosen)
   streets = game.start(record.seed).town.layout.streets
   named = streets.map(street => street.name).filter(name => text_of(tab, part).contains(name))
   expect named.size == count and tab.texts(css("{part} button")).sorted() == named.sorted()
@@ -33,7 +32,7 @@ test "whichever street the desk names, pressing the name chooses it, by mouse or
       target = css("{part} button", text: name)
       if key == "mouse" { tab.click(target) } else { tab.press_in(target, key) }
       expect text_of(tab, ".chosen h2") == name
-      tab.press_in(on_map, "enter")
+      choose(tab, chosen)
     }
   }
 }
@@ -54,7 +53,7 @@ test "each kind of news has its sentence" {
 
 test "once the year is over, a street can be chosen on the map" {
   set_time_limit(120s)
-  tab = open_saved(Journal { moves: List.filled(52, Move.pass_week) })
+  tab = open_saved(idle_for(52))
   tab.click("Otter Lane")
   expect text_of(tab, ".chosen h2, .condition") == "Otter Lane | Asphalt, 5 potholes"
   expect tab.count(css(".offer")) == 0 and text_of(tab, ".award h2") == "Pothole Spectator"
@@ -76,7 +75,7 @@ test "each kind of street in a finished year can be looked at, but not mended" {
       tab.click("Ledger")
       tab.click(css(".ledger button", text: name))
     } else {
-      tab.click(css(".target[aria-label=\"{name}\"]"))
+      tab.click(on_map(name))
     }
 
     for key in ["f", "m"] { tab.press(key) }
@@ -96,7 +95,7 @@ test "whichever street is chosen, its desk fits the smallest phone" {
   tab = open_saved(record)
   tab.resize(320, 700)
   for street in game.start(42).town.layout.streets {
-    tab.press_in(css(".target[aria-label=\"{street.name}\"]"), "enter")
+    choose(tab, street.name)
     expect not tab.overflows_horizontally(css("html, .desk, .desk .panel"))
   }
 }

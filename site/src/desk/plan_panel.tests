@@ -1,5 +1,8 @@
 import test_tabs { becomes_true, css }
-import ../playing { choose, open_saved, open_still, plan_each, planned_on, saved_in, text_of }
+import ../playing {
+  choose, idle_for, open_row, open_saved, open_still, plan_each, planned_on, saved_in, start_town,
+  text_of,
+}
 import ../rules/game
 import ../rules/journal { Journal, Move }
 
@@ -27,13 +30,10 @@ test "changes to the plan are moves, for Undo, Redo and Past years" {
   }
 
   expect tab.is_enabled("Redo") and saved_in(tab).moves.size == 4
-  tab.click("New town")
-  tab.type("Town number", "42")
-  tab.click("Start")
+  start_town(tab, 42)
   expect tab.is_visible("Your year in Cinderham was moved to Past years.")
   expect planned_on(tab) == [] and tab.count(css(".planned")) == 0
-  tab.click("Past years")
-  tab.click(css(".past li button"))
+  open_row(tab, "Cinderham, town no. 1 Week 1 of 52")
   expect planned_on(tab) == reordered
 }
 
@@ -80,7 +80,7 @@ test "a row says why it can't begin now, and a street that's being filled can be
 
 test "the plan goes when the year ends, and takes no more" {
   set_time_limit(120s)
-  tab = open_saved(Journal { moves: List.filled(51, Move.pass_week) })
+  tab = open_saved(idle_for(51))
   plan_each(tab, ["Garnet Street"])
   expect tab.count(css(".plan, .planned")) == 2
   tab.click("Next week")

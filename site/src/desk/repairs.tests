@@ -1,5 +1,5 @@
 import test_tabs { css }
-import ../playing { drawn_on, open_saved, open_still, text_of }
+import ../playing { choose, drawn_on, open_saved, open_still, text_of }
 import ../rules/designs { Design }
 import ../rules/game
 import ../rules/journal { Journal }
@@ -116,7 +116,7 @@ test "the map and the desk both warn of just the closures that put more trucks o
       }
     }
 
-    tab.press_in(css(".target[aria-label=\"{street.name}\"]"), "enter")
+    choose(tab, street.name)
     warning = text_of(tab, ".detour.danger")
     expect tab.count(css(".trucks")) == lanes.size
     expect if lanes.is_empty() { warning == "" } else { lanes.any(lane => warning.contains(lane)) }

@@ -1,5 +1,5 @@
 import test_tabs { BoundingBox, BrowserTab, css, wait }
-import ../playing { drawn_on, open_saved, open_still, sample_after, text_of }
+import ../playing { drawn_on, idle_for, on_map, open_saved, open_still, sample_after, text_of }
 import ../rules/game
 import ../rules/journal { Journal, Move }
 import ../rules/kiln { Glaze, count_of }
@@ -92,7 +92,7 @@ fn open_on_phone(record: Journal, zooms: Int) -> BrowserTab {
 // Whether the street's middle is in both the map's frame and the window, and behind no button.
 fn is_in_view(tab: BrowserTab, name: Str) -> Bool {
   frame = tab.bounding_box(css(".frame"))
-  street = tab.bounding_box(css(".target[aria-label=\"{name}\"]"))
+  street = tab.bounding_box(on_map(name))
   (x, y) = (street.x + street.width / 2.0, street.y + street.height / 2.0)
   frame.x < x < frame.x + frame.width
     and max(frame.y, 0.0) < y < frame.y + frame.height
@@ -117,7 +117,7 @@ test "a zoomed map moves to the worst street" {
 // Uses the arrow keys to take the map to the far side from the street.
 fn look_away_from(tab: BrowserTab, name: Str) {
   map = tab.bounding_box(css(".map"))
-  street = tab.bounding_box(css(".target[aria-label=\"{name}\"]"))
+  street = tab.bounding_box(on_map(name))
   tab.focus(css(".frame [tabindex]:has(.map)"))
   key = if street.x + street.width / 2.0 - map.x < map.width / 2.0 { "right" } else { "left" }
   for _ in 0..20 { tab.press(key) }
@@ -128,10 +128,7 @@ fn look_away_from(tab: BrowserTab, name: Str) {
 test "however a street is chosen off the map, the map shows it at the same zoom" {
   set_time_limit(120s)
   (zooms, scale) = each((1, "2.00"), (2, "4.00"))
-  tab = open_on_phone(
-    Journal { moves: List.filled(7, Move.pass_week) + [:order(0, :fill(:teal))] },
-    zooms,
-  )
+  tab = open_on_phone(Journal { moves: idle_for(7).moves + [:order(0, :fill(:teal))] }, zooms)
   for (target, name) in [
     (css(".news button", text: "Ember Lane"), "Ember Lane"),
     (css(".detour button"), "Quince Street"),
@@ -180,7 +177,7 @@ test "on a phone held sideways, the page scrolls to the worst street" {
   tab.resize(844, 390)
   tab.click("Show me the worst street")
   wait(1s)
-  street = tab.bounding_box(css(".target[aria-label=\"Otter Lane\"]"))
+  street = tab.bounding_box(on_map("Otter Lane"))
   expect text_of(tab, ".chosen h2") == "Otter Lane" and is_in_view(tab, "Otter Lane")
   expect street.y + street.height / 2.0 < tab.bounding_box(css(".controls")).y
 }
