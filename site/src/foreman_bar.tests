@@ -21,7 +21,6 @@ fn street_named(seed: Seed, name: Str) -> Size {
   streets.find_where(street => street.name == name) else panic("no such street")
 }
 
-// This test and the next are case 1 of the ticket.
 test "the foreman's week fills the two worst streets, and is one move" {
   tab = open_still()
   expect projection_on(tab) == "6,906 min | 60%"
@@ -47,7 +46,6 @@ test "the foreman passes over the worst street while it has one pothole" {
   expect projection_on(tab) == "6,906 min | 60%"
 }
 
-// This is case 2 of the ticket.
 test "both crews rest if no street has two potholes, and the player can still fill one" {
   set_time_limit(120s)
   tab = open_still()
@@ -64,7 +62,6 @@ test "both crews rest if no street has two potholes, and the player can still fi
   expect tab.is_visible("Cobalt, 78 left") and projection_on(tab).starts_with("6,969 min")
 }
 
-// This is case 3 of the ticket.
 test "the second crew rests rather than fill a busy street's lone pothole" {
   set_time_limit(120s)
   tab = open_saved(Journal { seed: 42 })
@@ -79,7 +76,6 @@ test "the second crew rests rather than fill a busy street's lone pothole" {
   expect text_of(tab, ".stock") == "82 | 82 | 82 | 82 | 82 | 90"
 }
 
-// This is case 4 of the ticket.
 test "each of the foreman's seasons is one move, even after a reload" {
   set_time_limit(120s)
   tab = open_saved(Journal { seed: 42 })
@@ -103,7 +99,6 @@ test "each of the foreman's seasons is one move, even after a reload" {
   expect progress(tab) == "The year is over | 6,965 min"
 }
 
-// This is case 6 of the ticket.
 test "a mosaic that would cut buildings off waits until the one before it has set" {
   set_time_limit(120s)
   tab = open_still()
@@ -191,14 +186,14 @@ test "tabs that plan and call the foreman at the same moment end up with one yea
   for tab in tabs { expect projection_on(tab) == projection_on(fresh) }
 }
 
-// This is just as the page saved it when the foreman still filled a lone pothole.
-const old_year =
+// This is just as the page saved it when the foreman was eager, and filled a lone pothole too.
+const eager_year =
   `{"seed":42,"moves":["foreman_season","foreman_season","foreman_season","foreman_season"]}`
 
-test "a year that the old foreman ran opens, undoes and redoes just as it was played" {
+test "a year that the eager foreman ran opens, undoes and redoes just as it was played" {
   set_time_limit(120s)
   tab = open_still()
-  tab.store(:local, year_key, old_year)
+  tab.store(:local, year_key, eager_year)
   tab.reload()
   expect progress(tab) == "The year is over | 8,461 min" and tab.count(css(".unloaded")) == 0
   for reached in [
@@ -212,16 +207,16 @@ test "a year that the old foreman ran opens, undoes and redoes just as it was pl
 
   for _ in 0..3 { tab.click("Redo") }
   expect progress(tab) == "The year is over | 8,461 min"
-  expect tab.stored(:local, year_key) == old_year
+  expect tab.stored(:local, year_key) == eager_year
 }
 
-test "a year that the old foreman began goes on by the new rule, and ends on its projection" {
+test "a year that the eager foreman began goes on with the patient one, and ends on its projection" {
   set_time_limit(120s)
   tab = open_still()
   tab.store(:local, year_key, `{"seed":1,"moves":["foreman_week","foreman_week"]}`)
   tab.reload()
 
-  // In that second week, the old foreman filled Willow Avenue's lone pothole.
+  // In that second week, the eager foreman filled Willow Avenue's lone pothole.
   expect drawn_on(tab, street_named(1, "Willow Avenue"), ".patch") == 1
   (promised, _) = projection_on(tab).cut_text(" | ")
   tab.press("l")
@@ -232,7 +227,7 @@ test "a year that the old foreman began goes on by the new rule, and ends on its
   expect progress(tab) == "The year is over | {promised}"
 }
 
-test "a past year that the old foreman ran opens with the score in its row" {
+test "a past year that the eager foreman ran opens with the score in its row" {
   set_time_limit(120s)
   tab = open_still()
   tab.store(
@@ -240,7 +235,7 @@ test "a past year that the old foreman ran opens with the score in its row" {
     past_key,
     json.fill(
       `{"years":[{"record":?,"town_name":"Tesselmouth","progress":{"finished":["setter",55]}}]}`,
-      json.decode<json.RawJson>(old_year),
+      json.decode<json.RawJson>(eager_year),
     ),
   )
 

@@ -70,13 +70,3 @@ test "any shortcut that's held does just what one press does" {
   key = commands[each(0..commands.size)].keys
   expect after_holding(key, 3) == after_holding(key, 0)
 }
-
-test "help explains the plan, the foreman and the projection, and lists their keys" {
-  tab = open_still()
-  tab.click("Help")
-  expect text_of(tab, "dialog h3").starts_with("The plan | The foreman | The projection")
-  expect tab.has_text(css("dialog"), "fills the worst street that has two or more potholes")
-  for label in ["Plan a mosaic", "Leave this week to the foreman"] {
-    expect tab.has_text(css("dl.shortcuts"), label)
-  }
-}

@@ -47,7 +47,6 @@ test "an answer that was under way when the year changed never shows" {
 
 const worths = "#worth-lay, #worth-plan"
 
-// This is case 5 of the ticket.
 test "both buttons say what a mosaic is worth, and Next week ignores the plan" {
   set_time_limit(120s)
   tab = open_still()

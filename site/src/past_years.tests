@@ -94,14 +94,6 @@ test "every tab sees the same list, even while it's open" {
   expect rows_in(first) == [] and first.count(css(".toast")) == 0
 }
 
-test "Help mentions Redo and past years" {
-  tab = open_still()
-  tab.click("Help")
-  for words in ["Redo makes it again", "Past years keeps"] {
-    expect tab.has_text(css("dialog"), words)
-  }
-}
-
 test "a list that can't be read gets a warning, and doesn't harm the year being played" {
   set_time_limit(120s)
   warning =

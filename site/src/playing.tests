@@ -1,6 +1,7 @@
 // What the page tests share.
 import json
 import test_tabs { BrowserTab, becomes_true, css, open_blank_tab }
+import ./rules/game { Game }
 import ./rules/journal { Journal, Move }
 import ./rules/samples { saved_year }
 import ./rules/town { Seed }
@@ -83,4 +84,16 @@ pub fn rows_in(tab: BrowserTab) -> List<Text> {
 pub fn open_row(tab: BrowserTab, row: Str) {
   tab.click("Past years")
   tab.click(css(".past li button", text: row))
+}
+
+// Plays out the year, and returns the minutes that each week's trips took beyond a smooth week's.
+pub fn minutes_to_the_end(edit year: Game) -> List<Int> {
+  smooth = Game(year.town, year.roads.map(_ => Size(0))).traffic().seconds()
+  var minutes = List<Int>()
+  for _ in 0..52 {
+    minutes.push((year.traffic().trips.sum(trip => trip.route.cost) - smooth + 30) / 60)
+    year.pass_week()
+  }
+
+  minutes
 }

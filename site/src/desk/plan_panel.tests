@@ -8,7 +8,6 @@ import ../rules/journal { Journal, Move }
 
 with test_tabs
 
-// This is case 7 of the ticket.
 test "changes to the plan are moves, for Undo, Redo and Past years" {
   set_time_limit(120s)
   reordered: List<Text> = ["Garnet Street", "Linden Street", "Potter Avenue"]
@@ -100,7 +99,6 @@ test "holding Enter on a row's button moves it just one place" {
   expect tab.is_focused("Move Linden Street up")
 }
 
-// This is case 8 of the ticket.
 test "a full plan fits the smallest phone, and takes no ninth" {
   set_time_limit(120s)
   tab = open_saved(Journal { seed: 42 })

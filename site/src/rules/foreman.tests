@@ -31,7 +31,6 @@ test "a mosaic that's short of tiles waits, while the next goes ahead and no fil
   expect not year.roads[named(year, "Honey Avenue")].is_open() and year.kiln.stock(:cobalt) == 85
 }
 
-// The patient foreman's figures are case 7 of the ticket.
 test "the crews rest rather than use tiles that the plan needs" {
   (habit, fills) = each((Habit.eager, 19), (Habit.patient, 10))
   var year = game.start(1)
@@ -97,8 +96,8 @@ test "a planned mosaic begins whether its street has no pothole, one or two" {
   expect run_week(edit year, :patient) == [Order { street: 1, repair: :mosaic(chevrons) }]
 }
 
-// The ticket's three steps, done by hand in a year that has no plan of its own. Returns the streets
-// that work was begun on.
+// The foreman's three steps, as README.md gives them, done by hand in a year that has no plan of
+// its own. Returns the streets that work was begun on.
 fn model_week(edit year: Game, edit wanted: List<Planned>, habit: Habit) -> List<Size> {
   var begun = List<Size>(), left = List<Planned>()
   for row in wanted {
@@ -141,7 +140,7 @@ fn model_week(edit year: Game, edit wanted: List<Planned>, habit: Habit) -> List
   begun
 }
 
-test "among the player's own moves, the foreman's weeks match the ticket's steps done by hand" {
+test "among the player's own moves, the foreman's weeks match the three steps done by hand" {
   set_time_limit(120s)
   seed = Seed(each(1..=30))
   habit = each(Habit.eager, Habit.patient)
