@@ -1,5 +1,6 @@
 import test_tabs { becomes_true, css }
 import ./playing { drawn_on, open_saved, open_still, sample_after, saved_in, text_of }
+import ./rules/samples { street_named }
 
 with test_tabs
 
@@ -41,12 +42,13 @@ test "undo and redo give back the same page and save, with mosaics and across th
   set_time_limit(120s)
   record = sample_after(each(4, 52))
   tab = open_saved(record)
+  alder_lane = street_named("Alder Lane", seed: 42)
   figures = ".date, .job, .stock, .news, .legend b, dd"
-  (shown, tiles) = (text_of(tab, figures), drawn_on(tab, 38, ".glaze-ivory"))
+  (shown, tiles) = (text_of(tab, figures), drawn_on(tab, alder_lane, ".glaze-ivory"))
   for _ in 0..3 { tab.press("u") }
   expect text_of(tab, figures) != shown
   for label in ["Ribbon", "Plum accent"] { tab.click(label) }
   for _ in 0..4 { tab.press("r") }
   expect text_of(tab, figures) == shown and saved_in(tab) == record
-  expect tiles > 0 and drawn_on(tab, 38, ".glaze-ivory") == tiles
+  expect tiles > 0 and drawn_on(tab, alder_lane, ".glaze-ivory") == tiles
 }

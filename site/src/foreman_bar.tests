@@ -6,7 +6,7 @@ import ./playing {
 }
 import ./rules/game
 import ./rules/journal { Journal, Move }
-import ./rules/town { Seed }
+import ./rules/samples { street_named }
 import ./saves { past_key, year_key }
 
 with test_tabs
@@ -15,11 +15,6 @@ const leave_week = "Leave this week to the foreman"
 const leave_season = "Leave the season to the foreman"
 
 fn progress(tab: BrowserTab) -> Text { text_of(tab, ".date, .legend .lost b") }
-
-fn street_named(seed: Seed, name: Str) -> Size {
-  streets = game.start(seed).town.layout.streets
-  streets.find_where(street => street.name == name) else panic("no such street")
-}
 
 test "the foreman's week fills the two worst streets, and is one move" {
   tab = open_still()
@@ -37,7 +32,7 @@ test "the foreman passes over the worst street while it has one pothole" {
   set_time_limit(120s)
   tab = open_still()
   for label in [leave_week, "Worst street"] { tab.click(label) }
-  willow = street_named(1, "Willow Avenue")
+  willow = street_named("Willow Avenue")
   expect text_of(tab, ".chosen h2") == "Willow Avenue" and drawn_on(tab, willow, ".pothole") == 1
   tab.press("l")
   expect text_of(tab, ".news").ends_with(" The foreman began work on Apple Lane and Magpie Lane.")
@@ -67,7 +62,8 @@ test "the second crew rests rather than fill a busy street's lone pothole" {
   tab = open_saved(Journal { seed: 42 })
   for _ in 0..2 { tab.click(leave_week) }
   var record = saved_in(tab)
-  (bramble, garnet) = (street_named(42, "Bramble Bridge"), street_named(42, "Garnet Street"))
+  bramble = street_named("Bramble Bridge", seed: 42)
+  garnet = street_named("Garnet Street", seed: 42)
   load = record.replay().traffic().loads[bramble]
   expect drawn_on(tab, bramble, ".pothole") == 1 and load.cars + load.trucks == 32
   tab.click(leave_week)
@@ -104,12 +100,13 @@ test "a mosaic that would cut buildings off waits until the one before it has se
   tab = open_still()
   plan_each(tab, ["Cooper Lane", "Rook Street"])
   expect projection_on(tab).starts_with("6,732 min")
-  (cooper, rook) = (street_named(1, "Cooper Lane"), street_named(1, "Rook Street"))
+  (cooper, rook) = (street_named("Cooper Lane"), street_named("Rook Street"))
   expect drawn_on(tab, cooper, ".pothole") == 0
   tab.press("l")
   choose(tab, "Cooper Lane")
   expect text_of(tab, ".condition") == "Closed for 2 more weeks"
-  expect drawn_on(tab, 0, ".patch .glaze-teal") == 8 and tab.is_visible("Cobalt, 63 left")
+  expect drawn_on(tab, street_named("Otter Lane"), ".patch .glaze-teal") == 8
+    and tab.is_visible("Cobalt, 63 left")
   expect text_of(tab, ".waiting") == "Not yet: closing it would cut off 4 buildings."
   for _ in 0..2 {
     expect projection_on(tab).starts_with("6,732 min")
@@ -217,7 +214,7 @@ test "a year that the eager foreman began goes on with the patient one, and ends
   tab.reload()
 
   // In that second week, the eager foreman filled Willow Avenue's lone pothole.
-  expect drawn_on(tab, street_named(1, "Willow Avenue"), ".patch") == 1
+  expect drawn_on(tab, street_named("Willow Avenue"), ".patch") == 1
   (promised, _) = projection_on(tab).cut_text(" | ")
   tab.press("l")
   for _ in 0..4 { tab.click(leave_season) }

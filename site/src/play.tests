@@ -4,20 +4,23 @@ import test_tabs { BrowserTab, becomes_true, css, wait }
 import ./playing { choose, drawn_on, open_saved, open_still, sample_after, saved_in, text_of }
 import ./rules/designs { Design }
 import ./rules/kiln { Glaze }
+import ./rules/samples { no_such_street, street_named }
 import ./saves { year_key }
 
 with test_tabs
+
+const otter_lane = street_named("Otter Lane")
 
 test "undo takes back a week and then an order, even after a reload" {
   tab = open_still()
   for label in ["Otter Lane", "Quick fill", "Next week"] { tab.click(label) }
   tab.reload()
-  expect text_of(tab, ".date") == "Week 2 of 52" and drawn_on(tab, 0, ".tile") == 8
+  expect text_of(tab, ".date") == "Week 2 of 52" and drawn_on(tab, otter_lane, ".tile") == 8
   tab.click("Undo")
   expect text_of(tab, ".date, .job") == "Week 1 of 52 | On Otter Lane | Ready for a job"
   tab.click("Undo")
   tab.reload()
-  expect tab.is_visible("Cobalt, 90 left") and drawn_on(tab, 0, ".pothole") == 2
+  expect tab.is_visible("Cobalt, 90 left") and drawn_on(tab, otter_lane, ".pothole") == 2
   expect tab.is_disabled("Undo")
 }
 
@@ -33,7 +36,7 @@ test "undoing an order picks its street, and another tab's move lets go of it" {
 test "two tabs play the same year" {
   (first, second) = (open_still(), open_still())
   for label in ["Otter Lane", "Quick fill"] { first.click(label) }
-  expect becomes_true(5s, () => drawn_on(second, 0, ".tile") == 8)
+  expect becomes_true(5s, () => drawn_on(second, otter_lane, ".tile") == 8)
   for label in ["Reed Lane", "Quick fill"] { second.click(label) }
   expect becomes_true(5s, () => text_of(first, ".job") == "On Otter Lane | On Reed Lane")
 }
@@ -92,11 +95,11 @@ test "a year from another tab, or one that's brought back, has the news of its l
 
 test "a save that was edited by hand can't close the only way to a house" {
   tab = open_still()
-  tab.store(
-    :local,
-    year_key,
-    `{"seed": 1, "moves": ["pass_week", {"order": [0, {"mosaic": {"pattern": "waves", "ground": "teal", "accent": "plum"}}]}, "pass_week"]}`,
+  edited = json.fill(
+    `{"seed": 1, "moves": ["pass_week", {"order": [?, {"mosaic": {"pattern": "waves", "ground": "teal", "accent": "plum"}}]}, "pass_week"]}`,
+    otter_lane,
   )
+  tab.store(:local, year_key, edited)
   tab.reload()
   expect text_of(tab, ".date") == "Week 2 of 52" and tab.count(css(".barrier")) == 0
   tab.click("Undo")
@@ -105,7 +108,7 @@ test "a save that was edited by hand can't close the only way to a house" {
 
 test "the player is told if a save is cut short, before a move replaces it" {
   var record = sample_after(30)
-  record.moves.insert(10, :order(999, :fill(:plum)))
+  record.moves.insert(10, :order(no_such_street, :fill(:plum)))
   tab = open_saved(record)
   expect text_of(tab, ".date") == "Week 5 of 52" and saved_in(tab) == record
   expect text_of(tab, ".unloaded")
@@ -120,7 +123,10 @@ test "there's a warning just when the page shows less than was saved, until the 
     whole.first_bytes(whole.size - 1),
     whole.replace("teal", "mauve"),
     whole.replace("42", "10000"),
-    whole.replace("[22,", "[2,"),
+    whole.replace(
+      "[{street_named("Barley Street", seed: 42)},",
+      "[{street_named("Goose Street", seed: 42)},",
+    ),
   )
   tab = open_still()
   expect tab.count(css(".unloaded")) == 0
@@ -160,13 +166,16 @@ test "tabs that give orders at the same moment end up with the same year" {
 test "a tab that missed another's save drops any press that would change the year, and catches up" {
   set_time_limit(240s)
   design = Design { pattern: :waves, ground: :teal, accent: :plum }
-  (goose_avenue, ember_lane) = (22, 23)
+  (goose_avenue, ember_lane) = (street_named("Goose Avenue"), street_named("Ember Lane"))
   known = Journal { moves: [:plan(goose_avenue, design), :plan(ember_lane, design), :pass_week] }
   (newer, shown) = each(
     (Journal { moves: known.moves + [:pass_week] }, "Cinderham, town no. 1 | Week 3 of 52"),
     (Journal { seed: 7 }, "Cinderbury, town no. 7 | Week 1 of 52"),
     // As much of this as can be played is the very year that the tab has.
-    (Journal { moves: known.moves + [:unplan(999)] }, "Cinderham, town no. 1 | Week 2 of 52"),
+    (
+      Journal { moves: known.moves + [:unplan(no_such_street)] },
+      "Cinderham, town no. 1 | Week 2 of 52",
+    ),
   )
   tab = open_saved(known)
   for control in [
@@ -220,13 +229,12 @@ test "after shuffled orders, weeks, undos, redos and reloads, the page and its s
 
   // What the model was before each undo that can still be redone.
   var later = List<(game.Game, List<Move>, List<Text>)>()
-  names = model.town.layout.streets.map(street => street.name)
   for step in steps {
     match step {
       :fill | :mosaic => {
         // Otter Lane is a dead end, and the other two can be closed.
         name = ["Otter Lane", "Reed Lane", "Clover Avenue"][rng.below(3)]
-        street = names.find(name) else panic("the first town has that street")
+        street = street_named(name)
         repair: Repair = if step == :fill { :fill(:cobalt) } else { :mosaic(design) }
         choose(tab, name)
         tab.press(if step == :fill { "f" } else { "m" })

@@ -5,6 +5,7 @@ import ../playing {
 }
 import ../rules/game
 import ../rules/journal { Journal, Move }
+import ../rules/samples { street_named }
 
 with test_tabs
 
@@ -52,7 +53,7 @@ test "the desk and the map follow the plan through removing, undoing, reloading 
   set_time_limit(120s)
   (tab, other) = (open_still(), open_still())
   plan_each(tab, ["Clover Avenue", "Garnet Street"])
-  clover_mark = `[data-planned="4"] text`
+  clover_mark = "[data-planned=\"{street_named("Clover Avenue")}\"] text"
   expect text_of(tab, clover_mark) == "1" and tab.is_disabled("Move Clover Avenue up")
   tab.click("Move Garnet Street up")
   expect text_of(tab, clover_mark) == "2" and tab.count(css(".planned")) == 2

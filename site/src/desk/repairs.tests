@@ -4,12 +4,12 @@ import ../rules/designs { Design }
 import ../rules/game
 import ../rules/journal { Journal }
 import ../rules/road { Repair }
+import ../rules/samples { street_named, truck }
 
 with test_tabs
 
-// These are positions among the first town's streets.
-const otter_lane = 0
-const clover_avenue = 4
+const otter_lane = street_named("Otter Lane")
+const clover_avenue = street_named("Clover Avenue")
 
 test "a fill turns each pothole into four tiles from the kiln" {
   tab = open_still()

@@ -2,7 +2,7 @@ import test_tabs { css }
 import ../playing { idle_for, minutes_to_the_end, open_saved, open_still, text_of }
 import ../rules/designs { Design }
 import ../rules/game
-import ../rules/samples { saved_year }
+import ../rules/samples { saved_year, street_named }
 import ../saves { year_key }
 
 test "the verdict says less, more or as much just when that's so" (neglected: u16, other: u16) {
@@ -17,8 +17,11 @@ test "the verdict says less, more or as much just when that's so" (neglected: u1
 test "the report and the chart give the year's real figures" with test_tabs {
   set_time_limit(120s)
   var untouched = game.start(1), mended = game.start(1)
-  mended.order(0, :fill(:cobalt))
-  mended.order(4, :mosaic(Design { pattern: :chevrons, ground: :cobalt, accent: :saffron }))
+  mended.order(street_named("Otter Lane"), :fill(:cobalt))
+  mended.order(
+    street_named("Clover Avenue"),
+    :mosaic(Design { pattern: :chevrons, ground: :cobalt, accent: :saffron }),
+  )
   neglected = minutes_to_the_end(edit untouched)
   lost = minutes_to_the_end(edit mended)
 
@@ -64,7 +67,7 @@ test "a year that was saved earlier gets the report that it got then" with test_
 test "a saving of under 1% isn't reported as a tie" with test_tabs {
   set_time_limit(120s)
   var record = idle_for(52)
-  record.moves.insert(50, :order(0, :fill(:plum)))
+  record.moves.insert(50, :order(street_named("Otter Lane"), :fill(:plum)))
   tab = open_saved(record)
   expect text_of(tab, ".legend b") == "17,570 min | 17,584 min"
   expect text_of(tab, ".verdict")

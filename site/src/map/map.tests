@@ -3,13 +3,14 @@ import ../playing { drawn_on, idle_for, on_map, open_saved, open_still, sample_a
 import ../rules/game
 import ../rules/journal { Journal, Move }
 import ../rules/kiln { Glaze, count_of }
+import ../rules/samples { car, street_named, truck }
 import ./driving
 
 with test_tabs
 
 test "a street's damage, outline and detour are drawn where they belong" {
   plan = game.start(1).town.layout
-  (goose_avenue, ember_lane) = (22, 23)
+  (goose_avenue, ember_lane) = (street_named("Goose Avenue"), street_named("Ember Lane"))
   (from, to) = plan.ends(goose_avenue)
   middle = "translate({((from.x + to.x) / 2.0).to_fixed(1)} {((from.y + to.y) / 2.0).to_fixed(1)})"
   tab = open_still()
@@ -128,7 +129,10 @@ fn look_away_from(tab: BrowserTab, name: Str) {
 test "however a street is chosen off the map, the map shows it at the same zoom" {
   set_time_limit(120s)
   (zooms, scale) = each((1, "2.00"), (2, "4.00"))
-  tab = open_on_phone(Journal { moves: idle_for(7).moves + [:order(0, :fill(:teal))] }, zooms)
+  tab = open_on_phone(
+    Journal { moves: idle_for(7).moves + [:order(street_named("Otter Lane"), :fill(:teal))] },
+    zooms,
+  )
   for (target, name) in [
     (css(".news button", text: "Ember Lane"), "Ember Lane"),
     (css(".detour button"), "Quince Street"),
@@ -146,11 +150,12 @@ test "however a street is chosen off the map, the map shows it at the same zoom"
 
 test "the map moves just when the chosen street's middle is out of view, even at the town's edges" {
   set_time_limit(120s)
-  streets = game.start(1).town.layout.streets
   tab = open_on_phone(Journal {}, each(0, 1, 2))
-  (scale, last) = (scale_of(tab), streets.size - 1)
-  for index in [0, 1, 2, 12, 13, last, last - 1, last - 8, 30] {
-    name = streets[index].name
+  scale = scale_of(tab)
+  for name in [
+    "Otter Lane", "Rook Street", "Cooper Lane", "Birch Street", "Sorrel Lane", "Weaver Street",
+    "Garnet Street", "Mallow Lane", "Willow Avenue",
+  ] {
     (was_in_view, before) = (is_in_view(tab, name), tab.bounding_box(css(".map")))
     tab.click("Ledger")
     tab.click(css(".ledger button", text: name))

@@ -1,13 +1,13 @@
 import ./designs { Design }
 import ./road { Repair }
-import ./samples { car, hamlet, truck }
+import ./samples { car, hamlet, high_avenue, ivy_lane, pear_lane, truck }
 import ./town
 
 test "closing the avenue would load both lanes, and closing an unused lane would change nothing" {
   year = Game(hamlet([car, car, truck]), [0; 4])
-  surge = Surge { street: 1, cars: 2, trucks: 1, wear: 336 }
-  expect surges(year, 0) == [surge, Surge { ..surge, street: 2 }]
-  expect surges(year, 1).is_empty()
+  surge = Surge { street: pear_lane, cars: 2, trucks: 1, wear: 336 }
+  expect surges(year, high_avenue) == [surge, Surge { ..surge, street: ivy_lane }]
+  expect surges(year, pear_lane).is_empty()
 }
 
 // Counts the vehicles of one kind whose routes go down the street.

@@ -2,16 +2,12 @@ import random
 import ./designs { Design }
 import ./news { Headline }
 import ./plan { Planned }
-import ./samples { car, hamlet }
+import ./samples { car, end_street, hamlet, high_avenue, ivy_lane, pear_lane, street_named }
 import ./town { Seed }
 
 const chevrons = Design { pattern: :chevrons, ground: :cobalt, accent: :saffron }
 
 fn all_of(glaze: Glaze) -> Design { Design { ..chevrons, ground: glaze, accent: glaze } }
-
-fn named(year: Game, name: Str) -> Size {
-  year.town.layout.streets.find_where(street => street.name == name) else panic("no such street")
-}
 
 fn planned(year: Game) -> List<Text> {
   year.plan.rows.map(row => year.town.layout.streets[row.street].name)
@@ -22,13 +18,14 @@ fn stocks(year: Game) -> List<Int> { Glaze.all.map(glaze => year.kiln.stock(glaz
 test "a mosaic that's short of tiles waits, while the next goes ahead and no fill uses its glaze" {
   habit = each(Habit.eager, Habit.patient)
   var year = game.start(42)
-  year.add_to_plan(named(year, "Honey Avenue"), all_of(:cobalt))
-  year.add_to_plan(named(year, "Pear Lane"), Design { ..chevrons, ground: :teal, accent: :coral })
+  (honey, pear) = (street_named("Honey Avenue", seed: 42), street_named("Pear Lane", seed: 42))
+  year.add_to_plan(honey, all_of(:cobalt))
+  year.add_to_plan(pear, Design { ..chevrons, ground: :teal, accent: :coral })
   run_season(edit year, habit)
-  expect year.roads[named(year, "Pear Lane")].surface() == :mosaic
+  expect year.roads[pear].surface() == :mosaic
   expect planned(year) == ["Honey Avenue"] and year.kiln.stock(:cobalt) == 180
   run_week(edit year, habit)
-  expect not year.roads[named(year, "Honey Avenue")].is_open() and year.kiln.stock(:cobalt) == 85
+  expect not year.roads[honey].is_open() and year.kiln.stock(:cobalt) == 85
 }
 
 test "the crews rest rather than use tiles that the plan needs" {
@@ -38,7 +35,7 @@ test "the crews rest rather than use tiles that the plan needs" {
     "Honey Avenue", "Ferry Bridge", "Goose Avenue", "Hazel Bridge", "Candle Avenue",
   ]
   for index, name in names {
-    year.add_to_plan(named(year, name), all_of(Glaze.all[index]))
+    year.add_to_plan(street_named(name), all_of(Glaze.all[index]))
   }
 
   var by_weeks = copy year, weeks = List<List<Order>>()
@@ -69,22 +66,22 @@ test "a season ends with the one that it began in, and a finished year takes no 
 test "the news names only the foreman's own streets, and nothing if both crews rested" {
   habit = each(Habit.eager, Habit.patient)
   var year = Game(hamlet([car]), [1000, 0, 2000, 0])
-  year.order(0, :fill(:plum))
+  year.order(high_avenue, :fill(:plum))
   run_week(edit year, habit)
-  expect year.headlines == [:opened(0), :foreman_began([2])]
+  expect year.headlines == [:opened(0), :foreman_began([ivy_lane])]
   run_week(edit year, habit)
   expect year.headlines == [:opened(0)]
 }
 
 test "a lone pothole is left, however busy its street, for two on a street that nobody uses" {
-  // All the traffic takes street 0, which is the worst whenever it has a pothole.
+  // All the traffic takes High Avenue, which is the worst whenever it has a pothole.
   (holes, filled) = each<(List<Size>, List<Size>)>(
     ([0, 0, 0, 0], []),
     ([1, 1, 1, 1], []),
-    ([1, 0, 0, 2], [3]),
-    ([1, 2, 2, 2], [1, 2]),
-    ([1, 2, 3, 6], [3, 2]),
-    ([2, 1, 1, 6], [0, 3]),
+    ([1, 0, 0, 2], [end_street]),
+    ([1, 2, 2, 2], [pear_lane, ivy_lane]),
+    ([1, 2, 3, 6], [end_street, ivy_lane]),
+    ([2, 1, 1, 6], [high_avenue, end_street]),
   )
   var year = Game(hamlet([car]), holes.map(count => count * 1000))
   expect run_week(edit year, :patient).map(order => order.street) == filled
@@ -92,8 +89,8 @@ test "a lone pothole is left, however busy its street, for two on a street that 
 
 test "a planned mosaic begins whether its street has no pothole, one or two" {
   var year = Game(hamlet([car]), [0, Size(each(0, 1000, 2000)), 0, 0])
-  year.add_to_plan(1, chevrons)
-  expect run_week(edit year, :patient) == [Order { street: 1, repair: :mosaic(chevrons) }]
+  year.add_to_plan(pear_lane, chevrons)
+  expect run_week(edit year, :patient) == [Order { street: pear_lane, repair: :mosaic(chevrons) }]
 }
 
 // The foreman's three steps, as README.md gives them, done by hand in a year that has no plan of

@@ -1,72 +1,76 @@
 import ./designs { Design }
-import ./samples { car, hamlet, truck }
+import ./samples { car, end_street, hamlet, high_avenue, ivy_lane, pear_lane, truck }
 
 const checks = Repair.mosaic(Design { pattern: :checks, ground: :teal, accent: :ivory })
 const all_teal = Repair.mosaic(Design { pattern: :checks, ground: :teal, accent: :teal })
 
 test "a dead end can be filled, but not closed while anyone lives there" {
   var game = Game(hamlet([car], house_corners: [0, 3, 3]), [0, 0, 0, 2000])
-  expect game.order(3, checks) fails Refusal.cuts_off(2)
-  expect game.order(3, :fill(:coral)) == :ada
+  expect game.order(end_street, checks) fails Refusal.cuts_off(2)
+  expect game.order(end_street, :fill(:coral)) == :ada
   expect game.kiln.stock(:coral) == kiln.firing_size - 8
-  expect Game(hamlet([car], house_corners: [0, 1]), [0; 4]).refusal(3, checks) is none
+  expect Game(hamlet([car], house_corners: [0, 1]), [0; 4]).refusal(end_street, checks) is none
 }
 
 test "a second closure is refused until the first has set, if together they'd strand a house" {
   var game = Game(hamlet([car]), [0; 4])
-  game.order(1, checks)
+  game.order(pear_lane, checks)
   for _ in 0..3 {
-    expect game.refusal(2, checks) == :cuts_off(1)
-    expect game.refusal(0, checks) == :cuts_off(3)
+    expect game.refusal(ivy_lane, checks) == :cuts_off(1)
+    expect game.refusal(high_avenue, checks) == :cuts_off(3)
     game.pass_week()
   }
 
-  expect game.refusal(2, checks) is none
+  expect game.refusal(ivy_lane, checks) is none
 }
 
 test "there are only two crews, and a street takes one job at a time" {
   var game = Game(hamlet([]), [1000; 4])
-  expect game.order(0, checks) == :ada
-  expect game.order(0, :fill(:plum)) fails Refusal.already_begun
-  expect game.order(1, :fill(:plum)) == :bo
-  expect game.order(2, :fill(:plum)) fails Refusal.no_crew
+  expect game.order(high_avenue, checks) == :ada
+  expect game.order(high_avenue, :fill(:plum)) fails Refusal.already_begun
+  expect game.order(pear_lane, :fill(:plum)) == :bo
+  expect game.order(ivy_lane, :fill(:plum)) fails Refusal.no_crew
   game.pass_week()
-  expect game.order(1, :fill(:plum)) fails Refusal.nothing_to_mend
-  expect game.order(2, :fill(:plum)) == :bo
+  expect game.order(pear_lane, :fill(:plum)) fails Refusal.nothing_to_mend
+  expect game.order(ivy_lane, :fill(:plum)) == :bo
 }
 
 test "a mosaic can be laid again or filled once it has a pothole, and not before" {
   var game = Game(hamlet(List.filled(50, truck)), [0; 4])
-  game.order(0, checks)
+  game.order(high_avenue, checks)
   for _ in 0..3 { game.pass_week() }
-  for repair in [checks, Repair.fill(:plum)] { expect game.refusal(0, repair) == :nothing_to_mend }
-  while game.roads[0].holes == 0 { game.pass_week() }
-  expect game.refusal(0, :fill(:plum)) is none
+  for repair in [checks, Repair.fill(:plum)] {
+    expect game.refusal(high_avenue, repair) == :nothing_to_mend
+  }
 
-  game.order(0, all_teal)
-  expect game.roads[0].holes == 0 and game.roads[0].mosaic == List.filled(45, Glaze.teal)
+  while game.roads[high_avenue].holes == 0 { game.pass_week() }
+  expect game.refusal(high_avenue, :fill(:plum)) is none
+
+  game.order(high_avenue, all_teal)
+  expect game.roads[high_avenue].holes == 0
+    and game.roads[high_avenue].mosaic == List.filled(45, Glaze.teal)
   expect game.kiln.laid.size == 90
 }
 
 test "a repair that the kiln can't pay for waits for the next season's firing" {
   var game = Game(hamlet([], house_corners: [0, 1]), [0; 4])
-  game.order(0, all_teal)
-  game.order(3, all_teal)
+  game.order(high_avenue, all_teal)
+  game.order(end_street, all_teal)
   expect game.kiln.stock(:teal) == 90 - 45 - 36
   for _ in 0..12 { game.pass_week() }
-  expect game.order(1, all_teal) fails Refusal.short_of(:teal)
+  expect game.order(pear_lane, all_teal) fails Refusal.short_of(:teal)
   game.pass_week()
-  game.order(1, all_teal)
+  game.order(pear_lane, all_teal)
   expect game.kiln.stock(:teal) == 9 + 90 - 27
 }
 
 test "trucks that are sent down a lane break it, where as many cars wouldn't" {
   (driver, wear, holes) = each((truck, 2880, 2), (car, 72, 0))
   var game = Game(hamlet([driver, driver, driver]), [0; 4])
-  game.order(0, checks)
+  game.order(high_avenue, checks)
   for _ in 0..3 { game.pass_week() }
   expect game.roads.map(it => it.traffic_wear) == [0, wear, wear, 0]
-  expect game.roads[1].holes == holes
+  expect game.roads[pear_lane].holes == holes
 }
 
 test "a week's trips down an avenue and a middling street wear each by its own rates" {
@@ -82,7 +86,7 @@ test "the year ends after 52 weeks and four firings" {
   for _ in 0..52 { game.pass_week() }
   expect game.kiln.firings == 4
   expect game.pass_week() fails Refusal.year_is_over
-  expect game.order(0, checks) fails Refusal.year_is_over
+  expect game.order(high_avenue, checks) fails Refusal.year_is_over
 }
 
 test "whatever is closed in a real town, every driver makes their trip" {
@@ -108,7 +112,7 @@ test "whatever is closed in a real town, every driver makes their trip" {
 test "a landmark can't be cut off, even where no house shares its corner" {
   var place = hamlet([truck], house_corners: [0])
   place.landmarks.push(town.Landmark { place: :mill, lot: Lot { ..place.houses[0], corner: 3 } })
-  expect Game(place, [0; 4]).refusal(3, checks) == :cuts_off(1)
+  expect Game(place, [0; 4]).refusal(end_street, checks) == :cuts_off(1)
 }
 
 test "every town that a player can ask for starts, and is fit to play" {

@@ -1,11 +1,12 @@
 import codec
 import sha256
-import ./samples { saved_year }
+import ./samples { no_such_street, saved_year, street_named }
 import ./score
 
 test "a journal is cut short at a move that isn't allowed" {
-  mistake = Move.order(Size(each(0, 999)), :fill(:plum))
-  var journal = Journal { moves: [:order(0, :fill(:teal)), mistake, :pass_week] }
+  otter_lane = street_named("Otter Lane")
+  mistake = Move.order(Size(each(otter_lane, no_such_street)), :fill(:plum))
+  var journal = Journal { moves: [:order(otter_lane, :fill(:teal)), mistake, :pass_week] }
   year = journal.replay()
   expect journal.moves.size == 1 and year.week() == 0 and year.kiln.laid.size == 8
 }

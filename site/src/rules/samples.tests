@@ -6,7 +6,12 @@
 import ./geometry { Point }
 import ./layout { Gates, Layout, Street }
 import ./routes { Link, Network }
-import ./town { Driver, Lot, Town }
+import ./town { Driver, Lot, Seed, Town }
+
+pub const high_avenue = 0
+pub const pear_lane = 1
+pub const ivy_lane = 2
+pub const end_street = 3
 
 pub const car = Driver { vehicle: :car, from: 0, to: 1 }
 pub const truck = Driver { vehicle: :truck, from: 0, to: 1 }
@@ -34,4 +39,12 @@ pub fn hamlet(drivers: [Driver], house_corners: [Size] = [0, 1, 2, 3]) -> Town {
 
   houses = house_corners.map(corner => Lot { corner, at })
   Town { seed: 1, name: "Hamlet", layout: streets, landmarks: [], houses, drivers }
+}
+
+pub const no_such_street = 999
+
+// A street's number in one of the game's own towns.
+pub fn street_named(name: Str, seed: Seed = 1) -> Size {
+  streets = town.generate(seed).layout.streets
+  streets.find_where(street => street.name == name) else panic("town {seed} has no {name}")
 }

@@ -1,5 +1,5 @@
 import ./designs { Design }
-import ./samples { car, hamlet, truck }
+import ./samples { car, end_street, hamlet, high_avenue, ivy_lane, pear_lane, truck }
 
 test "a busy street with one pothole ranks above unused ones with more" {
   ranking = worst_first(Game(hamlet([car, truck, truck]), [1000, 2000, 0, 5000]))
@@ -9,12 +9,12 @@ test "a busy street with one pothole ranks above unused ones with more" {
 
 test "each row has its street's own surface and traffic, and only a mosaic closes one" {
   var year = Game(hamlet([car, truck, truck]), [0, 1000, 2000, 0])
-  year.order(0, :mosaic(Design { pattern: :waves, ground: :teal, accent: :ivory }))
-  year.order(1, :fill(:plum))
+  year.order(high_avenue, :mosaic(Design { pattern: :waves, ground: :teal, accent: :ivory }))
+  year.order(pear_lane, :fill(:plum))
   expect worst_first(year).map(it => (it.street, it.surface, it.potholes, it.cars, it.trucks)) == [
-    (2, "Asphalt", 2, 1, 2),
-    (0, "Closed", 0, 0, 0),
-    (1, "Patched asphalt", 0, 1, 2),
-    (3, "Asphalt", 0, 0, 0),
+    (ivy_lane, "Asphalt", 2, 1, 2),
+    (high_avenue, "Closed", 0, 0, 0),
+    (pear_lane, "Patched asphalt", 0, 1, 2),
+    (end_street, "Asphalt", 0, 0, 0),
   ]
 }

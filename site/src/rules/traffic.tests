@@ -1,4 +1,4 @@
-import ./samples { car, hamlet, truck }
+import ./samples { car, hamlet, high_avenue, ivy_lane, pear_lane, truck }
 
 fn with_avenue(avenue: Road, drivers: [Driver]) -> Traffic {
   plan(hamlet([]).layout, [avenue, Road {}, Road {}, Road {}], drivers)
@@ -20,7 +20,7 @@ test "each kind of street has its own pace, queue and wear" {
 
 test "a driver puts up with one pothole, and goes round three" {
   expect with_avenue(Road { holes: 1 }, [car]).seconds() == 40
-  expect with_avenue(Road { holes: 3 }, [car]).trips.map(streets_of) == [[1, 2]]
+  expect with_avenue(Road { holes: 3 }, [car]).trips.map(streets_of) == [[pear_lane, ivy_lane]]
 }
 
 test "a fill delays drivers, and a mosaic sends them round" {
@@ -35,8 +35,8 @@ test "a fill delays drivers, and a mosaic sends them round" {
 test "a driver goes round the queue that earlier drivers have made" {
   // The avenue starts at 50 seconds, and passes the lanes' 60 once 55 cars are on it.
   trips = with_avenue(Road { work: :filling(:ada) }, List.filled(56, car)).trips
-  expect trips[..50].all(trip => streets_of(trip) == [0])
-  expect trips.any(trip => streets_of(trip) == [1, 2])
+  expect trips[..50].all(trip => streets_of(trip) == [high_avenue])
+  expect trips.any(trip => streets_of(trip) == [pear_lane, ivy_lane])
 }
 
 test "twins each make their trip, and a driver who's cut off makes none" {
