@@ -1,4 +1,6 @@
 #!/usr/bin/env node
+// A crash after a long spell of play. The other crashes are in crash_kinds.mjs. Both scripts wait
+// in real time, and as one they would take more than the minute that a script is allowed.
 import { settles, sleep, test } from "./support/chromium.mjs";
 import { crash, playWeeks, startTown, yearsIn } from "./support/game.mjs";
 

@@ -1,4 +1,6 @@
 #!/usr/bin/env node
+// A crash after each kind of change, and what can go wrong around one. crash.mjs says why there
+// are two scripts.
 import assert from "node:assert/strict";
 import { settles, sleep, test } from "./support/chromium.mjs";
 import { crash, openRow, playWeeks, startTown, yearsIn } from "./support/game.mjs";
@@ -35,6 +37,24 @@ await test("whatever was last done, and however often it crashes, the page reope
     tab = await browser.open();
     await settles(async () => [name, ...await shownIn(tab)], [name, ...after]);
   }
+});
+
+await test("a year that was brought back just before a crash is the one being played", async browser => {
+  let tab = await browser.open();
+  await playWeeks(tab, 3);
+
+  // Chromium writes out the first five seconds promptly, and the rest up to a minute later.
+  await sleep(8000);
+  await startTown(tab, 42);
+  await playWeeks(tab, 2);
+  await tab.click("Bring it back");
+  await crash(browser);
+  tab = await browser.open();
+  await settles(() => yearsIn(tab), [
+    "Cinderham, town no. 1 Week 4 of 52",
+    "Tesselmouth, town no. 42 Week 3 of 52",
+  ]);
+  assert.deepEqual(await tab.texts(".toast, .unloaded"), []);
 });
 
 await test("a press that comes before the lost play is back doesn't replace it, in any tab", async browser => {

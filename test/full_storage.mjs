@@ -24,6 +24,22 @@ for (const [way, open] of Object.entries(ways)) {
   });
 }
 
+await test("with storage full, play goes on with a warning, and is all saved once there's room", async browser => {
+  const tab = await browser.open();
+  const isWarned = () => tab.run(() => document.body.innerText.includes("Your changes couldn't be saved on this device."));
+  await playWeeks(tab, 2);
+  await fillStorage(tab, 0);
+  await playWeeks(tab, 3);
+  await settles(() => tab.texts(".date"), ["Week 6 of 52"]);
+  await settles(isWarned, true);
+
+  await tab.run(() => localStorage.removeItem("filler"));
+  await playWeeks(tab, 1);
+  await tab.visit();
+  assert.deepEqual(await tab.texts(".date, .toast, .unloaded"), ["Week 7 of 52"]);
+  assert.ok(!await isWarned());
+});
+
 const journal = (seed, weeks) => ({ seed, moves: Array(weeks).fill("pass_week") });
 const [yearKey, pastKey] = ["mosaic-road-crew", "mosaic-road-crew-past"];
 const storedIn = tab => tab.run(keys => keys.map(key => localStorage[key]), [yearKey, pastKey]);

@@ -1,5 +1,5 @@
-import test_tabs { css, wait }
-import ./playing { open_saved, open_still, sample_after, saved_in, start_town, text_of }
+import test_tabs { BrowserTab, css, wait }
+import ./playing { open_saved, open_still, rows_in, sample_after, saved_in, start_town, text_of }
 
 with test_tabs
 
@@ -97,4 +97,32 @@ test "two years that are cleared in the same town are each offered back" {
   (place, date) = each(("first", "Week 3 of 52"), ("last", "Week 2 of 52"))
   tab.click(css(".toast:{place}-of-type button", text: "Bring it back"))
   expect text_of(tab, ".date") == date
+}
+
+// What New town's dialog says of Past years.
+fn promise_in(tab: BrowserTab) -> Text {
+  tab.click("New town")
+  said = text_of(tab, "dialog p")
+  tab.click("Cancel")
+  said
+}
+
+test "the dialog promises to keep just a year that has a move, whose row outlasts the offer" {
+  set_time_limit(120s)
+  promise = "Your year in Cinderham will be kept under Past years."
+  tab = open_still()
+  expect promise_in(tab) == ""
+  for (label, said) in [("Next week", promise), ("Undo", ""), ("Redo", promise)] {
+    tab.click(label)
+    expect promise_in(tab) == said
+  }
+
+  start_town(tab, 7)
+  expect tab.is_visible("Bring it back")
+
+  // A notice stays while the pointer is on it.
+  tab.hover(css("h1"))
+  wait(35s)
+  expect not tab.is_visible("Bring it back")
+  expect rows_in(tab) == ["Cinderham, town no. 1 Week 2 of 52"]
 }

@@ -1,5 +1,5 @@
 // Drives the built site in Chromium, for what a page test can't do: kill the browser, freeze a tab,
-// fill storage to the last character, or force colors.
+// fill storage to the last character, run a real worker, or force colors.
 import { spawn } from "node:child_process";
 import { once } from "node:events";
 import { mkdtemp, readFile, rm } from "node:fs/promises";
@@ -13,8 +13,9 @@ export { sleep };
 
 const types = { ".css": "text/css", ".js": "text/javascript", ".svg": "image/svg+xml" };
 
-async function serve(folder) {
+async function serve(folder, drops) {
   const server = createServer(async (request, response) => {
+    if (drops(request)) return response.destroy();
     const path = new URL(request.url, "http://localhost").pathname;
     const file = join(folder, path === "/" ? "index.html" : path);
     const body = await readFile(file).catch(() => "<title>Not the game</title>");
@@ -145,8 +146,9 @@ export async function settles(read, expected) {
 }
 
 // Runs the steps in a browser with a new profile. A failure is reported, and later tests still run.
-export async function test(title, steps) {
-  const server = await serve(process.env.SITE);
+// Any request that `drops` picks gets no answer, as if the network had gone.
+export async function test(title, steps, { drops = () => false } = {}) {
+  const server = await serve(process.env.SITE, drops);
   const profile = await mkdtemp(join(tmpdir(), "road-crew-"));
   const browser = new Browser(profile, `http://127.0.0.1:${server.address().port}`);
   browser.start();

@@ -5,6 +5,13 @@ export async function playWeeks(tab, count) {
   for (let week = 0; week < count; week++) await tab.press("n");
 }
 
+export function choose(tab, street) {
+  return tab.run(name => {
+    const target = document.querySelector(`.target[aria-label="${name}"]`);
+    target.dispatchEvent(new MouseEvent("click", { bubbles: true }));
+  }, street);
+}
+
 export async function startTown(tab, number) {
   await tab.click("New town");
   await settles(() => tab.texts("dialog h2"), ["Start a new year"]);

@@ -65,6 +65,22 @@ test "each refusal says why" {
   expect text_of(tab, ".fill .refusal") == "Both crews are busy this week."
 }
 
+test "the desk and the keys give the same reasons for not closing a street with one building" {
+  refusal = "Refused: closing it would cut off 1 building."
+  plan_refusal =
+    "Planning is refused: closing it would cut off 1 building, even with every other street open."
+  tab = open_still()
+  choose(tab, "Heron Lane")
+  expect tab.count(css(".stranded")) == 1
+  expect text_of(tab, ".mosaic .refusal") == refusal
+    and text_of(tab, ".unplannable") == plan_refusal
+  for (key, warning) in [("m", refusal), ("p", plan_refusal)] {
+    expect tab.count(css(".toast", showing: warning)) == 0
+    tab.press(key)
+    expect tab.count(css(`.toast[data-kind="warning"]`, showing: warning)) == 1
+  }
+}
+
 test "the detour that's previewed is the one that drivers then take" {
   tab = open_still()
   tab.click("Goose Avenue")

@@ -1,5 +1,8 @@
 import test_tabs { css }
-import ../playing { idle_for, minutes_to_the_end, open_saved, open_still, text_of }
+import ../playing {
+  idle_for, minutes_to_the_end, open_saved, open_still, plan_each, rows_in, settled, start_town,
+  text_of,
+}
 import ../rules/designs { Design }
 import ../rules/game
 import ../rules/samples { saved_year, street_named }
@@ -72,4 +75,33 @@ test "a saving of under 1% isn't reported as a tie" with test_tabs {
   expect text_of(tab, ".legend b") == "17,570 min | 17,584 min"
   expect text_of(tab, ".verdict")
     == "Drivers lost slightly less time than they would have with no repairs."
+}
+
+test "two planned mosaics and the foreman can earn the top rank, which has no next goal"
+    with test_tabs {
+  set_time_limit(120s)
+  tab = open_still()
+  start_town(tab, 42)
+  plan_each(tab, ["Willow Avenue", "Clay Avenue"])
+  expect settled(tab, ".projection .figures") == "5,505 min lost, 71% saved"
+  for _ in 0..4 { tab.click("Leave the season to the foreman") }
+  expect text_of(tab, ".award h2") == "Master Mosaicist" and tab.count(css(".goal")) == 0
+  expect tab.count(css(".medals span")) == 5 and tab.count(css(".medals .is-won")) == 5
+  expect text_of(tab, ".legend b") == "5,505 min | 19,154 min"
+  start_town(tab, 1)
+  expect rows_in(tab) == ["Tesselmouth, town no. 42 Master Mosaicist, 71% saved"]
+}
+
+test "a year that's worse than no repairs is a loss in the projection, the report and its row"
+    with test_tabs {
+  set_time_limit(120s)
+  tab = open_saved(idle_for(49))
+  for label in ["Harp Bridge", "Lay a mosaic", "Next week", "Next week"] { tab.click(label) }
+  expect settled(tab, ".projection .figures") == "17,913 min lost, -1% saved"
+  tab.click("Next week")
+  expect text_of(tab, ".legend b") == "18,049 min | 17,584 min"
+  expect text_of(tab, ".verdict")
+    == "Drivers lost 2% more time than they would have with no repairs."
+  start_town(tab, 42)
+  expect rows_in(tab) == ["Cinderham, town no. 1 Pothole Spectator, -2% saved"]
 }
