@@ -1,6 +1,11 @@
 import json
 import test_tabs { BrowserTab, becomes_true, css, wait }
-import ./playing { idle_for, open_saved, open_still, saved_in, text_of }
+import ./playing {
+  idle_for, open_row, open_saved, open_still, rows_in, saved_in, start_town, text_of,
+}
+import ./rules/journal { Journal }
+import ./rules/past { PastYear }
+import ./rules/samples { no_such_street }
 import ./saves { past_key, year_key }
 
 with test_tabs
@@ -13,6 +18,12 @@ test "the keys in the browser's storage never change" {
 
 fn copied_year(tab: BrowserTab) -> Text? {
   json.decode<Backup>((try tab.stored_file(file_key)).text()).texts.get(year_key)
+}
+
+// A saved list whose one row is this year in town 1, with a week for each move.
+fn list_of(record: Journal) -> Text {
+  listed = PastYear { record, town_name: "Cinderham", progress: :in_week(record.moves.size + 1) }
+  json.fill(`{"years":[?]}`, listed)
 }
 
 // Plays three weeks, and then leaves the texts as a crash after the first would.
@@ -87,5 +98,59 @@ test "a year and a list that were saved before there were copies open, and chang
     tab.click("Past years")
     expect text_of(tab, ".past li b") == "Cinderham, town no. 1"
     tab.reload()
+  }
+}
+
+test "a list that couldn't be saved doesn't erase one that another tab has saved since" {
+  set_time_limit(120s)
+  tab = open_still()
+  tab.set_storage_full(true)
+  tab.press("n")
+  start_town(tab, 7)
+  tab.set_storage_full(false)
+  others = list_of(idle_for(3))
+  tab.store(:local, past_key, others)
+  tab.press("n")
+  expect text_of(tab, ".date") == "Week 2 of 52" and tab.stored(:local, past_key) == others
+}
+
+test "once there's room again, a change of year keeps the moves that couldn't be saved" {
+  set_time_limit(120s)
+  warning = "Your changes couldn't be saved on this device."
+  tab = open_saved(idle_for(1))
+  tab.set_storage_full(true)
+  tab.press("n")
+  expect tab.has_text(css("body"), warning)
+  tab.set_storage_full(false)
+  start_town(tab, 7)
+  expect not tab.has_text(css("body"), warning) and tab.count(css(".unloaded")) == 0
+  tab.reload()
+  expect saved_in(tab) == Journal { seed: 7 }
+  expect rows_in(tab) == ["Cinderham, town no. 1 Week 3 of 52"]
+}
+
+test "a damaged past year opens, and is saved and copied, as far as the damage" {
+  damaged = Journal { moves: [:pass_week, :unplan(no_such_street), :pass_week] }
+  tab = open_still()
+  tab.store(:local, past_key, list_of(damaged))
+  open_row(tab, "Cinderham, town no. 1 Week 4 of 52")
+  expect text_of(tab, ".date") == "Week 2 of 52" and tab.count(css(".unloaded")) == 0
+  expect saved_in(tab) == idle_for(1) and rows_in(tab) == []
+  expect becomes_true(2s, () => copied_year(tab) == json.encode(idle_for(1)))
+}
+
+test "a tab that missed only a change to the list still makes its move" {
+  tab = open_saved(idle_for(1))
+  tab.store(:local, past_key, list_of(idle_for(3)), is_heard: false)
+  tab.press("n")
+  expect saved_in(tab) == idle_for(2) and rows_in(tab) == ["Cinderham, town no. 1 Week 4 of 52"]
+}
+
+test "a press is dropped if a save has come or gone unheard, even one that has no move" {
+  tab = open_still()
+  for text in [json.encode(Journal {}), none] {
+    tab.store(:local, year_key, text, is_heard: false)
+    tab.press("n")
+    expect text_of(tab, ".date") == "Week 1 of 52" and tab.stored(:local, year_key) == text
   }
 }

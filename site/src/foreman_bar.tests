@@ -1,6 +1,9 @@
 import json
 import test_tabs { BrowserTab, becomes_true, css }
-import ./playing { choose, drawn_on, open_row, open_saved, open_still, plan_each, planned_on, projection_on, saved_in, text_of }
+import ./playing {
+  choose, drawn_on, open_row, open_saved, open_still, plan_each, planned_on, projection_on,
+  saved_in, text_of,
+}
 import ./rules/game
 import ./rules/journal { Journal, Move }
 import ./rules/samples { street_named }

@@ -1,6 +1,8 @@
 import json
 import test_tabs { BrowserTab, css, wait }
-import ./playing { choose, open_saved, open_still, plan_each, planned_on, projection_on, settled, text_of }
+import ./playing {
+  choose, open_saved, open_still, plan_each, planned_on, projection_on, settled, text_of,
+}
 import ./saves { year_key }
 
 with test_tabs

@@ -1,6 +1,8 @@
 import json
 import test_tabs { BrowserTab, becomes_true, css, wait }
-import ./playing { idle_for, open_row, open_saved, open_still, rows_in, sample_after, saved_in, start_town, text_of }
+import ./playing {
+  idle_for, open_row, open_saved, open_still, rows_in, sample_after, saved_in, start_town, text_of,
+}
 import ./rules/past { PastYear }
 import ./rules/town { Seed }
 import ./saves { past_key, year_key }

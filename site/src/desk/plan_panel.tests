@@ -1,5 +1,8 @@
 import test_tabs { becomes_true, css }
-import ../playing { choose, idle_for, open_row, open_saved, open_still, plan_each, planned_on, saved_in, start_town, text_of }
+import ../playing {
+  choose, idle_for, open_row, open_saved, open_still, plan_each, planned_on, saved_in, start_town,
+  text_of,
+}
 import ../rules/game
 import ../rules/journal { Journal, Move }
 import ../rules/samples { street_named }

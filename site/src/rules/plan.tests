@@ -1,7 +1,9 @@
 import json
 import ./game { Game }
 import ./journal { Journal, Move }
-import ./samples { car, end_street, hamlet, high_avenue, ivy_lane, no_such_street, pear_lane, street_named, truck }
+import ./samples {
+  car, end_street, hamlet, high_avenue, ivy_lane, no_such_street, pear_lane, street_named, truck,
+}
 
 const checks = Design { pattern: :checks, ground: :teal, accent: :ivory }
 const waves = Design { pattern: :waves, ground: :plum, accent: :coral }
