@@ -14,15 +14,16 @@ import ./notices
 import ./past_years { PastYears }
 import ./play
 import ./rules/session
+import ./saves
 import ./timeline { Timeline }
 
 // No handler can stack up copies of a notice.
 claim never uses toasts.show except [notices.show_once]
 
 // No handler makes a move, Undo or Redo unless it has found that its tab is up to date.
-claim before session.Session.make { play.catch_up returned false }
-claim before session.Session.undo { play.catch_up returned false }
-claim before session.Session.redo { play.catch_up returned false }
+claim before session.Session.make { saves.catch_up returned false }
+claim before session.Session.undo { saves.catch_up returned false }
+claim before session.Session.redo { saves.catch_up returned false }
 
 var shows_ledger = false
 var shows_past = false

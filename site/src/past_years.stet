@@ -4,6 +4,7 @@ import ./play
 import ./rules/journal { Journal }
 import ./rules/past { Progress, most_years }
 import ./rules/weather { weeks_in_year }
+import ./saves
 import ./wording
 
 pub view PastYears(on.close) {
@@ -20,15 +21,15 @@ pub view PastYears(on.close) {
     <p class="muted">
       "The list holds {most_years} years. One more pushes out the one that was replaced longest ago."
     </p>
-    if play.is_past_unreadable {
+    if saves.is_past_unreadable {
       <p class="alert warning">{wording.unreadable_past}</p>
-    } else if play.past_years.is_empty() {
+    } else if saves.past.years.is_empty() {
       <p class="empty">
         "When you start another year, the one that you were playing is kept here, so that you can come back to it."
       </p>
     } else {
       <ul class="list">
-        for year in play.past_years key year.record {
+        for year in saves.past.years key year.record {
           <li>
             <button class="plain" on.click={open(year.record)}>
               <b>"{year.town_name}, town no. {year.record.seed}"</b>

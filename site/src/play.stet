@@ -1,12 +1,9 @@
 // The year that's being played, and the ways in which the page can change it.
-import json
-import storage
 import widgets/toasts
-import ./backup
 import ./notices
 import ./rules/game { Refusal }
 import ./rules/journal { Journal, Move }
-import ./rules/past { Past, PastYear }
+import ./rules/past { PastYear }
 import ./rules/plan { PlanRefusal }
 import ./rules/road { Repair }
 import ./rules/score
@@ -14,18 +11,10 @@ import ./rules/session
 import ./rules/survey
 import ./rules/town { Seed }
 import ./rules/weather { Weather }
-import ./saves { past_key, year_key }
+import ./saves
 import ./wording
 
-live saved = storage.slot(year_key, Journal {}, on.outside_change: follow_other_tab())
-
-// This has a slot of its own, so that damage to it can't harm the year being played.
-live shelf = storage.slot(past_key, Past())
-pub live past_years = @shelf.value.years
-pub live is_past_unreadable = @shelf.is_unreadable
-
-var current = session.resume(@saved.value)
-var times_followed = 0
+var current = session.resume(saves.journal)
 pub var selected: Size? = none
 
 // The map moves to the selected street whenever this goes up, even if it's the same street again.
@@ -41,9 +30,7 @@ pub live season = weather.season_of(@year.week())
 pub live can_undo = not @current.record.moves.is_empty()
 pub live can_redo = not @current.undone.is_empty()
 
-// The save is left as it is until the next move.
-pub live is_partly_loaded =
-  not @shelf.has_failed and (@saved.is_unreadable or @saved.value != @current.record)
+pub live is_partly_loaded = saves.has_more_than(@current.record)
 
 // The sky clears when the year is over.
 pub live sky = @year.forecast.get(@year.week()) else Weather.fair
@@ -73,17 +60,8 @@ pub fn order(street: Size, repair: Repair) { make(:order(street, repair)) }
 
 pub fn pass_week() { make(:pass_week) }
 
-// A tab that was asleep may have missed another's save. This catches up, and returns true if it
-// had to. A press that was meant for the year as it was is then dropped.
-fn catch_up() -> Bool {
-  before = @times_followed
-  @shelf.read_again()
-  @saved.read_again()
-  @times_followed != before
-}
-
 pub fn make(move: Move) {
-  if catch_up() { return }
+  if saves.catch_up() { return }
   @current.make(move) catch reason {
     warning = match reason {
       Refusal(why) => wording.refusal(why)
@@ -98,14 +76,14 @@ pub fn make(move: Move) {
 }
 
 pub fn undo() {
-  if catch_up() { return }
+  if saves.catch_up() { return }
   move = @current.undo() else return
   if move.street() is some(street) { select(street) }
   finish_move()
 }
 
 pub fn redo() {
-  if catch_up() { return }
+  if saves.catch_up() { return }
   move = @current.redo() else return
   if move.street() is some(street) { select(street) }
   finish_move()
@@ -113,29 +91,24 @@ pub fn redo() {
 
 fn finish_move() {
   if @year.is_over() { @selected = none }
-  save()
+  saves.save(@current.record)
 }
 
-// If there was no room for the list when the year was changed, it's saved first.
-fn save() {
-  if @shelf.has_failed {
-    @shelf.change(_ => {})
-  }
-
-  if @shelf.has_failed { return }
-  @saved.set(@current.record)
-  if not @saved.has_failed { backup.keep() }
+// Plays on from a journal that has been saved already, by a change of year or by another tab.
+pub fn resume(record: Journal) {
+  @selected = none
+  @current = session.resume(record)
 }
 
 pub fn start(chosen: Seed) {
-  _ = catch_up()
+  _ = saves.catch_up()
   change_year(Journal { seed: chosen })
 }
 
 // Opens a past year, unless another tab has taken it off the list.
 pub fn open(record: Journal) {
-  _ = catch_up()
-  if @shelf.value.has(record) { change_year(record) }
+  _ = saves.catch_up()
+  if saves.past.has(record) { change_year(record) }
 }
 
 // Makes this the year being played, and puts the one that it replaces among the past years.
@@ -150,37 +123,14 @@ fn change_year(record: Journal) {
     },
   }
 
-  var past = copy @shelf.value
+  var past = copy saves.past
   past.exchange(replaced, record)
+  if not saves.save_change_of_year(record, past) { return }
+  resume(record)
 
-  // If nothing is saved, there's no save to lose, and the browser may allow none.
-  if not store_together(record, past) and not saves.stored().is_empty() {
-    notices.show_once(
-      "There's no room in this browser's storage to keep both years, so nothing was changed.",
-      :warning,
-    )
-    return
-  }
-
-  if past != @shelf.value { @shelf.set(past) }
-  @selected = none
-  @current = session.resume(record)
-  save()
-  if @shelf.value.has(replaced.record) { offer_back(replaced.record, replaced.town_name) }
-}
-
-// The slots save one at a time, so both texts are stored ahead of them. As a slot would, this sets
-// aside one that can't be read before it's replaced.
-fn store_together(record: Journal, past: Past) -> Bool {
-  var texts = Map<Text, Text>()
-  texts[year_key] = json.encode(record)
-  if not past.years.is_empty() or not @shelf.is_unreadable { texts[past_key] = json.encode(past) }
-  for key, text in saves.stored() {
-    is_unreadable = if key == year_key { @saved.is_unreadable } else { @shelf.is_unreadable }
-    if is_unreadable and texts.has(key) { texts["{key}.unread"] = text }
-  }
-
-  saves.store_all(texts)
+  // A damaged year keeps only the moves before the damage.
+  if @current.record != record { saves.save(@current.record) }
+  if saves.past.has(replaced.record) { offer_back(replaced.record, replaced.town_name) }
 }
 
 // One press too many can replace a year. The offer is a short cut to its row, and goes if that
@@ -192,15 +142,9 @@ action offer_back(record: Journal, town_name: Text) {
   is_wanted = await race(
     () => await toasts.show_with_button(notice, "Bring it back", duration: 30s),
     () => {
-      await until not @shelf.value.has(record)
+      await until not saves.past.has(record)
       false
     },
   )
   if is_wanted { open(record) }
-}
-
-fn follow_other_tab() {
-  @times_followed += 1
-  @selected = none
-  @current = session.resume(@saved.value)
 }

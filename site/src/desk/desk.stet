@@ -1,5 +1,6 @@
 // The column beside the map, where the week's decisions are made.
 import ../play
+import ../saves
 import ../wording
 import ./crews { Crews }
 import ./kiln_panel { KilnPanel }
@@ -16,7 +17,7 @@ pub view Desk() {
     </p>
   }
 
-  if play.is_past_unreadable {
+  if saves.is_past_unreadable {
     <p class="panel unloaded" role="alert">{wording.unreadable_past}</p>
   }
   if play.year.is_over() { <Review/> } else { <Workbench/> }

@@ -6,7 +6,6 @@ import ./playing {
 import ./rules/journal { Journal }
 import ./rules/past { PastYear }
 import ./rules/samples { no_such_street }
-import ./saves { past_key, year_key }
 
 with test_tabs
 
