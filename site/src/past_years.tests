@@ -9,9 +9,6 @@ import ./saves { past_key, year_key }
 
 with test_tabs
 
-const no_room =
-  "There's no room in this browser's storage to keep both years, so nothing was changed."
-
 fn row_in_week_2(seed: Int) -> Text {
   "{town.generate(Seed(seed)).name}, town no. {seed} Week 2 of 52"
 }
@@ -116,46 +113,6 @@ test "a list that can't be read gets a warning, and doesn't harm the year being 
   expect not tab.is_visible(warning) and tab.stored(:local, "{past_key}.unread") == damage
 }
 
-test "a year isn't lost if there's no room to list it" {
-  set_time_limit(120s)
-  tab = open_saved(sample_after(2))
-  tab.set_storage_full(true)
-  start_town(tab, 7)
-  expect text_of(tab, ".town-name, .date") == "Tesselmouth, town no. 42 | Week 3 of 52"
-  expect tab.is_visible(no_room) and tab.count(css(".unloaded")) == 0
-  expect saved_in(tab) == sample_after(2) and rows_in(tab) == []
-
-  tab.set_storage_full(false)
-  start_town(tab, 7)
-  tab.press("n")
-  tab.reload()
-  expect rows_in(tab) == ["Tesselmouth, town no. 42 Week 3 of 52"]
-  expect saved_in(tab) == idle_for(1, seed: 7)
-}
-
-test "a player who has never had room to save can start a town, and both are saved once there is" {
-  set_time_limit(120s)
-  tab = open_still()
-  tab.set_storage_full(true)
-  tab.press("n")
-  start_town(tab, 7)
-  expect tab.has_text(css(".town-name"), "town no. 7") and tab.count(css(".unloaded")) == 0
-
-  tab.set_storage_full(false)
-  tab.press("n")
-  tab.reload()
-  expect rows_in(tab) == [row_in_week_2(1)]
-  expect saved_in(tab) == idle_for(1, seed: 7)
-}
-
-test "a change of year sets aside a year that can't be read, and leaves such a list alone" {
-  tab = open_still()
-  for key in [year_key, past_key] { tab.store(:local, key, "damaged") }
-  start_town(tab, 7)
-  expect saved_in(tab).seed == 7 and tab.stored(:local, "{year_key}.unread") == "damaged"
-  expect tab.stored(:local, past_key) == "damaged"
-}
-
 test "a tab that missed another's moves doesn't lose them by starting a year" {
   tab = open_saved(sample_after(1))
   tab.click("New town")
@@ -198,18 +155,4 @@ test "tabs that replace the year at the same moment lose none" {
   for tab in [second, third] { tab.click("Start") }
   wait(1s)
   for tab in [first, second, third] { expect rows_in(tab) == [row_in_week_2(2), row_in_week_2(3)] }
-}
-
-test "a listed year isn't lost if there's no room to open it" {
-  set_time_limit(120s)
-  tab = open_saved(sample_after(2))
-  start_town(tab, 7)
-  if each(false, true) { tab.press("n") }
-  before = (saved_in(tab), rows_in(tab))
-  tab.set_storage_full(true)
-  open_row(tab, "Tesselmouth, town no. 42 Week 3 of 52")
-  expect tab.is_visible(no_room) and tab.has_text(css(".town-name"), "town no. 7")
-  expect (saved_in(tab), rows_in(tab)) == before
-  tab.reload()
-  expect (saved_in(tab), rows_in(tab)) == before
 }

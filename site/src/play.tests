@@ -1,10 +1,10 @@
 import json
 import random
 import test_tabs { BrowserTab, becomes_true, css, wait }
-import ./playing { choose, drawn_on, open_saved, open_still, sample_after, saved_in, text_of }
+import ./playing { choose, drawn_on, open_saved, open_still, sample_after, text_of }
 import ./rules/designs { Design }
 import ./rules/kiln { Glaze }
-import ./rules/samples { no_such_street, street_named }
+import ./rules/samples { street_named }
 import ./saves { year_key }
 
 with test_tabs
@@ -39,15 +39,6 @@ test "two tabs play the same year" {
   expect becomes_true(5s, () => drawn_on(second, otter_lane, ".tile") == 8)
   for label in ["Reed Lane", "Quick fill"] { second.click(label) }
   expect becomes_true(5s, () => text_of(first, ".job") == "On Otter Lane | On Reed Lane")
-}
-
-test "the game goes on with a damaged save, or with no room for one" {
-  tab = open_still()
-  tab.store(:local, year_key, `{"seed": 0, "moves": 7}`)
-  tab.reload()
-  tab.set_storage_full(true)
-  for _ in 0..2 { tab.click("Next week") }
-  expect text_of(tab, ".town-name, .date") == "Cinderham, town no. 1 | Week 3 of 52"
 }
 
 test "the news counts the week's new potholes, and goes if the week is undone" {
@@ -106,52 +97,6 @@ test "a save that was edited by hand can't close the only way to a house" {
   expect text_of(tab, ".date") == "Week 1 of 52" and tab.is_disabled("Undo")
 }
 
-test "the player is told if a save is cut short, before a move replaces it" {
-  var record = sample_after(30)
-  record.moves.insert(10, :order(no_such_street, :fill(:plum)))
-  tab = open_saved(record)
-  expect text_of(tab, ".date") == "Week 5 of 52" and saved_in(tab) == record
-  expect text_of(tab, ".unloaded")
-    == "Some of your saved year couldn't be loaded. Playing on will replace that save."
-}
-
-test "there's a warning just when the page shows less than was saved, until the next move" {
-  set_time_limit(120s)
-  whole = json.encode(sample_after(2))
-  text = each(
-    whole,
-    whole.first_bytes(whole.size - 1),
-    whole.replace("teal", "mauve"),
-    whole.replace("42", "10000"),
-    whole.replace(
-      "[{street_named("Barley Street", seed: 42)},",
-      "[{street_named("Goose Street", seed: 42)},",
-    ),
-  )
-  tab = open_still()
-  expect tab.count(css(".unloaded")) == 0
-
-  // The page first hears of it from another tab, and then loads it afresh.
-  tab.store(:local, year_key, text)
-  wait(1s)
-  for _ in 0..2 {
-    expect (text_of(tab, ".date") == "Week 3 of 52") == (text == whole)
-    expect tab.is_visible(css(".unloaded")) == (text != whole)
-    tab.reload()
-  }
-
-  expect tab.stored(:local, year_key) == text
-  tab.click("Next week")
-  expect tab.count(css(".unloaded")) == 0
-}
-
-test "an undo that can't be saved isn't mistaken for a save that couldn't be loaded" {
-  tab = open_saved(sample_after(2))
-  tab.set_storage_full(true)
-  tab.click("Undo")
-  expect tab.count(css(".unloaded")) == 0
-}
-
 test "tabs that give orders at the same moment end up with the same year" {
   set_time_limit(120s)
   jobs = ["Otter Lane", "Reed Lane", "Rook Street"]
@@ -161,51 +106,6 @@ test "tabs that give orders at the same moment end up with the same year" {
   expect becomes_true(5s, () => tabs.all(tab => figures_on(tab) == figures_on(tabs[0])))
   expect tabs[0].count(css(".cone")) > 0 and figures_on(open_still()) == figures_on(tabs[0])
   expect tabs.all(tab => tab.count(css(".unloaded")) == 0)
-}
-
-test "a tab that missed another's save drops any press that would change the year, and catches up" {
-  set_time_limit(240s)
-  design = Design { pattern: :waves, ground: :teal, accent: :plum }
-  (goose_avenue, ember_lane) = (street_named("Goose Avenue"), street_named("Ember Lane"))
-  known = Journal { moves: [:plan(goose_avenue, design), :plan(ember_lane, design), :pass_week] }
-  (newer, shown) = each(
-    (Journal { moves: known.moves + [:pass_week] }, "Cinderham, town no. 1 | Week 3 of 52"),
-    (Journal { seed: 7 }, "Cinderbury, town no. 7 | Week 1 of 52"),
-    // As much of this as can be played is the very year that the tab has.
-    (
-      Journal { moves: known.moves + [:unplan(no_such_street)] },
-      "Cinderham, town no. 1 | Week 2 of 52",
-    ),
-  )
-  tab = open_saved(known)
-  for control in [
-    "f",
-    "m",
-    "p",
-    "n",
-    "l",
-    "u",
-    "r",
-    "Quick fill",
-    "Lay a mosaic",
-    "Plan it",
-    "Move Ember Lane up",
-    "Remove Ember Lane",
-    "Next week",
-    "Leave this week to the foreman",
-    "Leave the season to the foreman",
-    "Undo",
-    "Redo",
-  ] {
-    for key in ["n", "u"] { tab.press(key) }
-    choose(tab, "Reed Lane")
-    expect saved_in(tab) == known
-    tab.store(:local, year_key, json.encode(newer), is_heard: false)
-    if control.size == 1 { tab.press(control) } else { tab.click(control) }
-    expect saved_in(tab) == newer and text_of(tab, ".town-name, .date") == shown
-    expect tab.is_disabled("Redo")
-    tab.store(:local, year_key, json.encode(known))
-  }
 }
 
 fn figures_on(tab: BrowserTab) -> Text {

@@ -1,13 +1,18 @@
 import json
 import test_tabs { BrowserTab, becomes_true, css, wait }
 import ./playing {
-  idle_for, open_row, open_saved, open_still, rows_in, saved_in, start_town, text_of,
+  choose, idle_for, open_row, open_saved, open_still, rows_in, sample_after, saved_in, start_town,
+  text_of,
 }
+import ./rules/designs { Design }
 import ./rules/journal { Journal }
 import ./rules/past { PastYear }
-import ./rules/samples { no_such_street }
+import ./rules/samples { no_such_street, street_named }
 
 with test_tabs
+
+const no_room =
+  "There's no room in this browser's storage to keep both years, so nothing was changed."
 
 // Players' saves are under these keys. Every other test takes them from the code.
 test "the keys in the browser's storage never change" {
@@ -73,6 +78,17 @@ test "a save whose copy was never written is copied when the page next opens" {
   tab.store(:local, count_key, "1")
   tab.reload()
   expect becomes_true(2s, () => copied_year(tab) == json.encode(idle_for(2)))
+}
+
+test "a copy that an earlier version wrote is put back" {
+  var texts = Map<Text, Text>()
+  texts[year_key] = `{"seed":42,"moves":["pass_week","pass_week"]}`
+  texts[past_key] = `{"years":[{"record":{"seed":1,"moves":["pass_week"]},"town_name":"Cinderham","progress":{"in_week":2}}]}`
+  tab = open_still()
+  tab.store_file(file_key, json.fill(`{"count":4,"texts":?}`, texts).bytes)
+  tab.reload()
+  expect becomes_true(2s, () => text_of(tab, ".date") == "Week 3 of 52")
+  expect rows_in(tab) == ["Cinderham, town no. 1 Week 2 of 52"] and saved_in(tab).seed == 42
 }
 
 test "a year and a list that were saved before there were copies open, and change places" {
@@ -152,4 +168,158 @@ test "a press is dropped if a save has come or gone unheard, even one that has n
     tab.press("n")
     expect text_of(tab, ".date") == "Week 1 of 52" and tab.stored(:local, year_key) == text
   }
+}
+
+test "the game goes on with a damaged save, or with no room for one" {
+  tab = open_still()
+  tab.store(:local, year_key, `{"seed": 0, "moves": 7}`)
+  tab.reload()
+  tab.set_storage_full(true)
+  for _ in 0..2 { tab.click("Next week") }
+  expect text_of(tab, ".town-name, .date") == "Cinderham, town no. 1 | Week 3 of 52"
+}
+
+test "the player is told if a save is cut short, before a move replaces it" {
+  var record = sample_after(30)
+  record.moves.insert(10, :order(no_such_street, :fill(:plum)))
+  tab = open_saved(record)
+  expect text_of(tab, ".date") == "Week 5 of 52" and saved_in(tab) == record
+  expect text_of(tab, ".unloaded")
+    == "Some of your saved year couldn't be loaded. Playing on will replace that save."
+}
+
+test "there's a warning just when the page shows less than was saved, until the next move" {
+  set_time_limit(120s)
+  whole = json.encode(sample_after(2))
+  text = each(
+    whole,
+    whole.first_bytes(whole.size - 1),
+    whole.replace("teal", "mauve"),
+    whole.replace("42", "10000"),
+    whole.replace(
+      "[{street_named("Barley Street", seed: 42)},",
+      "[{street_named("Goose Street", seed: 42)},",
+    ),
+  )
+  tab = open_still()
+  expect tab.count(css(".unloaded")) == 0
+
+  // The page first hears of it from another tab, and then loads it afresh.
+  tab.store(:local, year_key, text)
+  wait(1s)
+  for _ in 0..2 {
+    expect (text_of(tab, ".date") == "Week 3 of 52") == (text == whole)
+    expect tab.is_visible(css(".unloaded")) == (text != whole)
+    tab.reload()
+  }
+
+  expect tab.stored(:local, year_key) == text
+  tab.click("Next week")
+  expect tab.count(css(".unloaded")) == 0
+}
+
+test "an undo that can't be saved isn't mistaken for a save that couldn't be loaded" {
+  tab = open_saved(sample_after(2))
+  tab.set_storage_full(true)
+  tab.click("Undo")
+  expect tab.count(css(".unloaded")) == 0
+}
+
+test "a tab that missed another's save drops any press that would change the year, and catches up" {
+  set_time_limit(240s)
+  design = Design { pattern: :waves, ground: :teal, accent: :plum }
+  (goose_avenue, ember_lane) = (street_named("Goose Avenue"), street_named("Ember Lane"))
+  known = Journal { moves: [:plan(goose_avenue, design), :plan(ember_lane, design), :pass_week] }
+  (newer, shown) = each(
+    (Journal { moves: known.moves + [:pass_week] }, "Cinderham, town no. 1 | Week 3 of 52"),
+    (Journal { seed: 7 }, "Cinderbury, town no. 7 | Week 1 of 52"),
+    // As much of this as can be played is the very year that the tab has.
+    (
+      Journal { moves: known.moves + [:unplan(no_such_street)] },
+      "Cinderham, town no. 1 | Week 2 of 52",
+    ),
+  )
+  tab = open_saved(known)
+  for control in [
+    "f",
+    "m",
+    "p",
+    "n",
+    "l",
+    "u",
+    "r",
+    "Quick fill",
+    "Lay a mosaic",
+    "Plan it",
+    "Move Ember Lane up",
+    "Remove Ember Lane",
+    "Next week",
+    "Leave this week to the foreman",
+    "Leave the season to the foreman",
+    "Undo",
+    "Redo",
+  ] {
+    for key in ["n", "u"] { tab.press(key) }
+    choose(tab, "Reed Lane")
+    expect saved_in(tab) == known
+    tab.store(:local, year_key, json.encode(newer), is_heard: false)
+    if control.size == 1 { tab.press(control) } else { tab.click(control) }
+    expect saved_in(tab) == newer and text_of(tab, ".town-name, .date") == shown
+    expect tab.is_disabled("Redo")
+    tab.store(:local, year_key, json.encode(known))
+  }
+}
+
+test "a year isn't lost if there's no room to list it" {
+  set_time_limit(120s)
+  tab = open_saved(sample_after(2))
+  tab.set_storage_full(true)
+  start_town(tab, 7)
+  expect text_of(tab, ".town-name, .date") == "Tesselmouth, town no. 42 | Week 3 of 52"
+  expect tab.is_visible(no_room) and tab.count(css(".unloaded")) == 0
+  expect saved_in(tab) == sample_after(2) and rows_in(tab) == []
+
+  tab.set_storage_full(false)
+  start_town(tab, 7)
+  tab.press("n")
+  tab.reload()
+  expect rows_in(tab) == ["Tesselmouth, town no. 42 Week 3 of 52"]
+  expect saved_in(tab) == idle_for(1, seed: 7)
+}
+
+test "a listed year isn't lost if there's no room to open it" {
+  set_time_limit(120s)
+  tab = open_saved(sample_after(2))
+  start_town(tab, 7)
+  if each(false, true) { tab.press("n") }
+  before = (saved_in(tab), rows_in(tab))
+  tab.set_storage_full(true)
+  open_row(tab, "Tesselmouth, town no. 42 Week 3 of 52")
+  expect tab.is_visible(no_room) and tab.has_text(css(".town-name"), "town no. 7")
+  expect (saved_in(tab), rows_in(tab)) == before
+  tab.reload()
+  expect (saved_in(tab), rows_in(tab)) == before
+}
+
+test "a player who has never had room to save can start a town, and both are saved once there is" {
+  set_time_limit(120s)
+  tab = open_still()
+  tab.set_storage_full(true)
+  tab.press("n")
+  start_town(tab, 7)
+  expect tab.has_text(css(".town-name"), "town no. 7") and tab.count(css(".unloaded")) == 0
+
+  tab.set_storage_full(false)
+  tab.press("n")
+  tab.reload()
+  expect rows_in(tab) == ["Cinderham, town no. 1 Week 2 of 52"]
+  expect saved_in(tab) == idle_for(1, seed: 7)
+}
+
+test "a change of year sets aside a year that can't be read, and leaves such a list alone" {
+  tab = open_still()
+  for key in [year_key, past_key] { tab.store(:local, key, "damaged") }
+  start_town(tab, 7)
+  expect saved_in(tab).seed == 7 and tab.stored(:local, "{year_key}.unread") == "damaged"
+  expect tab.stored(:local, past_key) == "damaged"
 }
