@@ -15,6 +15,7 @@ import ./past_years { PastYears }
 import ./play
 import ./rules/session
 import ./saves
+import ./selection
 import ./timeline { Timeline }
 
 // No handler can stack up copies of a notice.
@@ -47,7 +48,7 @@ view Page() {
         <p class="town-name">"{play.town.name}, town no. {play.town.seed}"</p>
       </hgroup>
       <div class="tools">
-        <button class="ghost" disabled={play.year.is_over()} on.click={play.select_worst()}>
+        <button class="ghost" disabled={play.year.is_over()} on.click={selection.choose_worst()}>
           <Icon name={icons.crosshair}/>"Worst street"
         </button>
         <button class="ghost" on.click={@shows_ledger = true}>

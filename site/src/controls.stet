@@ -1,5 +1,6 @@
 // The date, the weather, and the buttons that move the year along.
 import icons { Icon }
+import ./figures
 import ./play
 import ./rules/weather { Weather, weeks_in_year }
 
@@ -21,10 +22,10 @@ pub view Controls() {
       <UndoAndRedo/>
       <p class="today date">"The year is over"</p>
     } else {
-      <span class="sky"><WeatherIcon sky={play.sky}/></span>
+      <span class="sky"><WeatherIcon sky={figures.sky}/></span>
       <div class="today" role="status">
         <p class="date">"Week {play.year.week() + 1} of {weeks_in_year}"</p>
-        <p class="outlook">"{play.season.label} · {play.sky.label}"</p>
+        <p class="outlook">"{figures.season.label} · {figures.sky.label}"</p>
       </div>
       <UndoAndRedo/>
       <button class="primary" on.click={play.pass_week()}>

@@ -2,6 +2,7 @@
 import widgets/shortcuts { Command }
 import ./desk/brush
 import ./play
+import ./selection
 
 pub type Action = worst_street | fill | mosaic | plan | next_week | foreman | undo | redo
 
@@ -18,10 +19,10 @@ pub const commands: List<Command<Action>> = [
 
 pub fn run(chosen: Action) {
   match chosen {
-    :worst_street => if not play.year.is_over() { play.select_worst() }
-    :fill => if play.selected is some(street) { play.order(street, brush.fill) }
-    :mosaic => if play.selected is some(street) { play.order(street, brush.mosaic) }
-    :plan => if play.selected is some(street) { play.make(:plan(street, brush.design)) }
+    :worst_street => if not play.year.is_over() { selection.choose_worst() }
+    :fill => if selection.street is some(street) { play.order(street, brush.fill) }
+    :mosaic => if selection.street is some(street) { play.order(street, brush.mosaic) }
+    :plan => if selection.street is some(street) { play.make(:plan(street, brush.design)) }
     :next_week => if not play.year.is_over() { play.pass_week() }
     :foreman => if not play.year.is_over() { play.make(:patient_week) }
     :undo => play.undo()

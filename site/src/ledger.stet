@@ -1,7 +1,8 @@
 // A table of every street, which is also a way to choose one without the map.
 import extra/data_table
 import widgets/dialog { Dialog }
-import ./play
+import ./figures
+import ./selection
 
 pub view Ledger(on.close) {
   live columns = [
@@ -12,10 +13,10 @@ pub view Ledger(on.close) {
     data_table.column("trucks", "Trucks", numeric: true),
     data_table.column("jolts", "Jolts", numeric: true),
   ]
-  live table = data_table.table(play.ranking, entry => entry.name, @columns, is_paged: false)
+  live table = data_table.table(figures.ranking, entry => entry.name, @columns, is_paged: false)
 
   fn choose(street: Size) {
-    play.select(street)
+    selection.choose(street)
     on.close()
   }
 

@@ -2,6 +2,7 @@
 import widgets/dialog { Dialog }
 import ./play
 import ./rules/town { Seed }
+import ./year_change
 
 var is_open = false
 var seed: Seed? = none
@@ -12,7 +13,7 @@ pub fn ask() {
 }
 
 fn begin(chosen: Seed) {
-  play.start(chosen)
+  year_change.start(chosen)
   @is_open = false
 }
 

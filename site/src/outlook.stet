@@ -1,6 +1,7 @@
 // The projection. It plays out the rest of the year, so it's worked out away from the page's
 // thread.
 import worker
+import ./figures
 import ./play
 import ./rules/foreman
 import ./rules/journal { Journal, Move }
@@ -28,7 +29,7 @@ pub helper projected(move: Move?) {
     restart on play.history, move
 
     await sleep(settling_time)
-    (record, asked, benchmark) = (play.history, move, play.benchmark)
+    (record, asked, benchmark) = (play.history, move, figures.benchmark)
     var year = copy play.year
     if asked is some(next) {
       journal.apply(edit year, next) catch _ { return }

@@ -1,15 +1,15 @@
 // The list of years that were replaced, from which any can be opened again.
 import widgets/dialog { Dialog }
-import ./play
 import ./rules/journal { Journal }
 import ./rules/past { Progress, most_years }
 import ./rules/weather { weeks_in_year }
 import ./saves
 import ./wording
+import ./year_change
 
 pub view PastYears(on.close) {
   fn open(record: Journal) {
-    play.open(record)
+    year_change.open(record)
     on.close()
   }
 

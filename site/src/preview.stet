@@ -3,6 +3,7 @@ import ./desk/brush
 import ./play
 import ./rules/detour { Surge }
 import ./rules/town { Lot }
+import ./selection
 
 // A lack of crews or tiles will pass, so the detour is still worth knowing.
 fn is_worth_previewing(street: Size) -> Bool {
@@ -12,7 +13,7 @@ fn is_worth_previewing(street: Size) -> Bool {
   }
 }
 
-live candidate: Size? = if play.selected is some(street) and is_worth_previewing(street) {
+live candidate: Size? = if selection.street is some(street) and is_worth_previewing(street) {
   street
 } else {
   none

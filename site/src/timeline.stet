@@ -1,10 +1,11 @@
 // The year at a glance: every week's weather, and the time that drivers have lost so far.
+import ./figures
 import ./play
 import ./rules/weather { Season, Weather }
 
 pub view Timeline() {
-  live lost = play.year.weekly_seconds.map(seconds => play.benchmark.minutes_lost(seconds))
-  live neglected = play.benchmark.neglected
+  live lost = play.year.weekly_seconds.map(seconds => figures.benchmark.minutes_lost(seconds))
+  live neglected = figures.benchmark.neglected
 
   // The scale is at least an hour, so that a quiet first week doesn't fill the chart.
   live tallest = max(60, max(@lost.max() else 0, @neglected[..@lost.size].max() else 0))
@@ -12,10 +13,10 @@ pub view Timeline() {
   <section class="panel" aria-label="The year">
     <div class="legend">
       <span class="key lost">
-        "Drivers have lost " <b>"{play.tally.lost.with_commas()} min"</b>
+        "Drivers have lost " <b>"{figures.tally.lost.with_commas()} min"</b>
       </span>
       <span class="key neglected">
-        "With no repairs " <b>"{play.tally.lost_if_neglected.with_commas()} min"</b>
+        "With no repairs " <b>"{figures.tally.lost_if_neglected.with_commas()} min"</b>
       </span>
       for sky in Weather.all { <span class="key sky-{sky.name}">{sky.label}</span> }
     </div>

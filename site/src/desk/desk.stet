@@ -1,6 +1,7 @@
 // The column beside the map, where the week's decisions are made.
 import ../play
 import ../saves
+import ../selection
 import ../wording
 import ./crews { Crews }
 import ./kiln_panel { KilnPanel }
@@ -26,7 +27,7 @@ pub view Desk() {
 }
 
 view Review() {
-  if play.selected is some(index) {
+  if selection.street is some(index) {
     <section class="panel chosen" aria-label="Chosen street"><StreetCard index={index}/></section>
   }
 
@@ -36,7 +37,7 @@ view Review() {
 view Workbench() {
   <Crews/>
   <section class="panel chosen steady" aria-label="Chosen street" tabindex="-1">
-    if play.selected is some(index) {
+    if selection.street is some(index) {
       <StreetCard index={index}/>
       <Repairs street={index}/>
     } else {
@@ -60,6 +61,6 @@ view Welcome() {
       " lasts, but closes its street, and a truck that's sent down a sandy lane wears it as much as 40 cars do."
     </p>
     <p>"Click any street on the map, give each crew a job, and go on to the next week."</p>
-    <button on.click={play.select_worst()}>"Show me the worst street"</button>
+    <button on.click={selection.choose_worst()}>"Show me the worst street"</button>
   </div>
 }

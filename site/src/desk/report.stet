@@ -1,8 +1,9 @@
 // How the year went.
+import ../figures
+import ../new_town
 import ../play
 import ../rules/kiln { Glaze, count_of }
 import ../rules/score { Rank, Score }
-import ../new_town
 
 fn verdict(tally: Score) -> Text {
   if tally.lost == tally.lost_if_neglected {
@@ -18,7 +19,7 @@ fn verdict(tally: Score) -> Text {
 expect verdict(Score { lost: 103, lost_if_neglected: 100 }).starts_with("Drivers lost 3% more time")
 
 pub view Report() {
-  live rank = play.tally.rank()
+  live rank = figures.tally.rank()
   live laid = play.year.kiln.laid
 
   <section class="panel stack" aria-label="The year's report">
@@ -31,7 +32,7 @@ pub view Report() {
         }
       </div>
     </div>
-    <p class="verdict">{verdict(play.tally)}</p>
+    <p class="verdict">{verdict(figures.tally)}</p>
     if Rank.all.get(Int(@rank) + 1) is some(next) {
       <p class="muted goal">"Save them {next.least_percent}% to be named {next.label}."</p>
     }

@@ -1,4 +1,5 @@
 // All that's known about the chosen street.
+import ../figures
 import ../play
 import ../rules/road { Road, most_holes }
 
@@ -16,7 +17,7 @@ fn condition(road: Road) -> Text {
 pub view StreetCard(index: Size) {
   live street = play.streets[index]
   live site = play.year.roads[index]
-  live load = play.traffic.loads[index]
+  live load = figures.traffic.loads[index]
   live strength = @site.surface().strength
 
   <div class="heading">
@@ -30,7 +31,7 @@ pub view StreetCard(index: Size) {
   <p class="condition">{condition(@site)}</p>
   if @site.holes < most_holes and @site.is_open() and not play.year.is_over() {
     worn = 100 * @site.strain / @strength
-    coming = 100 * (@load.wear(@street.kind) + play.sky.wear) / @strength
+    coming = 100 * (@load.wear(@street.kind) + figures.sky.wear) / @strength
     <div class="gauge" aria-hidden="true">
       <span class="worn" style.width="{worn}%"></span>
       <span class="coming" style.width="{coming}%"></span>

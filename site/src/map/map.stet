@@ -1,9 +1,11 @@
 // The town's map, in layers from the ground up.
 import browser
 import extra/zoomable { Zoom, Zoomable }
+import ../figures
 import ../play
 import ../rules/geometry { Point }
 import ../rules/layout { map_height, map_width }
+import ../selection
 import ./buildings { Buildings, Driveways }
 import ./framing
 import ./paving { Paving }
@@ -35,9 +37,9 @@ pub view TownMap() {
   var zoom = Zoom()
 
   task show_chosen_street {
-    restart on play.requests_to_show
+    restart on selection.requests_to_show
 
-    street = play.selected else return
+    street = selection.street else return
     (from, to) = play.town.layout.ends(street)
     frame = document.get_element_by_id("town-map") else panic("the map is drawn")
     middle = from.toward(to, 0.5)
@@ -56,7 +58,7 @@ pub view TownMap() {
     id="town-map"
     class="frame"
   >
-    <div class="map season-{play.season.name} sky-{play.sky.name}">
+    <div class="map season-{figures.season.name} sky-{figures.sky.name}">
       <svg viewBox="0 0 {map_width} {map_height}" aria-hidden="true">
         <Scenery town={play.town}/>
         <Driveways town={play.town}/>

@@ -1,10 +1,11 @@
 // The parts of the map by which a street is chosen.
 import ../play
+import ../selection
 import ./paving { center_line, paved_width }
 import ./surface { along }
 
 pub view Highlight() {
-  index = play.selected else return
+  index = selection.street else return
   street = play.streets[index]
   (length, width) = (street.length - 26, paved_width(street.kind) + 16)
 
@@ -21,11 +22,11 @@ pub view StreetButtons() {
       role="button"
       tabindex="0"
       aria-label={street.name}
-      aria-pressed={play.selected == index}
+      aria-pressed={selection.street == index}
       data-tip={street.name}
-      on.click={play.select_on_map(index)}
-      on.keydown.enter={play.select_on_map(index)}
-      on.keydown.space.prevent={play.select_on_map(index)}
+      on.click={selection.choose_on_map(index)}
+      on.keydown.enter={selection.choose_on_map(index)}
+      on.keydown.space.prevent={selection.choose_on_map(index)}
     />
   }
 }

@@ -1,4 +1,5 @@
 // This week's drivers, on the routes that they really chose.
+import ../figures
 import ../play
 import ../rules/traffic { Trip }
 import ./driving
@@ -13,7 +14,7 @@ pub view Vehicles() {
     loop { @seconds = await Window.next_frame() / 1000.0 }
   }
 
-  for nth, trip in play.traffic.trips key nth {
+  for nth, trip in figures.traffic.trips key nth {
     <Vehicle trip={trip} nth={nth} seconds={@seconds}/>
   }
 }
