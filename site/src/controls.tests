@@ -40,8 +40,8 @@ test "the next week, a change of year or another tab's move leaves nothing to re
 
 test "undo and redo give back the same page and save, with mosaics and across the year's end" {
   set_time_limit(120s)
-  record = sample_after(each(4, 52))
-  tab = open_saved(record)
+  journal = sample_after(each(4, 52))
+  tab = open_saved(journal)
   alder_lane = street_named("Alder Lane", seed: 42)
   figures = ".date, .job, .stock, .news, .legend b, dd"
   (shown, tiles) = (text_of(tab, figures), drawn_on(tab, alder_lane, ".glaze-ivory"))
@@ -49,6 +49,6 @@ test "undo and redo give back the same page and save, with mosaics and across th
   expect text_of(tab, figures) != shown
   for label in ["Ribbon", "Plum accent"] { tab.click(label) }
   for _ in 0..4 { tab.press("r") }
-  expect text_of(tab, figures) == shown and saved_in(tab) == record
+  expect text_of(tab, figures) == shown and saved_in(tab) == journal
   expect tiles > 0 and drawn_on(tab, alder_lane, ".glaze-ivory") == tiles
 }

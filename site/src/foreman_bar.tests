@@ -61,10 +61,10 @@ test "the second crew rests rather than fill a busy street's lone pothole" {
   set_time_limit(120s)
   tab = open_saved(Journal { seed: 42 })
   for _ in 0..2 { tab.click(leave_week) }
-  var record = saved_in(tab)
+  var journal = saved_in(tab)
   bramble = street_named("Bramble Bridge", seed: 42)
   garnet = street_named("Garnet Street", seed: 42)
-  load = record.replay().traffic().loads[bramble]
+  load = journal.replay().traffic().loads[bramble]
   expect drawn_on(tab, bramble, ".pothole") == 1 and load.cars + load.trucks == 32
   tab.click(leave_week)
   expect text_of(tab, ".news").ends_with(" The foreman began work on Garnet Street.")

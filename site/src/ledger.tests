@@ -1,7 +1,7 @@
 import test_tabs { css }
 import ./playing { open_saved, open_still, text_of }
 import ./rules/game
-import ./rules/journal { Journal, Move }
+import ./rules/journal { Journal, Move, apply }
 import ./rules/kiln { Glaze }
 
 with test_tabs
@@ -28,7 +28,7 @@ test "each figure is under its own heading" {
 
 test "once every pothole is filled, there's no worst street" {
   // Two crews can catch up with the potholes in few towns, and this is one.
-  var record = Journal { seed: 4705 }, year = game.start(4705)
+  var journal = Journal { seed: 4705 }, year = game.start(4705)
   while year.roads.find_where(road => road.holes > 0) is some(street) {
     move: Move = if year.free_crew() is none {
       :pass_week
@@ -36,11 +36,11 @@ test "once every pothole is filled, there's no worst street" {
       :order(street, :fill(Glaze.all[street % 6]))
     }
 
-    journal.apply(edit year, move)
-    record.moves.push(move)
+    apply(edit year, move)
+    journal.moves.push(move)
   }
 
-  tab = open_saved(record)
+  tab = open_saved(journal)
   for _ in 0..2 { tab.click("Worst street") }
   expect tab.count(css(".toast")) == 1
   expect tab.is_visible("There isn't a pothole in town.") and tab.count(css(".highlight")) == 0

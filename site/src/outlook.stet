@@ -4,7 +4,7 @@ import worker
 import ./figures
 import ./play
 import ./rules/foreman
-import ./rules/journal { Journal, Move }
+import ./rules/journal { Journal, Move, apply }
 import ./rules/score { Score }
 
 // A quick run of presses starts no work that the next would only stop.
@@ -16,8 +16,8 @@ pub helper projected(move: Move?) {
   var answer: (Journal, Move?, Score)? = none
 
   // This is none while it's being worked out.
-  pub live score: Score? = if @answer is some((record, asked, score))
-      and record == play.history
+  pub live score: Score? = if @answer is some((journal, asked, score))
+      and journal == play.journal
       and asked == move {
     score
   } else {
@@ -26,19 +26,19 @@ pub helper projected(move: Move?) {
 
   task work_out {
     run while not play.year.is_over()
-    restart on play.history, move
+    restart on play.journal, move
 
     await sleep(settling_time)
-    (record, asked, benchmark) = (play.history, move, figures.benchmark)
+    (journal, asked, benchmark) = (play.journal, move, figures.benchmark)
     var year = copy play.year
     if asked is some(next) {
-      journal.apply(edit year, next) catch _ { return }
+      apply(edit year, next) catch _ { return }
     }
 
     // If no worker can be loaded, as when the network has gone, the page does the work itself.
     ending = await worker.run(() => foreman.projection(year, benchmark))
       else foreman.projection(year, benchmark)
-    @answer = (record, asked, ending)
+    @answer = (journal, asked, ending)
   }
 }
 

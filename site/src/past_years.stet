@@ -8,8 +8,8 @@ import ./wording
 import ./year_change
 
 pub view PastYears(on.close) {
-  fn open(record: Journal) {
-    year_change.open(record)
+  fn open(journal: Journal) {
+    year_change.open(journal)
     on.close()
   }
 
@@ -29,10 +29,10 @@ pub view PastYears(on.close) {
       </p>
     } else {
       <ul class="list">
-        for year in saves.past.years key year.record {
+        for year in saves.past.years key year.journal {
           <li>
-            <button class="plain" on.click={open(year.record)}>
-              <b>"{year.town_name}, town no. {year.record.seed}"</b>
+            <button class="plain" on.click={open(year.journal)}>
+              <b>"{year.town_name}, town no. {year.journal.seed}"</b>
               " "
               <span class="muted">{describe(year.progress)}</span>
             </button>

@@ -125,12 +125,12 @@ test "a tab that missed another's moves doesn't lose them by starting a year" {
 test "a tab that missed another's opening of a row doesn't open it again, and push a year out" {
   set_time_limit(120s)
   listed = List.filled_by(13, index => PastYear {
-    record: idle_for(1, seed: Seed(index + 1)),
+    journal: idle_for(1, seed: Seed(index + 1)),
     town_name: town.generate(Seed(index + 1)).name,
     progress: :in_week(2),
   })
 
-  tab = open_saved(listed[12].record)
+  tab = open_saved(listed[12].journal)
   tab.store(:local, past_key, json.fill(`{"years":?}`, listed[..12]))
   tab.click("Past years")
 

@@ -11,14 +11,13 @@ import ./wording
 
 var current = session.resume(saves.journal)
 
-pub live history = @current.record
+pub live journal = @current.journal
 pub live year = @current.year
 pub live town = @year.town
 pub live streets = @town.layout.streets
-pub live can_undo = not @current.record.moves.is_empty()
+pub live can_undo = not @journal.moves.is_empty()
 pub live can_redo = not @current.undone.is_empty()
-
-pub live is_partly_loaded = saves.has_more_than(@current.record)
+pub live is_partly_loaded = saves.has_more_than(@journal)
 
 pub fn order(street: Size, repair: Repair) { make(:order(street, repair)) }
 
@@ -55,11 +54,11 @@ pub fn redo() {
 
 fn finish_move() {
   if @year.is_over() { selection.clear() }
-  saves.save(@current.record)
+  saves.save(@journal)
 }
 
 // Plays on from a journal that has been saved already, by a change of year or by another tab.
-pub fn resume(record: Journal) {
+pub fn resume(journal: Journal) {
   selection.clear()
-  @current = session.resume(record)
+  @current = session.resume(journal)
 }

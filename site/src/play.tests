@@ -67,17 +67,17 @@ test "last week's news outlasts an undone order, a reload and an undone week" {
 
 test "a year from another tab, or one that's brought back, has the news of its last week" {
   set_time_limit(120s)
-  record = sample_after(each(7, 52))
+  sample = sample_after(each(7, 52))
   weeks_end =
-    record.moves.find_last_where(move => move is :pass_week) else panic("a week has passed")
-  first = open_saved(Journal { ..record, moves: record.moves[..weeks_end] })
+    sample.moves.find_last_where(move => move is :pass_week) else panic("a week has passed")
+  first = open_saved(Journal { ..sample, moves: sample.moves[..weeks_end] })
   second = open_still()
   first.press("n")
   news = text_of(first, ".news")
   expect news.starts_with("Last week: ")
 
   // Orders that were given since then have mended potholes, which isn't news.
-  first.store(:local, year_key, json.encode(record))
+  first.store(:local, year_key, json.encode(sample))
   wait(1s)
   expect text_of(second, ".news") == news
   for label in ["New town", "Start", "Bring it back"] { second.click(label) }

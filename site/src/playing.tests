@@ -15,9 +15,9 @@ pub fn open_still() -> BrowserTab {
   tab
 }
 
-pub fn open_saved(record: Journal) -> BrowserTab {
+pub fn open_saved(journal: Journal) -> BrowserTab {
   tab = open_still()
-  tab.store(:local, year_key, json.encode(record))
+  tab.store(:local, year_key, json.encode(journal))
   tab.reload()
   tab
 }
@@ -33,9 +33,9 @@ pub fn idle_for(weeks: Size, seed: Seed = 1) -> Journal {
 
 // The sample year in town 42, up to the orders that were given once this many weeks had passed.
 pub fn sample_after(weeks: Int) -> Journal {
-  var record = json.decode<Journal>(saved_year)
-  while record.moves.count(move => move is :pass_week) > weeks { _ = record.moves.pop() }
-  record
+  var journal = json.decode<Journal>(saved_year)
+  while journal.moves.count(move => move is :pass_week) > weeks { _ = journal.moves.pop() }
+  journal
 }
 
 pub fn text_of(tab: BrowserTab, selector: Str) -> Text { tab.texts(css(selector)).join(" | ") }

@@ -25,8 +25,8 @@ fn copied_year(tab: BrowserTab) -> Text? {
 }
 
 // A saved list whose one row is this year in town 1, with a week for each move.
-fn list_of(record: Journal) -> Text {
-  listed = PastYear { record, town_name: "Cinderham", progress: :in_week(record.moves.size + 1) }
+fn list_of(journal: Journal) -> Text {
+  listed = PastYear { journal, town_name: "Cinderham", progress: :in_week(journal.moves.size + 1) }
   json.fill(`{"years":[?]}`, listed)
 }
 
@@ -180,10 +180,10 @@ test "the game goes on with a damaged save, or with no room for one" {
 }
 
 test "the player is told if a save is cut short, before a move replaces it" {
-  var record = sample_after(30)
-  record.moves.insert(10, :order(no_such_street, :fill(:plum)))
-  tab = open_saved(record)
-  expect text_of(tab, ".date") == "Week 5 of 52" and saved_in(tab) == record
+  var damaged = sample_after(30)
+  damaged.moves.insert(10, :order(no_such_street, :fill(:plum)))
+  tab = open_saved(damaged)
+  expect text_of(tab, ".date") == "Week 5 of 52" and saved_in(tab) == damaged
   expect text_of(tab, ".unloaded")
     == "Some of your saved year couldn't be loaded. Playing on will replace that save."
 }

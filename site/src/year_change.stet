@@ -13,15 +13,15 @@ pub fn start(seed: Seed) {
 }
 
 // Opens a past year, unless another tab has taken it off the list.
-pub fn open(record: Journal) {
+pub fn open(journal: Journal) {
   _ = saves.catch_up()
-  if saves.past.has(record) { change_to(record) }
+  if saves.past.has(journal) { change_to(journal) }
 }
 
 // Makes this the year being played, and puts the one that it replaces among the past years.
 fn change_to(opened: Journal) {
   replaced = PastYear {
-    record: play.history,
+    journal: play.journal,
     town_name: play.town.name,
     progress: if play.year.is_over() {
       :finished(figures.tally.rank(), figures.tally.percent_saved())
@@ -36,22 +36,22 @@ fn change_to(opened: Journal) {
   play.resume(opened)
 
   // A damaged year keeps only the moves before the damage.
-  if play.history != opened { saves.save(play.history) }
-  if saves.past.has(replaced.record) { offer_back(replaced.record, replaced.town_name) }
+  if play.journal != opened { saves.save(play.journal) }
+  if saves.past.has(replaced.journal) { offer_back(replaced.journal, replaced.town_name) }
 }
 
 // One press too many can replace a year. The offer is a short cut to its row, and goes if that
 // does.
-action offer_back(record: Journal, town_name: Text) {
-  restart if running for record
+action offer_back(journal: Journal, town_name: Text) {
+  restart if running for journal
 
   notice = "Your year in {town_name} was moved to Past years."
   is_wanted = await race(
     () => await toasts.show_with_button(notice, "Bring it back", duration: 30s),
     () => {
-      await until not saves.past.has(record)
+      await until not saves.past.has(journal)
       false
     },
   )
-  if is_wanted { open(record) }
+  if is_wanted { open(journal) }
 }

@@ -14,7 +14,7 @@ test "pressing a lane's name in the news chooses it" {
 
 test "whichever street the desk names, pressing the name chooses it, by mouse or keyboard" {
   set_time_limit(120s)
-  (record, chosen, part, count) = each(
+  (journal, chosen, part, count) = each(
     (idle_for(7), "Otter Lane", ".news", 2),
     // Two mosaics have set, and both crews have new jobs.
     (sample_after(7), "Goose Street", ".news", 2),
@@ -22,9 +22,9 @@ test "whichever street the desk names, pressing the name chooses it, by mouse or
     // The detour is hardest on one street, and puts trucks on another.
     (Journal { seed: 6 }, "Dove Avenue", ".detour", 2),
   )
-  tab = open_saved(record)
+  tab = open_saved(journal)
   choose(tab, chosen)
-  streets = game.start(record.seed).town.layout.streets
+  streets = game.start(journal.seed).town.layout.streets
   named = streets.map(street => street.name).filter(name => text_of(tab, part).contains(name))
   expect named.size == count and tab.texts(css("{part} button")).sorted() == named.sorted()
   for name in named {
@@ -61,10 +61,10 @@ test "once the year is over, a street can be chosen on the map" {
 
 test "each kind of street in a finished year can be looked at, but not mended" {
   set_time_limit(120s)
-  var record = sample_after(52)
-  year = record.replay()
+  var journal = sample_after(52)
+  year = journal.replay()
   uses_ledger = each(false, true)
-  tab = open_saved(record)
+  tab = open_saved(journal)
   report = text_of(tab, ".award h2, dd")
   for surface in Surface.all {
     street = year.roads.find_where(road => road.surface() == surface and road.holes > 1)
@@ -83,7 +83,7 @@ test "each kind of street in a finished year can be looked at, but not mended" {
     damage = if holes == 0 { "no potholes" } else { holes.with_noun("pothole", "potholes") }
     expect text_of(tab, ".chosen") == "{name} {surface.label}, {damage}"
     expect tab.count(css(".highlight")) == 1 and tab.count(css(".offer, .surge, .stranded")) == 0
-    expect text_of(tab, ".award h2, dd") == report and saved_in(tab) == record
+    expect text_of(tab, ".award h2, dd") == report and saved_in(tab) == journal
   }
 }
 
@@ -91,8 +91,8 @@ test "whichever street is chosen, its desk fits the smallest phone" {
   set_time_limit(120s)
 
   // In the second, both crews are on streets that have long names.
-  record = each(Journal { seed: 42 }, sample_after(51))
-  tab = open_saved(record)
+  journal = each(Journal { seed: 42 }, sample_after(51))
+  tab = open_saved(journal)
   tab.resize(320, 700)
   for street in game.start(42).town.layout.streets {
     choose(tab, street.name)

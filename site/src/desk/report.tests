@@ -69,9 +69,9 @@ test "a year that was saved earlier gets the report that it got then" with test_
 
 test "a saving of under 1% isn't reported as a tie" with test_tabs {
   set_time_limit(120s)
-  var record = idle_for(52)
-  record.moves.insert(50, :order(street_named("Otter Lane"), :fill(:plum)))
-  tab = open_saved(record)
+  var journal = idle_for(52)
+  journal.moves.insert(50, :order(street_named("Otter Lane"), :fill(:plum)))
+  tab = open_saved(journal)
   expect text_of(tab, ".legend b") == "17,570 min | 17,584 min"
   expect text_of(tab, ".verdict")
     == "Drivers lost slightly less time than they would have with no repairs."

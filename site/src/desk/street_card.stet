@@ -16,9 +16,9 @@ fn condition(road: Road) -> Text {
 
 pub view StreetCard(index: Size) {
   live street = play.streets[index]
-  live site = play.year.roads[index]
+  live road = play.year.roads[index]
   live load = figures.traffic.loads[index]
-  live strength = @site.surface().strength
+  live strength = @road.surface().strength
 
   <div class="heading">
     <h2>{@street.name}</h2>
@@ -28,9 +28,9 @@ pub view StreetCard(index: Size) {
       </span>
     }
   </div>
-  <p class="condition">{condition(@site)}</p>
-  if @site.holes < most_holes and @site.is_open() and not play.year.is_over() {
-    worn = 100 * @site.strain / @strength
+  <p class="condition">{condition(@road)}</p>
+  if @road.holes < most_holes and @road.is_open() and not play.year.is_over() {
+    worn = 100 * @road.strain / @strength
     coming = 100 * (@load.wear(@street.kind) + figures.sky.wear) / @strength
     <div class="gauge" aria-hidden="true">
       <span class="worn" style.width="{worn}%"></span>

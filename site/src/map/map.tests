@@ -33,9 +33,9 @@ test "a street is cracked once it's 70% of the way to a pothole" {
 
 test "late in a year, the map is a patchwork of just the repairs that were made" {
   set_time_limit(120s)
-  var record = sample_after(45)
-  year = record.replay()
-  tab = open_saved(record)
+  var journal = sample_after(45)
+  year = journal.replay()
+  tab = open_saved(journal)
   expect year.roads.any(road => road.surface() == :mosaic and road.strain >= 5600)
   expect year.roads.any(road => Set.of(road.patches).size > 1)
   for street, road in year.roads {
@@ -82,8 +82,8 @@ test "every car and truck that's on its way is drawn" {
   }
 }
 
-fn open_on_phone(record: Journal, zooms: Int) -> BrowserTab {
-  tab = open_saved(record)
+fn open_on_phone(journal: Journal, zooms: Int) -> BrowserTab {
+  tab = open_saved(journal)
   tab.resize(390, 800)
   for _ in 0..zooms { tab.click("Zoom in") }
   wait(1s)

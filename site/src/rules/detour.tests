@@ -27,8 +27,8 @@ test "in a real town, every preview is what the closure then does in its first w
     _ = mended.order(closed, mosaic) catch _ { continue }
     after = mended.traffic().trips
     mended.pass_week()
-    for street, site in mended.roads {
-      wear = site.traffic_wear - left_open.roads[street].traffic_wear
+    for street, road in mended.roads {
+      wear = road.traffic_wear - left_open.roads[street].traffic_wear
       cars = driven_by(:car, after, street) - driven_by(:car, before, street)
       trucks = driven_by(:truck, after, street) - driven_by(:truck, before, street)
       if wear > 0 { expected.push(Surge { street, cars, trucks, wear }) }

@@ -6,7 +6,7 @@ import ./designs { Design }
 import ./kiln { Glaze, Kiln }
 import ./news { Headline }
 import ./plan { Plan, PlanRefusal, Planned }
-import ./road { Crew, Repair, Road }
+import ./road { Crew, Repair, Road, Surface, most_holes }
 import ./town { Lot, Town }
 import ./traffic { Traffic, open_streets }
 import ./weather { Weather, weeks_in_season, weeks_in_year }
@@ -34,7 +34,7 @@ pub type Game {
   claim no_crew_is_in_two_places(@roads)
   claim @roads.size == @town.layout.streets.size
   claim @forecast.size == 52 and @weekly_seconds.size <= 52
-  claim every site in @roads { site.holes <= 6 and site.strain < site.surface().strength }
+  claim every road in @roads { road.holes <= 6 and road.strain < road.surface().strength }
   // The kiln fires at the start of each of the four seasons, and at no other time.
   claim @kiln.firings == 1 + min(@weekly_seconds.size / 13, 3)
   // Every week but the first has news.
@@ -46,7 +46,7 @@ pub type Game {
   // These cover any way of changing a year that's added later.
   claim every method except [pass_week] {
     @weekly_seconds == old @weekly_seconds
-      and @roads.map(site => site.traffic_wear) == (old @roads).map(site => site.traffic_wear)
+      and @roads.map(road => road.traffic_wear) == (old @roads).map(road => road.traffic_wear)
   }
   claim every method except [pass_week] { @headlines == old @headlines }
   claim every method except [order] { @kiln.laid == old @kiln.laid }
@@ -66,9 +66,9 @@ spec fn no_crew_is_in_two_places(roads: [Road]) -> Bool {
 // Starts the year with this much wear on each street.
 pub fn Game.new(take town: Town, wear: [Size]) -> Game {
   require wear.size == town.street_count()
-  require every amount in wear { amount / road.Surface.asphalt.strength <= road.most_holes }
+  require every amount in wear { amount / Surface.asphalt.strength <= most_holes }
 
-  strength = road.Surface.asphalt.strength
+  strength = Surface.asphalt.strength
   roads = wear.map(amount => Road { holes: amount / strength, strain: amount % strength })
   if not access.cut_off_buildings(town, open_streets(roads)).is_empty() {
     panic("a town is built in one piece")
@@ -83,8 +83,8 @@ pub fn start(seed: town.Seed) -> Game {
   claim result.forecast == weather.year(seed)
   claim result.weekly_seconds.is_empty() and result.kiln.laid.is_empty()
   claim result.plan.rows.is_empty()
-  claim every site in result.roads {
-    site.work is none and site.surface() == :asphalt and site.traffic_wear == 0
+  claim every road in result.roads {
+    road.work is none and road.surface() == :asphalt and road.traffic_wear == 0
   }
 
   place = town.generate(seed)
@@ -117,7 +117,7 @@ pub fn Game.traffic(self) -> Traffic {
 }
 
 spec fn Game.is_free(self, crew: Crew) -> Bool {
-  every site in @roads { site.crew() != crew }
+  every road in @roads { road.crew() != crew }
 }
 
 spec fn Game.has_free_crew(self) -> Bool { @is_free(:ada) or @is_free(:bo) }
@@ -188,11 +188,11 @@ pub fn Game.refusal(self, street: Size, repair: Repair) -> Refusal? {
     none => true
   }
 
-  site = @roads[street]
+  road = @roads[street]
   is_closure = repair is :mosaic(_)
   if @is_over() { return :year_is_over }
-  if site.work is not none { return :already_begun }
-  if site.holes == 0 and (not is_closure or site.surface() == :mosaic) { return :nothing_to_mend }
+  if road.work is not none { return :already_begun }
+  if road.holes == 0 and (not is_closure or road.surface() == :mosaic) { return :nothing_to_mend }
   if is_closure {
     stranded = @cut_off_by_closing(street)
     if not stranded.is_empty() { return :cuts_off(stranded.size) }
@@ -366,7 +366,7 @@ pub fn Game.pass_week(edit self, foreman_began: [Size] = []) {
     (was, now) = ((old @roads)[street], @roads[street])
     wear = was.strain + now.traffic_wear - was.traffic_wear + @forecast[old @week()].wear
     strength = was.surface().strength
-    now.strain == wear % strength and now.holes == min(was.holes + wear / strength, road.most_holes)
+    now.strain == wear % strength and now.holes == min(was.holes + wear / strength, most_holes)
   }
 
   // Nobody wears a street that's closed.
@@ -390,9 +390,9 @@ pub fn Game.pass_week(edit self, foreman_began: [Size] = []) {
   sky = @forecast[@week()]
   next_week = @week() + 1
   before = copy @roads
-  for street, edit site in @roads {
+  for street, edit road in @roads {
     proof traffic.wear_adds_up(driven.trips, street, @town.layout.streets[street].kind)
-    site.pass_week(driven.loads[street].wear(@town.layout.streets[street].kind), sky.wear)
+    road.pass_week(driven.loads[street].wear(@town.layout.streets[street].kind), sky.wear)
   }
 
   proof access.reopening_is_safe(@town, open_streets(old @roads), open_streets(@roads))

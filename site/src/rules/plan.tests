@@ -91,10 +91,10 @@ test "a save is cut short at a change to the plan that isn't allowed" {
     Move.move_up(no_such_street),
     Move.unplan(street_named("Damson Lane")),
   )
-  var record = json.decode<Journal>(json.encode(Journal {
+  var journal = json.decode<Journal>(json.encode(Journal {
     moves: [:plan(clover_avenue, checks), mistake, :pass_week],
   }))
 
-  expect record.replay().plan.rows == [Planned { street: clover_avenue, design: checks }]
-  expect record.moves.size == 1
+  expect journal.replay().plan.rows == [Planned { street: clover_avenue, design: checks }]
+  expect journal.moves.size == 1
 }
