@@ -1,15 +1,15 @@
 // The buttons that hand the work to the foreman, and how the year would then end. They're under the
 // map, where no plan moves them.
 import ./keys
-import ./outlook
 import ./play
+import ./projection
 
 pub view ForemanBar() {
   <section class="panel" aria-label="The foreman" on.keydown={keys.ignore_held_enter(event)}>
     <div class="projection">
       <p class="muted">"Projection, if left to the foreman"</p>
       <p class="figures">
-        if outlook.projection is some(ending) {
+        if projection.as_it_stands is some(ending) {
           <b>"{ending.lost.with_commas()} min"</b>
           " lost, "
           <b>"{ending.percent_saved()}%"</b>

@@ -1,7 +1,7 @@
 // The two ways to mend the chosen street, with the price of each or the reason that it's refused.
-import ../outlook
 import ../play
 import ../preview
+import ../projection
 import ../rules/detour { Surge }
 import ../rules/game { Refusal }
 import ../rules/journal { Move }
@@ -90,9 +90,9 @@ view MosaicButton(label: Str, name: Literal, move: Move, is_refused: Bool) {
 
 // What the move would do to the projection.
 view Worth(move: Move) {
-  live afterward = outlook.projected(move)
+  live afterward = projection.after(move)
 
-  if outlook.projection is some(now) and @afterward.score is some(then) {
+  if projection.as_it_stands is some(now) and @afterward.score is some(then) {
     {difference(then.lost - now.lost)}
   } else {
     "Working it out…"

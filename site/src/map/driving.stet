@@ -13,16 +13,16 @@ const streets_per_round = 9
 pub data Pose { at: Point, degrees: F64, street: Size, opacity: F64 }
 
 // `progress` counts streets, so 1.5 is halfway down the second. Traffic keeps to the right.
-fn position(plan: Layout, steps: [Step], progress: F64) -> Point {
+fn position(layout: Layout, steps: [Step], progress: F64) -> Point {
   index = progress.floor().to_int_clamped(0, steps.size - 1)
   step = steps[index]
-  (from, to) = (plan.corners[step.from], plan.corners[step.to])
-  aside = F64(plan.streets[step.street].kind.width) * 1.6
+  (from, to) = (layout.corners[step.from], layout.corners[step.to])
+  aside = F64(layout.streets[step.street].kind.width) * 1.6
   from.toward(to, progress - F64(index)).moved(from.degrees_to(to) + 90.0, aside)
 }
 
 // Returns none while the nth driver is parked.
-pub fn pose(plan: Layout, steps: [Step], nth: Int, seconds: F64) -> Pose? {
+pub fn pose(layout: Layout, steps: [Step], nth: Int, seconds: F64) -> Pose? {
   rounds =
     (seconds / seconds_per_street + F64(nth) * 3.44) / F64(max(steps.size, streets_per_round))
   progress = (rounds - rounds.floor()) * F64(max(steps.size, streets_per_round))
@@ -30,8 +30,8 @@ pub fn pose(plan: Layout, steps: [Step], nth: Int, seconds: F64) -> Pose? {
   if left <= 0.0 { return none }
 
   // Following the back and the front separately swings the vehicle round corners.
-  back = position(plan, steps, progress - 0.09)
-  front = position(plan, steps, progress + 0.09)
+  back = position(layout, steps, progress - 0.09)
+  front = position(layout, steps, progress + 0.09)
   Pose {
     at: back.toward(front, 0.5),
     degrees: back.degrees_to(front),

@@ -62,7 +62,7 @@ pub view TownMap() {
       <svg viewBox="0 0 {map_width} {map_height}" aria-hidden="true">
         <Scenery town={play.town}/>
         <Driveways town={play.town}/>
-        <Paving plan={play.town.layout}/>
+        <Paving layout={play.town.layout}/>
         for index, street in play.streets key index {
           <g data-street={index} transform={along(play.town.layout, index)}>
             <Surface street={street} road={play.year.roads[index]}/>

@@ -9,9 +9,9 @@ import ./driving
 with test_tabs
 
 test "a street's damage, outline and detour are drawn where they belong" {
-  plan = game.start(1).town.layout
+  layout = game.start(1).town.layout
   (goose_avenue, ember_lane) = (street_named("Goose Avenue"), street_named("Ember Lane"))
-  (from, to) = plan.ends(goose_avenue)
+  (from, to) = layout.ends(goose_avenue)
   middle = "translate({((from.x + to.x) / 2.0).to_fixed(1)} {((from.y + to.y) / 2.0).to_fixed(1)})"
   tab = open_still()
   tab.click("Goose Avenue")
@@ -20,7 +20,7 @@ test "a street's damage, outline and detour are drawn where they belong" {
   }
 
   for (street, count) in [(ember_lane, 1), (goose_avenue, 0)] {
-    expect tab.count(css(".surge[d=\"{paving.center_line(plan, street, trim: 6.0)}\"]")) == count
+    expect tab.count(css(".surge[d=\"{paving.center_line(layout, street, trim: 6.0)}\"]")) == count
   }
 }
 

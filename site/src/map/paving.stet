@@ -4,19 +4,19 @@ import ../rules/layout { Kind, Layout, tile_size }
 pub fn paved_width(kind: Kind) -> Int { kind.width * tile_size + 3 }
 
 // A path along the street, which stops short of each corner by `trim`.
-pub fn center_line(plan: Layout, street: Int, trim: F64 = 0.0) -> Text {
-  (from, to) = plan.ends(street)
+pub fn center_line(layout: Layout, street: Int, trim: F64 = 0.0) -> Text {
+  (from, to) = layout.ends(street)
   fraction = trim / from.distance_to(to)
   "M {from.toward(to, fraction).svg()} L {to.toward(from, fraction).svg()}"
 }
 
-pub view Paving(plan: Layout) {
-  for index, street in plan.streets key index {
-    <path class="curb" d={center_line(plan, index)} stroke-width={paved_width(street.kind) + 6}/>
+pub view Paving(layout: Layout) {
+  for index, street in layout.streets key index {
+    <path class="curb" d={center_line(layout, index)} stroke-width={paved_width(street.kind) + 6}/>
     if street.is_bridge {
       <path
         class="parapet"
-        d={center_line(plan, index, trim: F64(street.length) / 2.0 - 42.0)}
+        d={center_line(layout, index, trim: F64(street.length) / 2.0 - 42.0)}
         stroke-width={paved_width(street.kind) + 13}
       />
     }
@@ -24,15 +24,15 @@ pub view Paving(plan: Layout) {
 
   // Wider streets are drawn last, so that they run unbroken through the corners.
   for kind in Kind.all.reversed() {
-    for index, street in plan.streets key index {
+    for index, street in layout.streets key index {
       if street.kind != kind { continue }
       <path
         class="paved-{kind.name}"
-        d={center_line(plan, index)}
+        d={center_line(layout, index)}
         stroke-width={paved_width(kind)}
       />
       if kind == :avenue {
-        <path class="dashes" d={center_line(plan, index, trim: 24.0)}/>
+        <path class="dashes" d={center_line(layout, index, trim: 24.0)}/>
       }
     }
   }

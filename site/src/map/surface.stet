@@ -8,8 +8,8 @@ import ./paving { paved_width }
 import ./tiles { Tiles }
 
 // The transform that puts such a drawing on the map.
-pub fn along(plan: Layout, street: Int) -> Text {
-  (from, to) = plan.ends(street)
+pub fn along(layout: Layout, street: Int) -> Text {
+  (from, to) = layout.ends(street)
   "translate({from.toward(to, 0.5).svg()}) rotate({from.degrees_to(to).to_fixed(1)})"
 }
 

@@ -19,7 +19,7 @@ pub fn surges(year: Game, closed: Size) -> List<Surge> {
   var roads = copy year.roads, found = List<Surge>()
   roads[closed].work = :setting
   before = year.traffic().loads
-  after = traffic.plan(year.town.layout, roads, year.town.drivers).loads
+  after = traffic.route_drivers(year.town.layout, roads, year.town.drivers).loads
   for index, street in year.town.layout.streets {
     wear = Int(after[index].wear(street.kind)) - before[index].wear(street.kind)
     cars = Int(after[index].cars) - before[index].cars

@@ -113,7 +113,7 @@ pub fn Game.traffic(self) -> Traffic {
     result.trips.map(trip => trip.driver) == @town.drivers
   }
 
-  traffic.plan(@town.layout, @roads, @town.drivers)
+  traffic.route_drivers(@town.layout, @roads, @town.drivers)
 }
 
 spec fn Game.is_free(self, crew: Crew) -> Bool {

@@ -26,7 +26,8 @@ pub fn benchmark(take untouched: Game) -> Benchmark {
 }
 
 fn smooth_week(place: Town) -> Int {
-  traffic.plan(place.layout, List.filled(place.street_count(), Road {}), place.drivers).seconds()
+  traffic.route_drivers(place.layout, List.filled(place.street_count(), Road {}), place.drivers)
+    .seconds()
 }
 
 // A pothole can happen to spread the queues better, but a week never counts as a gain.

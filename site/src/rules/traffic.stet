@@ -174,7 +174,7 @@ pub spec fn are_cheapest(trips: [Trip], layout: Layout, roads: [Road]) -> Bool {
   }
 }
 
-pub fn plan(layout: Layout, roads: [Road], drivers: [Driver]) -> Traffic {
+pub fn route_drivers(layout: Layout, roads: [Road], drivers: [Driver]) -> Traffic {
   claim result.loads.size == roads.size
   claim are_cheapest(result.trips, layout, roads)
 

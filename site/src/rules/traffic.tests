@@ -1,7 +1,7 @@
 import ./samples { car, hamlet, high_avenue, ivy_lane, pear_lane, truck }
 
 fn with_avenue(avenue: Road, drivers: [Driver]) -> Traffic {
-  plan(hamlet([]).layout, [avenue, Road {}, Road {}, Road {}], drivers)
+  route_drivers(hamlet([]).layout, [avenue, Road {}, Road {}, Road {}], drivers)
 }
 
 fn streets_of(trip: Trip) -> List<Size> { trip.route.steps.map(step => step.street) }
@@ -42,7 +42,7 @@ test "a driver goes round the queue that earlier drivers have made" {
 test "twins each make their trip, and a driver who's cut off makes none" {
   stuck = Driver { ..car, to: 3 }
   roads = [Road {}, Road {}, Road {}, Road { work: :setting }]
-  week = plan(hamlet([]).layout, roads, [car, stuck, truck, car])
+  week = route_drivers(hamlet([]).layout, roads, [car, stuck, truck, car])
   expect week.trips.map(trip => trip.driver) == [car, truck, car]
   expect week.loads == [Load { cars: 2, trucks: 1 }, Load {}, Load {}, Load {}]
 }
@@ -72,7 +72,7 @@ test "in a real town, each driver's route is the cheapest after the trips before
   var roads = List.filled_by(place.street_count(), street => Road { holes: street * 5 % 7 })
   roads[place.layout.streets.find_where(street => street.is_bridge) else panic("no bridge")].work =
     :setting
-  trips = plan(place.layout, roads, place.drivers).trips
+  trips = route_drivers(place.layout, roads, place.drivers).trips
   expect trips.map(trip => trip.driver) == place.drivers
   for index, trip in trips {
     costs = List.filled_by(roads.size, street => {

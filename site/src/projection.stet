@@ -11,7 +11,7 @@ import ./rules/score { Score }
 const settling_time = 100ms
 
 // What the projection would be after the move, or else what it is now.
-pub helper projected(move: Move?) {
+pub helper after(move: Move?) {
   // The answer is kept with what was asked, so that it can't be shown for anything else.
   var answer: (Journal, Move?, Score)? = none
 
@@ -42,5 +42,5 @@ pub helper projected(move: Move?) {
   }
 }
 
-live as_it_stands = projected(none)
-pub live projection = @as_it_stands.score
+live unchanged = after(none)
+pub live as_it_stands = @unchanged.score
