@@ -1,5 +1,5 @@
-// A year in a town. Its streets and tiles change in just two ways: a repair is ordered, or a week
-// passes.
+// A year in a town. Its streets and tiles change in just two ways: a week passes, which is here, or
+// a repair is ordered, which is in orders.stet. Changes to its plan are in planning.stet.
 import random
 import ./access { reaches_every_building }
 import ./designs { Design }
@@ -11,13 +11,7 @@ import ./town { Lot, Town }
 import ./traffic { Traffic, open_streets }
 import ./weather { Weather, weeks_in_season, weeks_in_year }
 
-pub type Refusal =
-  | year_is_over
-  | already_begun
-  | nothing_to_mend
-  | cuts_off(buildings: Int)
-  | no_crew
-  | short_of(Glaze)
+part orders, planning
 
 pub type Game {
   pub readonly town: Town,
@@ -114,229 +108,6 @@ pub fn Game.traffic(self) -> Traffic {
   }
 
   traffic.route_drivers(@town.layout, @roads, @town.drivers)
-}
-
-spec fn Game.is_free(self, crew: Crew) -> Bool {
-  every road in @roads { road.crew() != crew }
-}
-
-spec fn Game.has_free_crew(self) -> Bool { @is_free(:ada) or @is_free(:bo) }
-
-pub fn Game.free_crew(self) -> Crew? {
-  claim if result is some(crew) { @is_free(crew) } else { not @has_free_crew() }
-
-  Crew.all.first_where(crew => @roads.all(it => it.crew() != crew))
-}
-
-fn Game.open_without(self, street: Size) -> List<Bool> {
-  claim result.size == @roads.size
-  claim every index in 0..result.size {
-    result[index] == (index != street and @roads[index].is_open())
-  }
-
-  var open = open_streets(@roads)
-  open[street] = false
-  open
-}
-
-pub fn Game.cut_off_by_closing(self, street: Size) -> List<Lot> {
-  claim identical(result, access.stranded(@town, @open_without(street)))
-
-  access.cut_off_buildings(@town, @open_without(street))
-}
-
-pub fn Game.tiles_for(self, street: Size, repair: Repair) -> List<Glaze> {
-  claim match repair {
-    :fill(glaze) => result == List.filled(4 * @roads[street].holes, glaze)
-    :mosaic(design) => design.paves(@town.layout.streets[street], result)
-  }
-
-  @roads[street].tiles_for(@town.layout.streets[street], repair)
-}
-
-// Any pothole can be mended either way, and a street that has no mosaic can always be given one.
-spec fn Game.has_work_for(self, street: Size, repair: Repair) -> Bool {
-  @roads[street].holes > 0 or (repair is :mosaic(_) and @roads[street].mosaic.is_empty())
-}
-
-// Whether an order breaks no rule.
-pub spec fn Game.allows(self, street: Size, repair: Repair) -> Bool {
-  not @is_over()
-    and @roads[street].work is none
-    and @has_work_for(street, repair)
-    and (repair is :fill(_) or reaches_every_building(@town, @open_without(street)))
-    and @has_free_crew()
-    and @kiln.has_enough_for(@tiles_for(street, repair))
-}
-
-// Returns why the repair can't be ordered now, or none if it can.
-pub fn Game.refusal(self, street: Size, repair: Repair) -> Refusal? {
-  claim (result is none) == @allows(street, repair)
-
-  // It never says that a building would be cut off unless one really would.
-  claim if result is some(:cuts_off(_)) { not reaches_every_building(@town, @open_without(street)) }
-
-  // Whichever reason it gives is true.
-  claim match result {
-    some(:year_is_over) => @is_over()
-    some(:already_begun) => @roads[street].work is not none
-    some(:nothing_to_mend) => not @has_work_for(street, repair)
-    some(:cuts_off(count)) =>
-      repair is :mosaic(_) and count == access.stranded(@town, @open_without(street)).size
-    some(:no_crew) => not @has_free_crew()
-    some(:short_of(glaze)) => kiln.count_of(@tiles_for(street, repair), glaze) > @kiln.stock(glaze)
-    none => true
-  }
-
-  road = @roads[street]
-  is_closure = repair is :mosaic(_)
-  if @is_over() { return :year_is_over }
-  if road.work is not none { return :already_begun }
-  if road.holes == 0 and (not is_closure or road.surface() == :mosaic) { return :nothing_to_mend }
-  if is_closure {
-    stranded = @cut_off_by_closing(street)
-    if not stranded.is_empty() { return :cuts_off(stranded.size) }
-  }
-
-  if @free_crew() is none { return :no_crew }
-  :short_of(try @kiln.shortage(@tiles_for(street, repair)))
-}
-
-// Returns the crew that takes the job.
-pub fn Game.order(edit self, street: Size, repair: Repair) -> ignorable Crew {
-  spec before = old self
-  claim terminates
-  claim succeeds == before.allows(street, repair)
-  claim if fails { identical(self, before) }
-  claim if fails reason { before.refusal(street, repair) == reason }
-  claim if succeeds {
-    @kiln.laid == before.kiln.laid + before.tiles_for(street, repair)
-  }
-
-  claim if succeeds {
-    before.is_free(result)
-      and @roads[street].has_begun(
-        before.roads[street],
-        @town.layout.streets[street],
-        repair,
-        result,
-      )
-  }
-
-  // It touches no other street, fires no tiles, and takes no time.
-  claim @roads.size == before.roads.size
-  claim every other in 0..@roads.size {
-    other == street or identical(@roads[other], before.roads[other])
-  }
-
-  claim @kiln.firings == before.kiln.firings and @weekly_seconds == before.weekly_seconds
-
-  // A mosaic takes its own street off the plan, and an order does nothing else to the plan.
-  claim @plan.rows
-    == if succeeds and repair is :mosaic(_) {
-      before.plan.rows.filter(row => row.street != street)
-    } else {
-      before.plan.rows
-    }
-
-  claim if repair is :mosaic(_) and not reaches_every_building(@town, before.open_without(street)) {
-    fails
-  }
-
-  claim every index in 0..@roads.size {
-    @roads[index].traffic_wear == before.roads[index].traffic_wear
-  }
-
-  if @refusal(street, repair) is some(reason) { fail reason }
-  crew = @free_crew() else panic("a repair is refused unless a crew is free")
-  @kiln.spend(@tiles_for(street, repair))
-  @roads[street].begin(@town.layout.streets[street], repair, crew)
-  if repair is :mosaic(_) { @plan.remove(street) }
-  crew
-}
-
-fn Game.all_open_but(self, street: Size) -> List<Bool> {
-  claim result.size == @roads.size
-  claim every index in 0..result.size { result[index] == (index != street) }
-
-  List.filled_by(@roads.size, index => index != street)
-}
-
-// Returns why a mosaic can't be planned for the street, or none if it can.
-pub fn Game.plan_refusal(self, street: Size) -> PlanRefusal? {
-  // It gives the first reason that applies.
-  claim if @is_over() {
-    result == :year_is_over
-  } else if @roads[street].surface() == :mosaic {
-    result == :has_mosaic
-  } else if @plan.rows.any(row => row.street == street) {
-    result == :already_planned
-  } else if not reaches_every_building(@town, @all_open_but(street)) {
-    result is some(:cuts_off(count)) and count == access.stranded(@town, @all_open_but(street)).size
-  } else if @plan.rows.size == 8 {
-    result == :full
-  } else {
-    result is none
-  }
-
-  if @is_over() { return :year_is_over }
-  if @roads[street].surface() == :mosaic { return :has_mosaic }
-  if @plan.has(street) { return :already_planned }
-  stranded = access.cut_off_buildings(@town, @all_open_but(street))
-  if not stranded.is_empty() { return :cuts_off(stranded.size) }
-  if @plan.rows.size >= plan.most_mosaics { return :full }
-  none
-}
-
-// Whether no street, crew, tile, week or news differs.
-pub spec fn Game.differs_only_in_plan(self, before: Game) -> Bool {
-  identical(@roads, before.roads)
-    and identical(@kiln, before.kiln)
-    and @weekly_seconds == before.weekly_seconds
-    and @headlines == before.headlines
-}
-
-pub fn Game.add_to_plan(edit self, street: Size, design: Design) {
-  spec before = old self
-  claim if fails reason {
-    before.plan_refusal(street) == reason and identical(self, before)
-  } else {
-    before.plan_refusal(street) is none
-      and @plan.rows == before.plan.rows + [Planned { street, design }]
-  }
-
-  claim @differs_only_in_plan(before)
-
-  if @plan_refusal(street) is some(reason) { fail reason }
-  @plan.add(Planned { street, design })
-}
-
-pub spec fn Game.has_planned(self, street: Size) -> Bool { not @is_over() and @plan.has(street) }
-
-pub fn Game.move_up_plan(edit self, street: Size) {
-  spec before = old self
-  claim succeeds == (before.has_planned(street) and before.plan.rows.first()?.street != street)
-  claim if fails { identical(self, before) } else { @plan.has_moved_up(before.plan, street) }
-  claim @differs_only_in_plan(before)
-
-  if @is_over() { fail PlanRefusal.year_is_over }
-  @plan.move_up(street)
-}
-
-pub fn Game.remove_from_plan(edit self, street: Size) {
-  spec before = old self
-  claim succeeds == before.has_planned(street)
-  claim if fails {
-    identical(self, before)
-  } else {
-    @plan.rows == before.plan.rows.filter(row => row.street != street)
-  }
-
-  claim @differs_only_in_plan(before)
-
-  if @is_over() { fail PlanRefusal.year_is_over }
-  if not @plan.has(street) { fail PlanRefusal.not_planned }
-  @plan.remove(street)
 }
 
 pub spec fn Game.differs_only_in_news(self, other: Game) -> Bool {
