@@ -119,37 +119,40 @@ pub spec fn leaves_lone_potholes(before: Game, after: Game) -> Bool {
   }
 }
 
-fn give_orders(edit year: Game, habit: Habit) -> List<Order> {
+// The first step: goes down the plan, and begins each mosaic that wouldn't be refused.
+fn begin_planned_mosaics(edit year: Game) -> List<Order> {
   spec before = old year
   claim identical(by_hand(before, result), some(year))
   claim lays_only_what_is_planned(before, result)
-  claim if habit == :patient {
-    fills_only_two_or_more(before, result) and leaves_lone_potholes(before, year)
-  }
-
+  claim every order in result { order.repair is :mosaic(_) }
+  claim adds_no_patch_or_pothole(before, year)
   claim year.weekly_seconds == before.weekly_seconds and identical(year.town, before.town)
 
   var given = List<Order>()
   for row in copy year.plan.rows {
-    // In both loops, the year is what the orders so far would give by hand.
     invariant identical(by_hand(before, given), some(year))
-    invariant if habit == :patient {
-      fills_only_two_or_more(before, given) and leaves_lone_potholes(before, year)
-    }
 
     _ = year.order(row.street, :mosaic(row.design)) catch _ { continue }
     given.push(Order { street: row.street, repair: :mosaic(row.design) })
   }
 
+  given
+}
+
+// The second step: gives each crew that's still free a fill, looking again after each one.
+fn fill_worst_streets(edit year: Game, habit: Habit) -> List<Order> {
+  spec before = old year
+  claim identical(by_hand(before, result), some(year))
+  claim every order in result { order.repair is :fill(_) }
+  claim if habit == :patient {
+    fills_only_two_or_more(before, result) and touches_only_two_or_more(before, year)
+  }
+
+  claim year.weekly_seconds == before.weekly_seconds and identical(year.town, before.town)
+
+  var given = List<Order>()
   for _ in Crew.all {
     invariant identical(by_hand(before, given), some(year))
-    invariant if habit == :patient {
-      fills_only_two_or_more(before, given) and leaves_lone_potholes(before, year)
-    }
-
-    invariant every street in 0..year.roads.size {
-      year.roads[street].holes <= before.roads[street].holes
-    }
 
     if year.free_crew() is none { break }
     fill = next_fill(year, habit) else break
@@ -163,7 +166,31 @@ fn give_orders(edit year: Game, habit: Habit) -> List<Order> {
   given
 }
 
-// Returns the orders that were given.
+// Whether no street has more patches or potholes than it had.
+spec fn adds_no_patch_or_pothole(before: Game, after: Game) -> Bool {
+  after.roads.size == before.roads.size and every street in 0..before.roads.size {
+    after.roads[street].holes <= before.roads[street].holes
+      and after.roads[street].patches.size <= before.roads[street].patches.size
+  }
+}
+
+// Whether every street that had fewer than two potholes is as it was.
+spec fn touches_only_two_or_more(before: Game, after: Game) -> Bool {
+  after.roads.size == before.roads.size and every street in 0..before.roads.size {
+    before.roads[street].holes >= 2 or identical(after.roads[street], before.roads[street])
+  }
+}
+
+proof fn orders_add_up(start: Game, first: [Order], middle: Game, second: [Order]) {
+  require identical(by_hand(start, first), some(middle))
+  claim identical(by_hand(start, first + second), by_hand(middle, second))
+
+  if not second.is_empty() {
+    orders_add_up(start, first, middle, second[..second.size - 1])
+  }
+}
+
+// Takes both steps and passes the week. Returns the orders that were given.
 pub fn run_week(edit year: Game, habit: Habit) -> ignorable List<Order> {
   spec before = old year
   claim fails == before.is_over()
@@ -181,7 +208,11 @@ pub fn run_week(edit year: Game, habit: Habit) -> ignorable List<Order> {
   }
 
   if year.is_over() { fail Refusal.year_is_over }
-  given = give_orders(edit year, habit)
+  mosaics = begin_planned_mosaics(edit year)
+  spec middle = year
+  fills = fill_worst_streets(edit year, habit)
+  proof orders_add_up(before, mosaics, middle, fills)
+  given = mosaics + fills
   year.pass_week(foreman_began: given.map(order => order.street))
   given
 }
