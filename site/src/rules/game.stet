@@ -24,6 +24,7 @@ pub type Game {
   pub readonly headlines: List<Headline> = [],
   pub readonly plan: Plan = Plan(),
 }
+  // No closure ever cuts off a building.
   claim reaches_every_building(@town, open_streets(@roads))
   claim no_crew_is_in_two_places(@roads)
   claim @roads.size == @town.layout.streets.size
@@ -37,16 +38,19 @@ pub type Game {
   claim every row in @plan.rows {
     row.street < @roads.size and @roads[row.street].mosaic.is_empty()
   }
-  // These cover any way of changing a year that's added later.
+  // The rest cover any way of changing a year that's added later. Only a week's passing takes time,
+  // adds traffic wear or makes news.
   claim every method except [pass_week] {
     @weekly_seconds == old @weekly_seconds
       and @roads.map(road => road.traffic_wear) == (old @roads).map(road => road.traffic_wear)
   }
   claim every method except [pass_week] { @headlines == old @headlines }
+  // Only an order spends a tile or mends a pothole.
   claim every method except [order] { @kiln.laid == old @kiln.laid }
   claim every method except [order] {
     every street in 0..@roads.size { @roads[street].holes >= (old @roads)[street].holes }
   }
+  // Nothing changes the town or its weather.
   claim every method { identical(@town, old @town) and @forecast == old @forecast }
 
 spec fn no_crew_is_in_two_places(roads: [Road]) -> Bool {
@@ -119,6 +123,12 @@ pub spec fn Game.differs_only_in_news(self, other: Game) -> Bool {
 
 // The streets that the foreman began work on are just for the news.
 pub fn Game.pass_week(edit self, foreman_began: [Size] = []) {
+  claim terminates
+
+  // It's refused just when the year is over, and then changes nothing.
+  claim fails == old @is_over()
+  claim if fails { identical(self, old self) }
+
   // Traffic wears each street by just the vehicles whose routes went down it.
   spec trips = (old self).traffic().trips
   claim fails or every street in 0..@roads.size {
@@ -146,15 +156,13 @@ pub fn Game.pass_week(edit self, foreman_began: [Size] = []) {
       or @roads[street].traffic_wear == (old @roads)[street].traffic_wear
   }
 
-  // All the work moves on by a week, and the week is charged with what its trips cost.
+  // All the work moves on by a week, the week is charged with what its trips cost, and the plan is
+  // left alone.
   claim fails
     or every street in 0..@roads.size { @roads[street].is_a_week_after((old @roads)[street]) }
 
   claim fails or @weekly_seconds == old @weekly_seconds + [trips.sum(trip => trip.route.cost)]
-  claim terminates
-  claim fails == old @is_over()
-  claim if fails { identical(self, old self) }
-  claim @kiln.laid == old @kiln.laid and @plan == old @plan
+  claim @plan == old @plan
 
   if @is_over() { fail Refusal.year_is_over }
   driven = @traffic()

@@ -95,34 +95,38 @@ pub fn Game.refusal(self, street: Size, repair: Repair) -> Refusal? {
   :short_of(try @kiln.shortage(@tiles_for(street, repair)))
 }
 
-// Returns the crew that takes the job.
+// Returns the crew that takes the job. Game's own claims say that it takes no time, fires no tiles
+// and adds no traffic wear.
 pub fn Game.order(edit self, street: Size, repair: Repair) -> ignorable Crew {
   spec before = old self
   claim terminates
+
+  // It's accepted just when it breaks no rule. A refusal gives its reason, and changes nothing.
   claim succeeds == before.allows(street, repair)
-  claim if fails { identical(self, before) }
-  claim if fails reason { before.refusal(street, repair) == reason }
+  claim if fails reason {
+    before.refusal(street, repair) == reason and identical(self, before)
+  }
+
+  // A closure that would cut off a building is refused. That follows from `allows`, but it's one of
+  // the brief's four rules, so it doesn't rest on that alone.
+  claim if repair is :mosaic(_) and not reaches_every_building(@town, before.open_without(street)) {
+    fails
+  }
+
+  // It spends just the tiles that it lays.
   claim if succeeds {
     @kiln.laid == before.kiln.laid + before.tiles_for(street, repair)
   }
 
+  // A free crew begins work on this street, and no other street is touched.
+  claim if succeeds { before.is_free(result) }
   claim if succeeds {
-    before.is_free(result)
-      and @roads[street].has_begun(
-        before.roads[street],
-        @town.layout.streets[street],
-        repair,
-        result,
-      )
+    @roads[street].has_begun(before.roads[street], @town.layout.streets[street], repair, result)
   }
 
-  // It touches no other street, fires no tiles, and takes no time.
-  claim @roads.size == before.roads.size
   claim every other in 0..@roads.size {
     other == street or identical(@roads[other], before.roads[other])
   }
-
-  claim @kiln.firings == before.kiln.firings and @weekly_seconds == before.weekly_seconds
 
   // A mosaic takes its own street off the plan, and an order does nothing else to the plan.
   claim @plan.rows
@@ -131,14 +135,6 @@ pub fn Game.order(edit self, street: Size, repair: Repair) -> ignorable Crew {
     } else {
       before.plan.rows
     }
-
-  claim if repair is :mosaic(_) and not reaches_every_building(@town, before.open_without(street)) {
-    fails
-  }
-
-  claim every index in 0..@roads.size {
-    @roads[index].traffic_wear == before.roads[index].traffic_wear
-  }
 
   if @refusal(street, repair) is some(reason) { fail reason }
   crew = @free_crew() else panic("a repair is refused unless a crew is free")

@@ -178,14 +178,7 @@ pub fn route_drivers(layout: Layout, roads: [Road], drivers: [Driver]) -> Traffi
   claim result.loads.size == roads.size
   claim are_cheapest(result.trips, layout, roads)
 
-  // A driver who has any open route makes the trip.
-  claim every driver in drivers {
-    if layout.network.connects(open_streets(roads), driver.from, driver.to) {
-      result.trips.any(trip => trip.driver == driver)
-    }
-  }
-
-  // Each makes it just once, in the given order, and nobody else makes one.
+  // Each driver who has an open route makes one trip, in the given order, and nobody else does.
   claim result.trips.map(trip => trip.driver)
     == able_to_drive(drivers, layout.network, open_streets(roads))
 
