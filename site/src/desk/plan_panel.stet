@@ -2,8 +2,8 @@
 import icons { Icon }
 import ../keys
 import ../play
-import ../rules/game { Refusal }
 import ../rules/plan { Planned, most_mosaics }
+import ../wording
 import ./price { Price }
 import ./street_name { StreetName }
 
@@ -39,7 +39,7 @@ view Row(place: Size, row: Planned) {
       <b><StreetName street={row.street}/></b>
       <Price tiles={play.year.tiles_for(row.street, :mosaic(row.design))}/>
       if play.year.refusal(row.street, :mosaic(row.design)) is some(reason) {
-        <p class="waiting">"Not yet: {obstacle(reason)}."</p>
+        <p class="waiting">"Not yet: {wording.obstacle(reason)}."</p>
       }
     </div>
     <button
@@ -58,16 +58,4 @@ view Row(place: Size, row: Planned) {
       <Icon name={icons.x}/>
     </button>
   </li>
-}
-
-fn obstacle(reason: Refusal) -> Text {
-  match reason {
-    :year_is_over => "the year is over"
-    :already_begun => "there's already work on this street"
-    :nothing_to_mend => "there are no potholes here to mend"
-    :cuts_off(buildings) =>
-      "closing it would cut off {buildings.with_noun("building", "buildings")}"
-    :no_crew => "both crews are busy this week"
-    :short_of(glaze) => "not enough {glaze.name} tiles"
-  }
 }
