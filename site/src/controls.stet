@@ -28,7 +28,7 @@ pub view Controls() {
         <p class="outlook">"{figures.season.label} · {figures.sky.label}"</p>
       </div>
       <UndoAndRedo/>
-      <button class="primary" on.click={play.pass_week()}>
+      <button class="primary" on.click={play.make(:pass_week)}>
         "Next week"<Icon name={icons.arrow_right}/>
       </button>
     }

@@ -20,10 +20,10 @@ pub const commands: List<Command<Action>> = [
 pub fn run(chosen: Action) {
   match chosen {
     :worst_street => if not play.year.is_over() { selection.choose_worst() }
-    :fill => if selection.street is some(street) { play.order(street, brush.fill) }
-    :mosaic => if selection.street is some(street) { play.order(street, brush.mosaic) }
+    :fill => if selection.street is some(street) { play.make(:order(street, brush.fill)) }
+    :mosaic => if selection.street is some(street) { play.make(:order(street, brush.mosaic)) }
     :plan => if selection.street is some(street) { play.make(:plan(street, brush.design)) }
-    :next_week => if not play.year.is_over() { play.pass_week() }
+    :next_week => if not play.year.is_over() { play.make(:pass_week) }
     :foreman => if not play.year.is_over() { play.make(:patient_week) }
     :undo => play.undo()
     :redo => play.redo()

@@ -3,7 +3,6 @@ import ./notices
 import ./rules/game { Refusal }
 import ./rules/journal { Journal, Move }
 import ./rules/plan { PlanRefusal }
-import ./rules/road { Repair }
 import ./rules/session
 import ./saves
 import ./selection
@@ -18,10 +17,6 @@ pub live streets = @town.layout.streets
 pub live can_undo = not @journal.moves.is_empty()
 pub live can_redo = not @current.undone.is_empty()
 pub live is_partly_loaded = saves.has_more_than(@journal)
-
-pub fn order(street: Size, repair: Repair) { make(:order(street, repair)) }
-
-pub fn pass_week() { make(:pass_week) }
 
 pub fn make(move: Move) {
   if saves.catch_up() { return }

@@ -30,7 +30,7 @@ view FillOffer(street: Size) {
 
   <div class="offer fill">
     <div class="heading">
-      <button disabled={@refusal is not none} on.click={play.order(street, brush.fill)}>
+      <button disabled={@refusal is not none} on.click={play.make(:order(street, brush.fill))}>
         "Quick fill"
       </button>
       <Price tiles={play.year.tiles_for(street, brush.fill)}/>
