@@ -1,13 +1,9 @@
-import widgets/dialog { Dialog }
 import widgets/shortcuts
 import ./keys
+import ./titled_dialog { TitledDialog }
 
 pub view Help(on.close) {
-  <Dialog aria-label="How to play" on.close={on.close()}>
-    <div class="row">
-      <h2>"How to play"</h2>
-      <button class="end" on.click={on.close()}>"Close"</button>
-    </div>
+  <TitledDialog heading="How to play" on.close={on.close()}>
     <p>
       "Each week, give your free crews a street to mend. After 52 weeks, the town judges you by the time that you've saved its drivers."
     </p>
@@ -47,5 +43,5 @@ pub view Help(on.close) {
       "Under the map is exactly how the year would end if the foreman ran all the rest, with the plan as it stands. Lay a mosaic and Plan it each say how many lost minutes they would take off that, or add to it."
     </p>
     <shortcuts.Sheet commands={keys.commands}/>
-  </Dialog>
+  </TitledDialog>
 }

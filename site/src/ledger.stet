@@ -1,8 +1,8 @@
 // A table of every street, which is also a way to choose one without the map.
 import extra/data_table
-import widgets/dialog { Dialog }
 import ./figures
 import ./selection
+import ./titled_dialog { TitledDialog }
 
 pub view Ledger(on.close) {
   live columns = [
@@ -20,11 +20,7 @@ pub view Ledger(on.close) {
     on.close()
   }
 
-  <Dialog class="ledger" aria-label="Street ledger" on.close={on.close()}>
-    <div class="row">
-      <h2>"Street ledger"</h2>
-      <button class="end" on.click={on.close()}>"Close"</button>
-    </div>
+  <TitledDialog class="ledger" heading="Street ledger" on.close={on.close()}>
     <p class="muted">"A jolt is one vehicle meeting one pothole this week."</p>
     <data_table.Table table={@table} label="Every street" style.max-height="62vh">
       view cell(entry, field) {
@@ -35,5 +31,5 @@ pub view Ledger(on.close) {
         }
       }
     </data_table.Table>
-  </Dialog>
+  </TitledDialog>
 }

@@ -1,9 +1,9 @@
 // The list of years that were replaced, from which any can be opened again.
-import widgets/dialog { Dialog }
 import ./rules/journal { Journal }
 import ./rules/past { Progress, most_years }
 import ./rules/weather { weeks_in_year }
 import ./saves
+import ./titled_dialog { TitledDialog }
 import ./wording
 import ./year_change
 
@@ -13,11 +13,7 @@ pub view PastYears(on.close) {
     on.close()
   }
 
-  <Dialog class="past" aria-label="Past years" on.close={on.close()}>
-    <div class="row">
-      <h2>"Past years"</h2>
-      <button class="end" on.click={on.close()}>"Close"</button>
-    </div>
+  <TitledDialog class="past" heading="Past years" on.close={on.close()}>
     <p class="muted">
       "The list holds {most_years} years. One more pushes out the one that was replaced longest ago."
     </p>
@@ -40,7 +36,7 @@ pub view PastYears(on.close) {
         }
       </ul>
     }
-  </Dialog>
+  </TitledDialog>
 }
 
 fn describe(progress: Progress) -> Text {

@@ -6,7 +6,7 @@ import ./rules/designs { Design }
 import ./rules/kiln { Glaze }
 import ./rules/samples { street_named }
 import ./saves { year_key }
-import ./rules/road
+import ./rules/road { Repair }
 
 with test_tabs
 
@@ -136,7 +136,7 @@ test "after shuffled orders, weeks, undos, redos and reloads, the page and its s
         // Otter Lane is a dead end, and the other two can be closed.
         name = ["Otter Lane", "Reed Lane", "Clover Avenue"][rng.below(3)]
         street = street_named(name)
-        repair: road.Repair = if step == :fill { :fill(:cobalt) } else { :mosaic(design) }
+        repair: Repair = if step == :fill { :fill(:cobalt) } else { :mosaic(design) }
         choose(tab, name)
         tab.press(if step == :fill { "f" } else { "m" })
         if model.refusal(street, repair) is none {
