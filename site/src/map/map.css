@@ -1,9 +1,5 @@
-.frame { container-type: inline-size; border-radius: 14px; overflow: hidden; box-shadow: 0 1px 0 #0001, 0 6px 22px #4a36182b }
 .map { position: relative; width: 100cqw; overflow: hidden; user-select: none; --water: #93c5d6 }
 svg { display: block; width: 100% }
-
-/* Otherwise the browser scrolls the page to follow the map when that moves in its frame. */
-.frame { overflow-anchor: none }
 
 .season-spring { --grass: #cfe0ac; --leaves-0: #8dba74; --leaves-1: #a5c77e; --leaves-2: #f0c3cb }
 .season-summer { --grass: #c2d694; --leaves-0: #6a9f5f; --leaves-1: #7fae63; --leaves-2: #5b9162 }
@@ -31,7 +27,3 @@ svg { display: block; width: 100% }
 
 @keyframes fall { to { translate: 0 240px } }
 @media (prefers-reduced-motion: reduce) { .map .falling { animation: none } }
-
-/* Only the zoom buttons that work are shown, so that they cover no street. */
-.frame :global(:has(> button)) { flex-direction: row-reverse }
-.frame :global(button:is(:disabled, [aria-disabled="true"]):not(:focus)) { display: none }
