@@ -50,8 +50,9 @@ pub fn catch_up() -> Bool {
 
 // If there's no room, the slot keeps the journal and tells the player, and play goes on.
 pub fn save(played: Journal) {
-  // The list may have a year that's saved nowhere else, so it goes first. An empty change is how a
-  // slot tries again, where `set` would erase a list that another tab has saved since.
+  // A change of year that went ahead with nothing saved leaves the list to be saved, and it goes
+  // first so that its year isn't lost. An empty change is how a slot tries again, where `set` would
+  // erase a list that another tab has saved since.
   if @past_slot.has_failed {
     @past_slot.change(_ => {})
   }
@@ -133,8 +134,8 @@ Backup is Json { is_saved = true }
 // The count as this tab found it or last left it.
 var own_count = stored_count()
 
-// The count of the latest save that this tab knows to be in its own line of play. A save of its own
-// isn't that until it has been compared with the copy, since it may have been made on an old year.
+// This tab is known to have all the play up to this count. A save of its own only raises it once
+// that has been compared with the copy, since it may have been made on an old year.
 var trusted_count = stored_count()
 var has_warned_of_crash = false
 
